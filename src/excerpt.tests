@@ -1,0 +1,50 @@
+fn excerpt_of(limit: Size, pieces: [Str]) -> Excerpt {
+  var excerpt = Excerpt(limit)
+  for piece in pieces { excerpt.add(piece) }
+  excerpt
+}
+
+test "spaces merge between pieces, and are dropped at the ends" {
+  excerpt = excerpt_of(20, [" ", " one ", " ", " two", "", "fold ", " "])
+  expect excerpt.text() == "one twofold" and excerpt.size == 11
+}
+
+test "a text that just fits isn't shortened" {
+  expect not excerpt_of(4, ["caf", "e "]).is_shortened()
+  expect excerpt_of(5, ["café"]).text() == "café"
+  expect excerpt_of(4, ["café"]).is_shortened()
+}
+
+test "a shortened text doesn't end in a space" { expect excerpt_of(4, ["one two"]).text() == "one" }
+
+test "a cleared excerpt forgets its text and its space" {
+  var excerpt = excerpt_of(9, ["something "])
+  excerpt.clear()
+  excerpt.add("new")
+  expect excerpt.text() == "new"
+}
+
+// Each of these is one character to a reader, whichever others stand beside it.
+const characters: List<Text> = [
+  "a",
+  "é",
+  "語",
+  "🦀",
+  "e\u{301}",
+  "🇳🇿",
+  "👍🏽",
+  "👩\u{200D}👩\u{200D}👧",
+]
+
+test "a text is cut after the last whole character that fits" (choices: List<u8>, limit: u8) {
+  var excerpt = Excerpt(limit % 64), whole = "", fitting = ""
+  for choice in choices {
+    character = characters[choice % 8]
+    excerpt.add(character)
+    whole.add(character)
+    if whole.size <= limit % 64 { fitting = whole }
+  }
+
+  expect excerpt.text() == fitting
+  expect excerpt.is_shortened() == (fitting != whole)
+}
