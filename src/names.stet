@@ -1,0 +1,82 @@
+// The names of tags and attributes, packed into words so that comparing two takes no loop.
+
+pub type Tag =
+  | head
+  | title
+  | headline
+  | summary
+  | date
+  | story
+  | aside
+  | box
+  | para
+  | menu
+  | link
+  | br
+  | script
+  | style
+  | other
+
+const max_name_size = 32
+
+// Holds a name's first bytes in lower case, with the first of them in the lowest bits.
+pub type Name {
+  words: [u64; max_name_size / 8] = [0; max_name_size / 8],
+  pub readonly size: Size = 0,
+}
+
+pub fn Name.new() -> Name { Name {} }
+
+pub inline fn Name.push(edit self, byte: u8) {
+  if @size < max_name_size {
+    @words[@size / 8] |= u64(byte.lower_ascii()) <<% (@size % 8 * 8)
+  }
+
+  @size += 1
+}
+
+// A name that was too long to keep matches nothing. Otherwise a tag that only begins the same way
+// could end a hidden element.
+pub fn Name.matches(self, other: Name) -> Bool { self == other and @size <= max_name_size }
+
+fn packed(name: Str) -> u64 { name.bytes.load_le64_padded() }
+
+const head_word = packed("head")
+const title_word = packed("title")
+const headline_word = packed("headline")
+const summary_word = packed("summary")
+const date_word = packed("date")
+const story_word = packed("story")
+const aside_word = packed("aside")
+const box_word = packed("box")
+const para_word = packed("para")
+const menu_word = packed("menu")
+const link_word = packed("link")
+const br_word = packed("br")
+const script_word = packed("script")
+const style_word = packed("style")
+const hidden_word = packed("hidden")
+
+pub fn Name.is_hidden_attribute(self) -> Bool { @words[0] == hidden_word }
+
+pub fn Name.tag(self) -> Tag {
+  if @size > 8 { return :other }
+
+  match @words[0] {
+    names.head_word => :head
+    names.title_word => :title
+    names.headline_word => :headline
+    names.summary_word => :summary
+    names.date_word => :date
+    names.story_word => :story
+    names.aside_word => :aside
+    names.box_word => :box
+    names.para_word => :para
+    names.menu_word => :menu
+    names.link_word => :link
+    names.br_word => :br
+    names.script_word => :script
+    names.style_word => :style
+    else => :other
+  }
+}

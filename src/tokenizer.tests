@@ -1,0 +1,45 @@
+fn tokens_of(page: Str, chunk_size: Int) -> Text {
+  var tokenizer = Tokenizer(), shown = ""
+  for chunk in page.bytes.chunks(chunk_size) {
+    var at: Size = 0
+    while tokenizer.next(chunk, edit at) is some(token) {
+      shown.add(match token {
+        :text(bytes) => bytes.utf8_lossy()
+        :open(tag) => "[{tag.name}]"
+        :close(tag) => "[/{tag.name}]"
+        :empty(tag) => "[{tag.name}/]"
+      })
+    }
+  }
+
+  shown
+}
+
+// The page's tokens, with each tag in square brackets. They have to be the same for any chunk size.
+fn tokens(page: Str) -> Text {
+  whole = tokens_of(page, page.size)
+  for chunk_size in 1..page.size { expect tokens_of(page, chunk_size) == whole }
+  whole
+}
+
+test "tags open, close or are empty" {
+  expect tokens("<Para>a<em>b</em ><br><box/></PARA>")
+    == "[para]a[other]b[/other][br/][box/][/para]"
+  expect tokens(`<box a="/"><box / ><box a="b"/>`) == "[box][box][box/]"
+}
+
+test "a quoted value can hold anything but a quote" {
+  expect tokens(`<link to="a>b</link>" new>it's "c"</link>`) == `[link]it's "c"[/link]`
+}
+
+test "an angle bracket that starts no tag is text" {
+  expect tokens("1 < 2 <3 <<para>>") == "1 < 2 <3 <[para]>"
+}
+
+test "a tag ends where the next one starts" {
+  expect tokens("<box wide<para<link>a") == "[box][para][link]a"
+}
+
+test "a tag that the page cuts off gives no token" {
+  expect tokens(each("a<", "a<para", `a<para b="c>d`)) == "a"
+}
