@@ -1,15 +1,34 @@
 // Splits chunks of a page into text and tags. A chunk may end anywhere, and no byte is buffered.
+//
+// Comments, scripts, styles, hidden elements and the insides of menus give no tokens at all, so no
+// later stage can choose their text.
 import ./names { Name, Tag }
+import ./raw_text { RawText }
 
 pub type Token = text([u8]) | open(Tag) | close(Tag) | empty(Tag)
 
 // What the next byte belongs to.
-type Mode = text | after_angle | tag_name | attributes | quoted_value
+type Mode = text | after_angle | tag_name | attributes | quoted_value | raw_text
 
 // The tag that's being read.
-type PartialTag { name: Name = Name(), is_closing: Bool = false, ends_in_slash: Bool = false }
+type PartialTag {
+  name: Name = Name(),
+  attribute: Name = Name(),
+  is_closing: Bool = false,
+  is_hidden: Bool = false,
+  ends_in_slash: Bool = false,
+}
 
-pub type Tokenizer { mode: Mode = :text, tag: PartialTag = PartialTag {} }
+pub type Tokenizer {
+  mode: Mode = :text,
+  tag: PartialTag = PartialTag {},
+  raw_text: RawText = RawText(:comment),
+
+  // The menu or hidden element that's being skipped, and how many of that name are open. Counting
+  // them finds its end without a stack, so there's no limit on nesting.
+  skipped_name: Name = Name(),
+  skipped_depth: Size = 0,
+}
 
 pub fn Tokenizer.new() -> Tokenizer { Tokenizer {} }
 
@@ -23,32 +42,40 @@ pub fn Tokenizer.next(edit self, chunk: [u8], edit at: Size) -> Token? {
       :text => {
         start = at
         at += chunk[at..].find_or_end('<')
-        if at > start { return :text(chunk[start..at]) }
+        if at > start and @skipped_depth == 0 { return :text(chunk[start..at]) }
+        if at == chunk.size { break }
         at += 1
         @mode = :after_angle
       }
       :after_angle => {
         byte = chunk[at]
-        if not byte.is_letter() and byte != '/' {
+        if byte.is_letter() or byte == '/' {
+          @tag = PartialTag { is_closing: byte == '/' }
+          at += Int(@tag.is_closing)
+          @mode = :tag_name
+        } else if byte == '!' {
+          at += 1
+          @raw_text = RawText(:comment)
+          @mode = :raw_text
+        } else {
           @mode = :text
-          return :text("<")
+          if @skipped_depth == 0 { return :text("<") }
         }
-
-        @tag = PartialTag { is_closing: byte == '/' }
-        at += Int(@tag.is_closing)
-        @mode = :tag_name
       }
       :tag_name => {
         read_name(chunk, edit at, edit @tag.name)
         if at < chunk.size { @mode = :attributes }
       }
-      :attributes => if @read_attributes(chunk, edit at) { return @end_tag() }
+      :attributes => if @read_attributes(chunk, edit at) and @end_tag() is some(token) {
+        return token
+      }
       :quoted_value => {
         at += chunk[at..].find_or_end('"')
         if at == chunk.size { break }
         at += 1
         @mode = :attributes
       }
+      :raw_text => if @raw_text.skip(chunk, edit at) { @mode = :text }
     }
   }
 
@@ -66,7 +93,15 @@ inline fn read_name(chunk: [u8], edit at: Size, edit name: Name) {
 
 // Reads up to a quoted value or the end of the tag, and returns true if the tag has ended.
 inline fn Tokenizer.read_attributes(edit self, chunk: [u8], edit at: Size) -> Bool {
-  while at < chunk.size {
+  loop {
+    read_name(chunk, edit at, edit @tag.attribute)
+    if at == chunk.size { return false }
+    if @tag.attribute.size > 0 {
+      if @tag.attribute.is_hidden_attribute() { @tag.is_hidden = true }
+      @tag.attribute = Name()
+      @tag.ends_in_slash = false
+    }
+
     byte = chunk[at]
 
     // A tag that lacks its > mustn't swallow the next one, which could be a script's.
@@ -76,16 +111,40 @@ inline fn Tokenizer.read_attributes(edit self, chunk: [u8], edit at: Size) -> Bo
     @tag.ends_in_slash = byte == '/'
     if byte == '"' {
       @mode = :quoted_value
-      break
+      return false
     }
   }
-
-  false
 }
 
-fn Tokenizer.end_tag(edit self) -> Token {
+fn Tokenizer.end_tag(edit self) -> Token? {
   @mode = :text
   tag = @tag.name.tag()
+  is_empty = @tag.ends_in_slash or tag is :br
+
+  // This goes for a script in a menu too, since its code could spell the menu's closing tag.
+  if tag is :script | :style and not @tag.is_closing {
+    if not is_empty {
+      @raw_text = RawText(if tag is :script { :script } else { :style })
+      @mode = :raw_text
+    }
+
+    return none
+  }
+
+  if @skipped_depth > 0 {
+    if @tag.name.matches(@skipped_name) {
+      if @tag.is_closing { @skipped_depth -= 1 } else if not is_empty { @skipped_depth += 1 }
+    }
+
+    return none
+  }
+
   if @tag.is_closing { return :close(tag) }
-  if @tag.ends_in_slash or tag is :br { :empty(tag) } else { :open(tag) }
+  if (@tag.is_hidden or tag is :menu) and not is_empty {
+    @skipped_name = @tag.name
+    @skipped_depth = 1
+  }
+
+  // A menu takes up room on the page, so it still separates the text on either side.
+  if @tag.is_hidden { none } else if is_empty or tag is :menu { :empty(tag) } else { :open(tag) }
 }

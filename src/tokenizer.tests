@@ -43,3 +43,53 @@ test "a tag ends where the next one starts" {
 test "a tag that the page cuts off gives no token" {
   expect tokens(each("a<", "a<para", `a<para b="c>d`)) == "a"
 }
+
+test "a script, a style or a comment gives nothing" {
+  code = each(
+    `<script>if (a<b) say("</para></scripts></style>")<</script>`,
+    `<SCRIPT kind="a>b">x</Script>`,
+    `<script src="a"/>`,
+    `<style>para > link</style>`,
+    `<! <para> "x! > !!>`,
+    `<!>x!>`,
+  )
+
+  expect tokens("a{code}b") == "ab"
+}
+
+test "a hidden element gives nothing" {
+  element = each(
+    `<box hidden>x < y</box>`,
+    `<box a="b"HIDDEN="false"><box>x</box><box/>y</para></BOX>`,
+    `<advertisement hidden>x</advertisements>y</advertisement>`,
+    `<menu hidden>x</menu>`,
+    `<box hidden/>`,
+    `<br hidden>`,
+  )
+
+  expect tokens("a{element}b") == "ab"
+}
+
+test "only the attribute named hidden hides" {
+  expect tokens(`<box unhidden hiddenly class="hidden">a`) == "[box]a"
+}
+
+test "a menu ends only at its own closing tag" {
+  inside = each(
+    `<menu>x</menu>`,
+    `<link to="</menu>">`,
+    `<script>"</menu>"</script>`,
+    `<! </menu> !>`,
+    `</story></menus>`,
+  )
+
+  expect tokens("a<menu>{inside}y</menu>b") == "a[menu/]b"
+}
+
+test "what's never closed is skipped to the end of the page" {
+  expect tokens("a{each("<script>", "<!", "<box hidden>")}<para>x</para>") == "a"
+}
+
+test "a tag that lacks its end doesn't reveal a script or a hidden element" {
+  expect tokens("<box <script>x</script><box hidden<para>y</box>a") == "[box]a"
+}
