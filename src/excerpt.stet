@@ -50,6 +50,15 @@ fn Excerpt.append(edit self, bytes: [u8]) {
   @size += bytes.size
 }
 
+pub fn Excerpt.copy_from(edit self, other: Excerpt) {
+  require other.limit() >= @limit()
+
+  kept = other.kept().first_items(@buffer.size)
+  @buffer[..kept.size].copy_from(kept)
+  @size = other.size
+  @owes_space = other.owes_space
+}
+
 pub fn Excerpt.is_shortened(self) -> Bool { @size > @limit() }
 
 // As much of the text as fits in the limit without splitting a character that a reader sees.

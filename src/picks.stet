@@ -1,0 +1,42 @@
+// The best candidate so far for each field. Only a higher score replaces one, so the first of
+// several equals stays.
+import time { Date }
+import ./excerpt { Excerpt }
+import ./scoring { Rating }
+
+pub type TextPick { pub readonly excerpt: Excerpt, pub readonly rating: Rating? = none }
+
+pub fn TextPick.new(limit: Size) -> TextPick { TextPick { excerpt: Excerpt(limit) } }
+
+pub fn TextPick.offer(edit self, text: Excerpt, rating: Rating) {
+  require text.limit() >= @excerpt.limit()
+
+  if rating.score() <= score_of(@rating) { return }
+  @excerpt.copy_from(text)
+  @rating = rating
+}
+
+pub type DatePick { pub readonly best: (Date, Rating)? = none }
+
+pub fn DatePick.new() -> DatePick { DatePick {} }
+
+pub fn DatePick.offer(edit self, date: Date, rating: Rating) {
+  if rating.score() > @score() { @best = (date, rating) }
+}
+
+fn DatePick.score(self) -> Int {
+  if @best is some((_, rating)) { rating.score() } else { 0 }
+}
+
+fn score_of(rating: Rating?) -> Int {
+  if rating is some(known) { known.score() } else { 0 }
+}
+
+pub data Picks { headline: TextPick, date: DatePick, paragraph: TextPick }
+
+// Whether each field would turn away a candidate with this score.
+pub fn Picks.all_reach(self, score: Int) -> Bool {
+  score_of(@headline.rating) >= score
+    and @date.score() >= score
+    and score_of(@paragraph.rating) >= score
+}
