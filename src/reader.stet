@@ -1,0 +1,177 @@
+// Follows a page's visible tags and text, and offers each block and date to the picks as it ends.
+import ./dates
+import ./excerpt { Excerpt }
+import ./names { Tag }
+import ./picks { DatePick, Picks, TextPick }
+import ./scoring { Measure, Rating, Source }
+
+// A page only moves forward through these.
+type Stage = start | head | body | after_story
+
+// What the text since the last block tag could become.
+type Block = loose | paragraph | headline | title
+
+pub type Reader {
+  pub readonly picks: Picks,
+  stage: Stage = :start,
+
+  // The enclosing tags.
+  story_depth: Size = 0,
+  aside_depth: Size = 0,
+  is_in_link: Bool = false,
+
+  // Until a story has a paragraph, it could be a placeholder, so its end doesn't end the page.
+  story_has_paragraph: Bool = false,
+
+  block: Block = :loose,
+  text: Excerpt,
+  linked_size: Size = 0,
+
+  // A date is read beside the block that it's in.
+  open_date: Rating? = none,
+  date_text: Excerpt,
+}
+
+pub fn Reader.new(headline_limit: Size, paragraph_limit: Size) -> Reader {
+  Reader {
+    picks: Picks {
+      headline: TextPick(headline_limit),
+      date: DatePick(),
+      paragraph: TextPick(paragraph_limit),
+    },
+    text: Excerpt(max(headline_limit, paragraph_limit)),
+    date_text: Excerpt(dates.max_size),
+  }
+}
+
+// Takes a piece from the decoder.
+pub fn Reader.add_text(edit self, piece: [u8]) {
+  size_before = @text.size
+  @text.add(piece)
+  if @open_date is not none { @date_text.add(piece) }
+
+  // A date counts as a link, so that a dateline isn't taken for a paragraph.
+  if @is_in_link or @open_date is not none { @linked_size += @text.size - size_before }
+}
+
+pub fn Reader.open(edit self, tag: Tag) {
+  match tag {
+    :head => {
+      @end_block()
+      if @stage is :start { @stage = :head }
+    }
+    :title | :headline | :summary | :para | :story | :aside | :box | :menu => {
+      @cross_block_tag(tag)
+      @block = block_opened_by(tag)
+      if tag is :story { @story_depth += 1 }
+      if tag is :aside { @aside_depth += 1 }
+    }
+    :date => @start_date()
+    :link => @is_in_link = true
+    :br => @add_text(" ")
+    :script | :style | :other => {}
+  }
+}
+
+pub fn Reader.close(edit self, tag: Tag) {
+  match tag {
+    :head | :title | :headline | :summary | :para | :story | :aside | :box | :menu => {
+      @cross_block_tag(tag)
+      if tag is :story { @leave_story() }
+      if tag is :aside and @aside_depth > 0 { @aside_depth -= 1 }
+    }
+    :date => @end_date()
+    :link => @is_in_link = false
+    :br | :script | :style | :other => {}
+  }
+}
+
+// The end of the page ends whatever was open.
+pub fn Reader.end_page(edit self) { @end_block() }
+
+table block_opened_by(tag: Tag) -> Block {
+  :title            => :title
+  :headline         => :headline
+  :summary or :para => :paragraph
+  else              => :loose
+}
+
+// Any block tag but a field's ends the head, so a page that forgets </head> can't declare its body.
+fn Reader.cross_block_tag(edit self, tag: Tag) {
+  @end_block()
+  if @stage is :start or (@stage is :head and tag is not :title | :headline | :summary) {
+    @stage = :body
+  }
+}
+
+fn Reader.leave_story(edit self) {
+  if @story_depth == 0 { return }
+  @story_depth -= 1
+  if @story_depth == 0 and @story_has_paragraph { @stage = :after_story }
+}
+
+// The source of a candidate that stands here, or none if nothing here can be one.
+fn Reader.source(self) -> Source? {
+  match @stage {
+    :head => :metadata
+    :start | :body => if @aside_depth > 0 {
+      :aside
+    } else if @story_depth > 0 {
+      :story
+    } else {
+      :body
+    }
+    :after_story => none
+  }
+}
+
+fn Reader.start_date(edit self) {
+  @end_date()
+  source = @source() else return
+  @date_text.clear()
+  if source is not :metadata {
+    @open_date = Rating { source, marks: scoring.date_marks(@is_in_link) }
+  } else if @block is :loose {  // A date that a summary only mentions isn't declared.
+    @open_date = Rating { source }
+  }
+}
+
+fn Reader.end_date(edit self) {
+  rating = @open_date.take() else return
+  if dates.parse(@date_text.kept()) is some(date) { @picks.date.offer(date, rating) }
+}
+
+fn Reader.end_block(edit self) {
+  @end_date()
+  if @text.size > 0 and @source() is some(source) {
+    if source is :metadata { @offer_declared() } else { @offer_guess(source) }
+  }
+
+  @block = :loose
+  @text.clear()
+  @linked_size = 0
+}
+
+fn Reader.offer_declared(edit self) {
+  match @block {
+    :headline => @picks.headline.offer(@text, Rating { source: :metadata })
+    :paragraph => @picks.paragraph.offer(@text, Rating { source: :metadata })
+    :title => @picks.headline.offer(@text, Rating { source: :title })
+    :loose => {}
+  }
+}
+
+fn Reader.offer_guess(edit self, source: Source) {
+  measure = Measure { size: @text.size, linked_size: @linked_size }
+  match @block {
+    :headline | :title => {
+      marks = scoring.headline_marks(measure) else return
+      @picks.headline.offer(@text, Rating { source, marks })
+    }
+    :paragraph | :loose => {
+      marks = scoring.paragraph_marks(measure, is_loose: @block is :loose) else return
+      @picks.paragraph.offer(@text, Rating { source, marks })
+      if source is :story { @story_has_paragraph = true }
+    }
+  }
+}
