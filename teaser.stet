@@ -23,8 +23,16 @@ pub data DateField { day: Date, source: Source }
 // A field is none if the page has no candidate for it.
 pub data Teaser { headline: TextField?, date: DateField?, paragraph: TextField? }
 
+// :can_stop means that nothing in the rest of the page could change the teaser.
+pub type Progress = needs_more | can_stop
+
 // Scans one page.
-pub type Scanner { tokenizer: Tokenizer, decoder: Decoder, reader: Reader }
+pub type Scanner {
+  tokenizer: Tokenizer,
+  decoder: Decoder,
+  reader: Reader,
+  pub readonly bytes_scanned: Size = 0,  // This stops growing at the tag that settles the teaser.
+}
 
 pub fn Scanner.new(limits: Limits = Limits {}) -> Scanner {
   Scanner {
@@ -34,13 +42,16 @@ pub fn Scanner.new(limits: Limits = Limits {}) -> Scanner {
   }
 }
 
-// Scans the next part of the page, which may be cut anywhere.
-pub fn Scanner.feed(edit self, chunk: [u8]) {
+// Scans the next part of the page, which may be cut anywhere. Feeding more after :can_stop does no
+// harm.
+pub fn Scanner.feed(edit self, chunk: [u8]) -> Progress {
   var at: Size = 0
-  while @tokenizer.next(chunk, edit at) is some(token) { @read(token) }
+  while not @reader.is_settled() and @tokenizer.next(chunk, edit at) is some(token) { @read(token) }
+  @bytes_scanned += at
+  if @reader.is_settled() { :can_stop } else { :needs_more }
 }
 
-// Ends the page, and returns its teaser.
+// Returns the teaser. Call it after :can_stop, or when the page has ended.
 pub fn Scanner.finish(take self) -> Teaser {
   @end_text()
   @reader.end_page()

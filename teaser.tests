@@ -5,7 +5,7 @@ const longer =
 
 fn scan(page: [u8], limits: Limits = Limits {}) -> Teaser {
   var scanner = Scanner(limits)
-  scanner.feed(page)
+  _ = scanner.feed(page)
   scanner.finish()
 }
 
@@ -92,4 +92,43 @@ test "each text is shortened to its own limit" {
     scan("<headline>Café crème</headline><para>{opening}", Limits { headline: 4, paragraph: 61 })
   expect teaser.headline == TextField { text: "Caf", source: :body, is_shortened: true }
   expect teaser.paragraph == TextField { text: opening, source: :body }
+}
+
+// Feeds the page a byte at a time. The signal has to come with the last byte of `needed`.
+fn expect_signal(needed: Str, rest: Str) {
+  var scanner = Scanner()
+  for at, byte in needed.bytes {
+    expect (scanner.feed([byte]) is :can_stop) == (at == needed.size - 1)
+  }
+
+  expect scanner.feed(rest) is :can_stop
+  expect scanner.bytes_scanned == needed.size
+}
+
+test "the signal comes as soon as all three fields are declared" {
+  expect_signal(
+    "<head><headline>A</headline><summary>B</summary><date>2027-01-08</date>",
+    "</head>",
+  )
+}
+
+test "the signal comes as soon as no guess could be bettered" {
+  expect_signal(
+    "<head><date>2027-01-08</date></head><story><headline>Harbor bridge reopens</headline><para>{opening}</para>",
+    "<para>{longer}</para></story>",
+  )
+}
+
+test "with a weak or missing field, the signal comes at the end of the story" {
+  expect_signal(
+    "<story><headline>Bridge</headline><para>{opening}</para><para>{longer}</para></story>",
+    "<aside>",
+  )
+}
+
+test "a page with no story has to be read to its end" {
+  var scanner = Scanner()
+  expect scanner.feed(
+    "<headline>Harbor bridge reopens</headline><date>2027-01-08</date><para>{opening}</para>"
+  ) is :needs_more
 }

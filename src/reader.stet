@@ -44,6 +44,15 @@ pub fn Reader.new(headline_limit: Size, paragraph_limit: Size) -> Reader {
   }
 }
 
+// Whether the rest of the page, whatever it holds, would leave the picks as they are.
+pub fn Reader.is_settled(self) -> Bool { @picks.all_reach(best_score_left(@stage)) }
+
+table best_score_left(stage: Stage) -> Int {
+  :start or :head => Rating { source: :metadata }.score()
+  :body           => Rating { source: :story }.score()
+  :after_story    => 0
+}
+
 // Takes a piece from the decoder.
 pub fn Reader.add_text(edit self, piece: [u8]) {
   size_before = @text.size
