@@ -14,3 +14,16 @@
 5. The signal comes with the tag that settles the teaser, and no later.
 6. It makes no difference where the download is cut into chunks.
 7. No page, however large or broken, crashes the scanner or makes it use more memory.
+
+## Other rules
+- Whitespace and control characters become single spaces, and none is left at either end of a text. Soft hyphens, zero-width spaces and byte-order marks are dropped.
+- Broken UTF-8, and an escape for a number that's no character, become U+FFFD. An unknown escape, or one of over 12 bytes before its semicolon, stays as it's written.
+- A shortened text gets no ellipsis, and may end inside a word. It's empty if its first character doesn't fit. The limits never affect which text is chosen.
+- `hidden` hides whatever its value. The text on either side of a hidden element, a script or a comment joins up, while a menu ends the block.
+- A menu or a hidden element ends only at the closing tag of its own name, which also ends all that's open inside it. If there's none, or its name is over 32 bytes, the rest of the page is skipped.
+- A `<` is text unless a letter, `/` or `!` follows. Inside a tag, and outside quotes, it ends that tag and starts the next.
+- The end of the page ends an open block or date, and drops an unfinished tag.
+- The head ends at `</head>`, or at a tag of a story, an aside, a box, a para or a menu. Loose text in the head is ignored, and so is a date inside another field there.
+- A date ends at `</date>`, the next `<date>` or the end of its block. It has to be a real day. A time or a zone after it is ignored, and a month's name is English, and may be cut to three letters or more.
+- Links don't nest, and one can span blocks. A space counts as linked if the character after it is.
+- A closing tag with nothing to close ends the block, if it's a block tag, and closes no other story or aside.
