@@ -1,0 +1,260 @@
+// A slow, plain reading of README.md and NOTES.md. It holds the whole page, lists every candidate,
+// never stops early, and calls nothing of the package's.
+import teaser { DateField, Limits, Source, Teaser, TextField }
+import time { Date }
+import unicode
+
+pub fn whole_page_teaser(page: [u8], limits: Limits) -> Teaser {
+  var walk = Walk {}
+  for item in visible(items_of(page)) {
+    match item {
+      :text(raw) => walk.add(decoded(raw))
+      :tag(tag) => {
+        if not tag.is_closing { walk.cross(tag.name, is_opening: true) }
+        if tag.is_closing or tag.is_empty { walk.cross(tag.name, is_opening: false) }
+      }
+    }
+
+    if walk.is_over { break }
+  }
+
+  walk.end_block()
+  Teaser {
+    headline: best(walk.headlines).map(it => shortened(it, limits.headline)),
+    date: best(walk.dates)
+      .map(it => DateField { day: date_in(it.text) else never, source: it.source }),
+    paragraph: best(walk.paragraphs).map(it => shortened(it, limits.paragraph)),
+  }
+}
+
+data Tag { name: Text, is_closing: Bool, is_empty: Bool, is_hidden: Bool }
+type Item = text(List<u8>) | tag(Tag)
+
+// The page's text and tags, without its comments, scripts and styles.
+fn items_of(page: [u8]) -> List<Item> {
+  var items = List<Item>(), rest = page
+  while not rest.is_empty() and rest != "<" {
+    if rest.starts_with("<!") {
+      rest = after(rest[2..], "!>")
+    } else if rest[0] == '<' and (rest[1].is_letter() or rest[1] == '/') {
+      (tag, size) = first_tag(rest) else break
+      rest = rest[size..]
+      if tag.is_closing or not ["script", "style"].has(tag.name) {
+        items.push(:tag(tag))
+      } else if not tag.is_empty {
+        rest = after(rest, "</{tag.name}>")
+      }
+    } else {
+      items.push(:text([rest[0]]))
+      rest = rest[1..]
+    }
+  }
+
+  items
+}
+
+fn after(bytes: [u8], ending: Str) -> [u8] {
+  from bytes
+
+  at = bytes.lower_ascii().find_bytes(ending) else return bytes[..0]
+  bytes[at + ending.size..]
+}
+
+fn first_tag(bytes: [u8]) -> (Tag, Int)? {
+  is_closing = bytes[1] == '/'
+  var unquoted = List<u8>(), is_in_quotes = false
+  for at in 1 + Int(is_closing)..bytes.size {
+    byte = bytes[at]
+    if byte == '"' { is_in_quotes = not is_in_quotes }
+    if is_in_quotes { continue }
+    if byte is '<' | '>' {
+      words = unquoted.lower_ascii().split_where(it => it <= ' ' or it is '/' | '=' | '"')
+      name = words[0].percent_encode(ascii_set_where(it => it != '%'))
+      is_empty = not is_closing and (unquoted.ends_with("/") or name == "br")
+      is_hidden = not is_closing and words[1..].any(word => word == "hidden")
+      return (Tag { name, is_closing, is_empty, is_hidden }, at + Int(byte == '>'))
+    }
+
+    unquoted.push(byte)
+  }
+
+  none
+}
+
+// Drops hidden elements, empties menus, and joins the text that's then side by side.
+fn visible(items: [Item]) -> List<Item> {
+  var shown = List<Item>(), skipped = List<Text>()
+  for item in items {
+    match item {
+      :text(bytes) => if skipped.is_empty() {
+        if edit shown.last() is some(:text(before)) {
+          before.extend(bytes)
+        } else {
+          shown.push(item)
+        }
+      }
+      :tag(tag) if not skipped.is_empty() => if tag.name == skipped[0] and tag.name.size <= 32 {
+        if tag.is_closing { _ = skipped.pop() } else if not tag.is_empty { skipped.push(tag.name) }
+      }
+      :tag(tag) => {
+        has_inside = not tag.is_closing and not tag.is_empty
+        if has_inside and (tag.is_hidden or tag.name == "menu") { skipped.push(tag.name) }
+        if not tag.is_hidden { shown.push(item) }
+      }
+    }
+  }
+
+  shown
+}
+
+fn decoded(raw: [u8]) -> List<Char> {
+  parts = raw.utf8_lossy().split('&').map(part => "{part}")
+  var text = copy parts[0]
+  for part in parts[1..] {
+    (name, rest) = part.cut(';')
+    text.add(
+      if rest is some(tail) and escaped(name) is some(char) { "{char}{tail}" } else { "&{part}" }
+    )
+  }
+
+  text.char_list()
+    .filter(char => Int(char) is not 0xAD | 0x200B | 0xFEFF)
+    .map(char => if char.is_space() or Int(char) is 0..=31 | 127..=159 { ' ' } else { char })
+}
+
+fn escaped(name: Str) -> Char? {
+  if name.size > 11 { return none }
+  at = ["amp", "lt", "gt", "quot", "apos", "nbsp"].find(name)
+  if at is some(index) { return "&<>\"' ".char_list()[index] }
+  digits = (try name.strip_prefix("#")).lower_ascii()
+  number = try if digits.strip_prefix("x") is some(hex) {
+    hex.parse_digits(16)
+  } else {
+    digits.parse_digits(10)
+  }
+
+  Char.of(u32(min(number, 0x110000))) else '\u{FFFD}'
+}
+
+data Candidate { text: Text, source: Source, marks: Int }
+data Letter { char: Char, is_linked: Bool }
+
+type Walk {
+  headlines: List<Candidate> = [],
+  dates: List<Candidate> = [],
+  paragraphs: List<Candidate> = [],
+  has_seen_block_tag: Bool = false,
+  is_in_head: Bool = false,
+  is_in_link: Bool = false,
+  is_over: Bool = false,
+  open: List<Text> = [],
+  block_name: Text = "",
+  letters: List<Letter> = [],
+  date: Candidate? = none,
+}
+
+const field_names: List<Text> = ["title", "headline", "summary"]
+const layout_names: List<Text> = ["story", "aside", "box", "para", "menu"]
+
+fn Walk.add(edit self, chars: [Char]) {
+  for char in chars {
+    @letters.push(Letter { char, is_linked: @is_in_link or @date is not none })
+    if edit @date is some(date) { date.text.push_char(char) }
+  }
+}
+
+fn Walk.source(self) -> Source {
+  if @is_in_head { return :metadata }
+  if @open.has("aside") { :aside } else if @open.has("story") { :story } else { :body }
+}
+
+fn Walk.cross(edit self, name: Text, is_opening: Bool) {
+  if name == "link" { @is_in_link = is_opening }
+  if name == "br" and is_opening { @add([' ']) }
+  if name == "date" {
+    @end_date()
+    if is_opening and not (@is_in_head and field_names.has(@block_name)) {
+      marks = if @is_in_link and not @is_in_head { 50 } else { 100 }
+      @date = Candidate { text: "", source: @source(), marks }
+    }
+  }
+
+  if name != "head" and not field_names.has(name) and not layout_names.has(name) { return }
+  @end_block()
+  @block_name = if is_opening { name } else { "" }
+  if name == "head" and is_opening and not @has_seen_block_tag { @is_in_head = true }
+  if layout_names.has(name) or (name == "head" and not is_opening) { @is_in_head = false }
+  @has_seen_block_tag = true
+  if is_opening {
+    @open.push(name)
+  } else if @open.find_last(name) is some(at) {
+    _ = @open.remove(at)
+  }
+
+  @is_over = not @open.has("story") and @paragraphs.any(it => it.source is :story)
+}
+
+fn Walk.end_date(edit self) {
+  date = @date.take() else return
+  if date_in(date.text) is not none { @dates.push(date) }
+}
+
+fn Walk.end_block(edit self) {
+  @end_date()
+  var text = "", linked = 0
+  for at, letter in @letters {
+    if letter.char == ' ' { continue }
+    piece = if text != "" and @letters[at - 1].char == ' ' {
+      " {letter.char}"
+    } else {
+      "{letter.char}"
+    }
+
+    text.add(piece)
+    if letter.is_linked { linked += piece.size }
+  }
+
+  @letters = []
+  if text == "" { return }
+  is_headline = ["headline", "title"].has(@block_name)
+  is_paragraph = ["summary", "para"].has(@block_name)
+  var marks = min(100, (100 * text.size).ceil_div(if is_headline { 16 } else { 60 }))
+  if linked * 3 > text.size { marks = marks.ceil_div(2) }
+  if not is_headline and not is_paragraph { marks = marks.ceil_div(2) }
+  if @is_in_head {
+    source: Source = if @block_name == "title" { :title } else { :metadata }
+    if is_headline { @headlines.push(Candidate { text, source, marks: 100 }) }
+    if is_paragraph { @paragraphs.push(Candidate { text, source, marks: 100 }) }
+  } else if is_headline {
+    @headlines.push(Candidate { text, source: @source(), marks })
+  } else if linked * 3 <= text.size * 2 {
+    @paragraphs.push(Candidate { text, source: @source(), marks })
+  }
+}
+
+// The pages in these tests write a date only as 2027-01-08. The other forms have tests of their
+// own.
+fn date_in(text: Str) -> Date? {
+  start = text.trim().bytes
+  if start.get(10) is some(next) and next.is_digit() { return none }
+  Date.parse(try start.slice(0, 10))
+}
+
+fn best(candidates: [Candidate]) -> Candidate? {
+  order: List<Source> = [:metadata, :story, :title, :body, :aside]
+  copy candidates.sorted_by(it => (order.find(it.source) else never, -it.marks)).first()
+}
+
+fn shortened(candidate: Candidate, limit: Int) -> TextField {
+  var text = ""
+  for character in unicode.graphemes(candidate.text) {
+    if text.size + character.size > limit { break }
+    text.add(character)
+  }
+
+  TextField {
+    text: text.trim(),
+    source: candidate.source,
+    is_shortened: candidate.text.size > limit,
+  }
+}

@@ -1,0 +1,123 @@
+// Makes random pages, and feeds them to a scanner.
+import random { Rng }
+import teaser { Limits, Scanner, Teaser }
+
+const visible_pieces: List<Text> = [
+  "<head>",
+  "</head>",
+  "<title>",
+  "</title>",
+  "<headline>",
+  "</headline>",
+  "<summary>",
+  "</summary>",
+  "<story>",
+  "<STORY wide>",
+  "</story>",
+  "<aside>",
+  "</aside>",
+  "<box>",
+  "</box>",
+  "<box/>",
+  "<para>",
+  "</para>",
+  "<link>",
+  "</link>",
+  "</link>",
+  "<date>",
+  "</date>",
+  "<br>",
+  "<em>",
+  "</em>",
+  `<link to="a>b</menu>">Home</link>`,
+  "<date>2027-01-08</date>",
+  "<date> 2020-02-29T10:00</date>",
+  "2019-02-29",
+  "1999-12-31",
+  "<headline>Harbor bridge reopens</headline>",
+  "<summary>In short</summary>",
+  "<para>The harbor bridge opened at dawn, after two years of repairs.</para>",
+  "Words enough to make up half of a paragraph",
+  "word",
+  " ",
+  " \n ",
+  `"`,
+  "1 < 2 > 0",
+  "é語",
+  "e\u{301}",
+  "🇳🇿",
+  "👩\u{200D}👧",
+  "\u{A0}",
+  "\u{FEFF}",
+  "&amp;",
+  "&#x1F980;",
+  "&#10;",
+  "&nbsp;",
+  "&",
+  "lt;",
+]
+
+// Pieces that open or close what's skipped, and the makings of broken tags.
+const hazards: List<Text> = [
+  "<menu>",
+  "</menu>",
+  "</menu>",
+  "</MENU >",
+  "<menu/>",
+  "<box hidden>",
+  "</box>",
+  "<em hidden/>",
+  `<advertisement a="b"hidden>`,
+  "</advertisement>",
+  "<script>",
+  "</script>",
+  "</SCRIPT>",
+  "</script",
+  "<style>",
+  "</style>",
+  "<!",
+  "!>",
+  "<",
+  "</",
+  ">",
+  "/",
+  "<box ",
+  "<menu",
+  " hidden",
+  "=",
+]
+
+pub fn pick(edit rng: Rng, choices: [Text]) -> Text { choices[rng.below(choices.size)] }
+
+// Whole tags and bits of text in any order, with nothing to skip.
+pub fn visible_page(edit rng: Rng) -> List<Text> {
+  var pieces: List<Text> = [pick(edit rng, ["", "<head>", "<story>"])]
+  for _ in 0..rng.below(80) { pieces.push(pick(edit rng, visible_pieces)) }
+  pieces
+}
+
+pub fn messy_page(edit rng: Rng) -> List<u8> {
+  var page = List<u8>()
+  hazard_odds = 2 + rng.below(20)
+  for piece in visible_page(edit rng) {
+    page.extend(piece)
+    while rng.below(hazard_odds) == 0 { page.extend(pick(edit rng, hazards)) }
+    if rng.below(40) == 0 { page.push(u8(rng.below(256))) }
+  }
+
+  page
+}
+
+// Feeds the page in chunks of random sizes, and stops at the signal. Also returns how much it took.
+pub fn download(page: [u8], limits: Limits, edit rng: Rng) -> (Teaser, Size) {
+  var scanner = Scanner(limits), rest = page
+  max_chunk_size = [1, 7, 200, 5000][rng.below(4)]
+  while not rest.is_empty() {
+    chunk = rest.first_items(rng.below(max_chunk_size + 1))
+    if scanner.feed(chunk) is :can_stop { break }
+    rest = rest[chunk.size..]
+  }
+
+  bytes_scanned = scanner.bytes_scanned
+  (scanner.finish(), bytes_scanned)
+}
