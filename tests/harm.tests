@@ -1,0 +1,110 @@
+// The rules as a user would put them, with no reference to how fields are scored.
+import random { Rng }
+import teaser { Limits, Scanner, Teaser }
+import unicode
+import ./pages { download, messy_page, pick, visible_page }
+
+fn teaser_of(page: [u8], limits: Limits = Limits {}) -> Teaser {
+  var scanner = Scanner(limits)
+  _ = scanner.feed(page)
+  scanner.finish()
+}
+
+// No random page has these texts or this date, and each would get full marks.
+const tempting_fields = "<headline>Tempting, and long enough</headline><date>1066-10-14</date>"
+  + "<summary>A tempting paragraph, which is long enough to get full marks as well.</summary>"
+
+// Well-formed markup that's full of tempting text, and of tags that only look like its end.
+fn bait(edit rng: Rng, depth: Int) -> Text {
+  var markup = ""
+  for _ in 0..1 + rng.below(5) {
+    if depth > 0 and rng.below(2) == 0 {
+      name = pick(edit rng, ["menu", "box", "story", "head", "advertisement", "link", "MENU"])
+      attributes = pick(edit rng, ["", " hidden", ` to="/a/"`, ` a="</box></menu>" b="/>"`])
+      markup.add("<{name}{attributes}>{bait(edit rng, depth - 1)}</{name}>")
+    } else {
+      markup.add(pick(edit rng, [
+        tempting_fields,
+        tempting_fields,
+        "<menu/><box/><br>",
+        `a "quote`,
+        "1 < 2 > 0",
+        "<script></menu></box></script>",
+        "<style></box></menu></style>",
+        "<! </menu></box> !>",
+      ]))
+    }
+  }
+
+  markup
+}
+
+test "what's in a menu, a script or a hidden block makes no difference" (seed: u32) {
+  var rng = random.new(seed), empty = "", filled = ""
+  for piece in visible_page(edit rng) {
+    if rng.below(8) == 0 {
+      (open, close, inside) = match rng.below(5) {
+        0 => ("<menu>", "</menu>", bait(edit rng, 3))
+        1 => ("<box hidden>", "</box>", bait(edit rng, 3))
+        2 => ("<advertisement hidden>", "</advertisement>", bait(edit rng, 3))
+        3 => ("<script>", "</script>", bait(edit rng, 3).replace("</script>", "</scripts>"))
+        else => ("<!", "!>", bait(edit rng, 3).replace("!>", "! >"))
+      }
+
+      empty.add("{open}{close}")
+      filled.add("{open}{inside}{close}")
+    }
+
+    empty.add(piece)
+    filled.add(piece)
+  }
+
+  expect download(filled, Limits {}, edit rng).0 == teaser_of(empty)
+}
+
+test "a shortened text is within its limit, and is whole characters of the full one" (seed: u32) {
+  var rng = random.new(seed)
+  page = messy_page(edit rng)
+  limit = rng.below(40)
+  full = teaser_of(page, Limits { headline: 10_000, paragraph: 10_000 })
+  short = teaser_of(page, Limits { headline: limit, paragraph: limit })
+  for (full_field, short_field) in [
+    (full.headline, short.headline),
+    (full.paragraph, short.paragraph),
+  ] {
+    full_text = full_field?.text else ""
+    short_text = short_field?.text else ""
+    expect short_text.size <= limit
+    expect unicode.graphemes(full_text).list().starts_with(unicode.graphemes(short_text).list())
+    expect (short_field?.is_shortened else false) == (short_text != full_text)
+  }
+}
+
+test "after each block, the signal has come exactly if no ending would change the teaser" (
+  seed: u32,
+) {
+  var rng = random.new(seed), scanner = Scanner(), page = ""
+  way_out = "</link>" + "</aside>".repeat(80)
+  for piece in visible_page(edit rng) {
+    page.add(piece)
+    progress = scanner.feed(piece)
+    if not ["</para>", "</headline>", "</story>", "</head>"].any(tag => piece.ends_with(tag)) {
+      continue
+    }
+
+    so_far = teaser_of(page)
+    could_change = ["<head>", "{way_out}<story>"].any(
+      start => teaser_of("{page}{start}{tempting_fields}") != so_far
+    )
+    expect could_change == (progress is :needs_more)
+  }
+}
+
+test "the download can be cut off anywhere" {
+  page = "<head><title>Café &amp; 語</title></head><!a!><menu a=\"b\">x</menu><script>y</script>"
+    + "<story><box hidden>z</box><date>8 Jan 2027</date><para>&#x1F980;<link>é</link><br/></story>"
+  for size in 0..=page.size {
+    headline = teaser_of(page.bytes[..size]).headline?.text else ""
+    if page.bytes[..size].contains("語") { expect headline == "Café & 語" }
+  }
+}
