@@ -1,4 +1,5 @@
 // Skips a comment, a script or a style, in which nothing but one fixed ending has any meaning.
+import masks
 
 // No ending repeats its first byte, so a match that fails can only start again at the latest byte.
 pub table Kind | ending: Str {
@@ -18,11 +19,7 @@ pub fn RawText.skip(edit self, chunk: [u8], edit at: Size) -> Bool {
 
   ending = @kind.ending
   while at < chunk.size {
-    if @matched == 0 {
-      at += chunk[at..].find_or_end(ending[0])
-      if at == chunk.size { break }
-    }
-
+    if @matched == 0 { at = skip_to_likely_ending(chunk, at, ending) }
     byte = chunk[at].lower_ascii()
     at += 1
     matched = if byte == ending[@matched] { @matched + 1 } else { Int(byte == ending[0]) }
@@ -31,4 +28,28 @@ pub fn RawText.skip(edit self, chunk: [u8], edit at: Size) -> Bool {
   }
 
   false
+}
+
+// Code is full of the ending's first byte, so this looks for its first, middle and last together.
+// It passes no place where the ending could start, even if the ending runs into the next chunk.
+simd fn skip_to_likely_ending(chunk: [u8], from: Size, ending: [u8]) -> Size {
+  require from < chunk.size, ending.size > 0
+  claim from <= result < chunk.size
+
+  middle = ending.size / 2
+  last = ending.size - 1
+  (first_byte, middle_byte, last_byte) = (ending[0], ending[middle] | 0x20, ending[last])
+  var at: Size = from
+  while at + 64 + last < chunk.size {
+    found = masks.bitmask_x64(k => {
+      (chunk[at + k] == first_byte)
+        & ((chunk[at + k + middle] | 0x20) == middle_byte)
+        & (chunk[at + k + last] == last_byte)
+    })
+
+    if found != 0 { return at + masks.first_set_bit(found) }
+    at += 64
+  }
+
+  min(at + chunk[at..].find_or_end(first_byte), chunk.size - 1)
 }
