@@ -35,6 +35,12 @@ pub inline fn Name.push(edit self, byte: u8) {
   @size += 1
 }
 
+pub fn Name.byte(self, index: Size) -> u8 {
+  require index < max_name_size
+
+  u8.wrap(@words[index / 8] >> (index % 8 * 8))
+}
+
 // A name that was too long to keep matches nothing. Otherwise a tag that only begins the same way
 // could end a hidden element.
 pub fn Name.matches(self, other: Name) -> Bool { self == other and @size <= max_name_size }

@@ -4,6 +4,7 @@
 // later stage can choose their text.
 import ./names { Name, Tag }
 import ./raw_text { RawText }
+import ./skim
 
 pub type Token = text([u8]) | open(Tag) | close(Tag) | empty(Tag)
 
@@ -40,6 +41,7 @@ pub fn Tokenizer.next(edit self, chunk: [u8], edit at: Size) -> Token? {
   while at < chunk.size {
     match @mode {
       :text => {
+        if @skipped_depth > 0 { at = skim.skip_other_tags(chunk, at, @skipped_name) }
         start = at
         at += chunk[at..].find_or_end('<')
         if at > start and @skipped_depth == 0 { return :text(chunk[start..at]) }

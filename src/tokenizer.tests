@@ -1,3 +1,5 @@
+import random
+
 fn tokens_of(page: Str, chunk_size: Int) -> Text {
   var tokenizer = Tokenizer(), shown = ""
   for chunk in page.bytes.chunks(chunk_size) {
@@ -92,4 +94,56 @@ test "what's never closed is skipped to the end of the page" {
 
 test "a tag that lacks its end doesn't reveal a script or a hidden element" {
   expect tokens("<box <script>x</script><box hidden<para>y</box>a") == "[box]a"
+}
+
+const ordinary: List<Text> = [
+  `<link to="/a b">`,
+  "</link>",
+  "Home",
+  " ",
+  "<br/>",
+  "<box>",
+  "</box>",
+]
+
+const hazards: List<Text> = [
+  "<",
+  ">",
+  `"`,
+  "</",
+  "<menu>",
+  "</Menu>",
+  "<b>",
+  "</B>",
+  "<b a>",
+  "</b/>",
+  "<script>",
+  "</script>",
+  "<STYLE>",
+  "</style>",
+  "<!",
+  "!>",
+  `<box a="</menu></b>">`,
+  `<box a="`,
+  "< 2",
+]
+
+// A chunk of one byte is too short to skim, so there every tag goes through the tokenizer.
+test "skimming ends an element just where reading each tag does" (seed: u32) {
+  var rng = random.new(seed)
+  for start in ["<menu>", "<b hidden>", "<BOX hidden>"] {
+    var page = ""
+    hazard_odds = 2 + rng.below(30)
+    for _ in 0..10 {
+      page.add(start)
+      for _ in 0..rng.below(60) {
+        pieces = if rng.below(hazard_odds) == 0 { hazards } else { ordinary }
+        page.add(pieces[rng.below(pieces.size)])
+      }
+
+      page.add("</menu></b></box>shown")
+    }
+
+    expect tokens_of(page, 70 + rng.below(1000)) == tokens_of(page, 1)
+  }
 }
