@@ -2,7 +2,9 @@
 //
 // The text is emitted in pieces. Each is valid UTF-8, with its escapes resolved, with a plain space
 // for any whitespace or control character, and with no two spaces in a row.
+import ./plain_text
 
+const whitespace = ascii_set(" \t\r\n")
 const replacement: u32 = 0xFFFD
 
 // An escape's size from its & up to its semicolon, which leaves room for padding, as in
@@ -27,7 +29,10 @@ pub inline fn Decoder.decode(edit self, bytes: [u8], emit: fn([u8])) {
   var at: Size = 0
   while at < bytes.size {
     if @escape_size == 0 and @missing == 0 {
-      end = end_of_plain_text(bytes, at)
+      after_spaces = bytes.skip(at, whitespace)
+      if after_spaces > at { emit(" ") }
+      at = after_spaces
+      end = plain_text.end(bytes, at)
       if end > at { emit(bytes[at..end]) }
       if end == bytes.size { return }
       at = end
@@ -48,20 +53,6 @@ pub fn Decoder.flush(edit self, emit: fn([u8])) {
   if @missing > 0 { emit_code_point(replacement, emit) }
   @escape_size = 0
   @missing = 0
-}
-
-// Where the bytes that can be emitted just as they are come to an end.
-fn end_of_plain_text(bytes: [u8], from: Size) -> Size {
-  require from <= bytes.size
-  claim from <= result <= bytes.size
-
-  for at in from..bytes.size {
-    byte = bytes[at]
-    if byte < ' ' or byte > '~' or byte == '&' { return at }
-    if byte == ' ' and bytes.get(at + 1) == ' ' { return at }
-  }
-
-  bytes.size
 }
 
 fn Decoder.begin(edit self, byte: u8, emit: fn([u8])) {

@@ -1,3 +1,4 @@
+import random
 import ./excerpt { Excerpt }
 
 fn decoded(bytes: [u8], chunk_size: Int = 1000) -> Text {
@@ -41,4 +42,29 @@ const edge_bytes: [u8] = [
 test "broken UTF-8 is replaced as the standard library does it" (choices: List<u8>, size: u8) {
   bytes = choices.map(choice => edge_bytes[choice % 16])
   expect decoded(bytes, 1 + size % 8) == bytes.utf8_lossy()
+}
+
+// A chunk of one byte holds no longer character, so there each one is decoded a byte at a time.
+test "runs of plain text give what decoding each byte does" (seed: u32) {
+  var rng = random.new(seed), bytes = List<u8>()
+  plain = ["a", "word ", "é", "мост", "語", "の", "한", "ก"]
+  unusual = ["  ", "\n", "&amp;", "\u{7F}", "\u{A0}", "\u{1680}", "\u{2003}", "\u{3000}", "🦀"]
+  for _ in 0..200 {
+    match rng.below(20) {
+      0 => bytes.extend(unusual[rng.below(unusual.size)])
+      1 => for _ in 0..=rng.below(3) { bytes.push(edge_bytes[rng.below(edge_bytes.size)]) }
+      else => bytes.extend(plain[rng.below(plain.size)])
+    }
+  }
+
+  expect decoded(bytes, 2 + rng.below(200)) == decoded(bytes, 1)
+}
+
+test "no character that the decoder would change passes as plain text" {
+  for code in 0..0x10000 {
+    char = Char.of(u32(code)) else continue
+    if char.is_space() or code is 0..=0x1F | 0x26 | 0x7F..=0x9F | 0xAD | 0x200B | 0xFEFF {
+      expect plain_text.end("a{char} ", 0) == 1
+    }
+  }
 }
