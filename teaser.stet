@@ -28,14 +28,20 @@ pub type Progress = needs_more | can_stop
 
 // Scans one page.
 pub type Scanner {
+  pub readonly limits: Limits,
   tokenizer: Tokenizer,
   decoder: Decoder,
   reader: Reader,
   pub readonly bytes_scanned: Size = 0,  // This stops growing at the tag that settles the teaser.
 }
+  claim @reader.picks.headline.excerpt.limit() == @limits.headline
+  claim @reader.picks.paragraph.excerpt.limit() == @limits.paragraph
 
 pub fn Scanner.new(limits: Limits = Limits {}) -> Scanner {
+  claim result.limits == limits
+
   Scanner {
+    limits,
     tokenizer: Tokenizer(),
     decoder: Decoder(),
     reader: Reader(limits.headline, limits.paragraph),
@@ -45,6 +51,10 @@ pub fn Scanner.new(limits: Limits = Limits {}) -> Scanner {
 // Scans the next part of the page, which may be cut anywhere. Feeding more after :can_stop does no
 // harm.
 pub fn Scanner.feed(edit self, chunk: [u8]) -> Progress {
+  claim (result is :can_stop) == @reader.is_settled()
+  claim @limits == old @limits
+  claim never allocates
+
   var at: Size = 0
   while not @reader.is_settled() and @tokenizer.next(chunk, edit at) is some(token) { @read(token) }
   @bytes_scanned += at
@@ -53,12 +63,22 @@ pub fn Scanner.feed(edit self, chunk: [u8]) -> Progress {
 
 // Returns the teaser. Call it after :can_stop, or when the page has ended.
 pub fn Scanner.finish(take self) -> Teaser {
+  claim if result.headline is some(field) { field.text.size <= old @limits.headline }
+  claim if result.paragraph is some(field) { field.text.size <= old @limits.paragraph }
+  claim if (old self).reader.is_settled() { result == teaser_of(old @reader.picks) }
+
   @end_text()
   @reader.end_page()
   teaser_of(@reader.picks)
 }
 
+// Nothing here or in the reader looks at the signal, so the claim shows that feed loses nothing by
+// stopping: each later token would have left the picks as they are.
 fn Scanner.read(edit self, token: Token) {
+  claim if (old self).reader.is_settled() {
+    @reader.is_settled() and identical(@reader.picks, old @reader.picks)
+  }
+
   if token is not :text(_) { @end_text() }
 
   match token {

@@ -10,6 +10,8 @@ pub fn TextPick.new(limit: Size) -> TextPick { TextPick { excerpt: Excerpt(limit
 
 pub fn TextPick.offer(edit self, text: Excerpt, rating: Rating) {
   require text.limit() >= @excerpt.limit()
+  claim if is_declared(old @rating) and not is_declared(rating) { identical(self, old self) }
+  claim if is_declared(rating) and not is_declared(old @rating) { @rating == rating }
 
   if rating.score() <= score_of(@rating) { return }
   @excerpt.copy_from(text)
@@ -21,6 +23,11 @@ pub type DatePick { pub readonly best: (Date, Rating)? = none }
 pub fn DatePick.new() -> DatePick { DatePick {} }
 
 pub fn DatePick.offer(edit self, date: Date, rating: Rating) {
+  spec had_declared = is_declared(old @best.map(best => best.1))
+
+  claim if had_declared and not is_declared(rating) { @best == old @best }
+  claim if is_declared(rating) and not had_declared { @best == (date, rating) }
+
   if rating.score() > @score() { @best = (date, rating) }
 }
 
@@ -31,6 +38,8 @@ fn DatePick.score(self) -> Int {
 fn score_of(rating: Rating?) -> Int {
   if rating is some(known) { known.score() } else { 0 }
 }
+
+spec fn is_declared(rating: Rating?) -> Bool { rating is some(known) and known.source is :metadata }
 
 pub data Picks { headline: TextPick, date: DatePick, paragraph: TextPick }
 

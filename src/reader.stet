@@ -31,6 +31,7 @@ pub type Reader {
   open_date: Rating? = none,
   date_text: Excerpt,
 }
+  claim if @open_date is some(rating) { rating.score() <= best_score_left(@stage) }
 
 pub fn Reader.new(headline_limit: Size, paragraph_limit: Size) -> Reader {
   Reader {
@@ -114,6 +115,8 @@ fn Reader.cross_block_tag(edit self, tag: Tag) {
 }
 
 fn Reader.leave_story(edit self) {
+  proved require @open_date is none
+
   if @story_depth == 0 { return }
   @story_depth -= 1
   if @story_depth == 0 and @story_has_paragraph { @stage = :after_story }
