@@ -3,6 +3,8 @@
 
 pub module
 
+must only panic explicitly
+
 import time { Date }
 import ./src/decoder { Decoder }
 import ./src/picks { Picks, TextPick }
@@ -54,10 +56,16 @@ pub fn Scanner.feed(edit self, chunk: [u8]) -> Progress {
   claim (result is :can_stop) == @reader.is_settled()
   claim @limits == old @limits
   claim never allocates
+  claim terminates
 
   var at: Size = 0
-  while not @reader.is_settled() and @tokenizer.next(chunk, edit at) is some(token) { @read(token) }
-  @bytes_scanned += at
+  while not @reader.is_settled() and @tokenizer.next(chunk, edit at) is some(token) {
+    decreases @tokenizer.steps_left(chunk.size - at)
+
+    @read(token)
+  }
+
+  @bytes_scanned = Size.of(@bytes_scanned + at) else panic("a page is under 64 PiB")
   if @reader.is_settled() { :can_stop } else { :needs_more }
 }
 

@@ -47,7 +47,7 @@ fn Excerpt.append(edit self, bytes: [u8]) {
     @buffer[@size..@size + fitting.size].copy_from(fitting)
   }
 
-  @size += bytes.size
+  @size = Size.of(@size + bytes.size) else panic("a text is under 64 PiB")
 }
 
 pub fn Excerpt.copy_from(edit self, other: Excerpt) {

@@ -16,6 +16,7 @@ pub fn RawText.new(kind: Kind) -> RawText { RawText { kind } }
 pub fn RawText.skip(edit self, chunk: [u8], edit at: Size) -> Bool {
   require at <= chunk.size
   claim old at <= at <= chunk.size
+  claim if result { at > old at } else { at == chunk.size }
 
   ending = @kind.ending
   while at < chunk.size {

@@ -31,6 +31,8 @@ pub type Reader {
   open_date: Rating? = none,
   date_text: Excerpt,
 }
+  claim @text.limit() >= max(@picks.headline.excerpt.limit(), @picks.paragraph.excerpt.limit())
+  claim @linked_size <= @text.size
   claim if @open_date is some(rating) { rating.score() <= best_score_left(@stage) }
 
 pub fn Reader.new(headline_limit: Size, paragraph_limit: Size) -> Reader {

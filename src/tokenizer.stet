@@ -37,8 +37,14 @@ pub fn Tokenizer.new() -> Tokenizer { Tokenizer {} }
 pub fn Tokenizer.next(edit self, chunk: [u8], edit at: Size) -> Token? {
   require at <= chunk.size
   claim old at <= at <= chunk.size
+  claim if result is not none {
+    @steps_left(chunk.size - at) < (old self).steps_left(chunk.size - old at)
+  }
 
   while at < chunk.size {
+    invariant @steps_left(chunk.size - at) <= (old self).steps_left(chunk.size - old at)
+    decreases @steps_left(chunk.size - at)
+
     match @mode {
       :text => {
         if @skipped_depth > 0 { at = skim.skip_other_tags(chunk, at, @skipped_name) }
@@ -84,6 +90,16 @@ pub fn Tokenizer.next(edit self, chunk: [u8], edit at: Size) -> Token? {
   none
 }
 
+// Each step takes a byte, or else moves to a mode that's closer to taking one.
+pub spec fn Tokenizer.steps_left(self, bytes_left: Int) -> Int {
+  4 * bytes_left + match @mode {
+    :after_angle => 3
+    :tag_name => 2
+    :attributes => 1
+    :text | :quoted_value | :raw_text => 0
+  }
+}
+
 const name_ends = ascii_set_where(byte => byte <= ' ' or byte is '/' | '=' | '"' | '<' | '>')
 
 inline fn read_name(chunk: [u8], edit at: Size, edit name: Name) {
@@ -95,6 +111,10 @@ inline fn read_name(chunk: [u8], edit at: Size, edit name: Name) {
 
 // Reads up to a quoted value or the end of the tag, and returns true if the tag has ended.
 inline fn Tokenizer.read_attributes(edit self, chunk: [u8], edit at: Size) -> Bool {
+  require at <= chunk.size
+  claim old at <= at <= chunk.size
+  claim result or at > old at or at == chunk.size
+
   loop {
     read_name(chunk, edit at, edit @tag.attribute)
     if at == chunk.size { return false }
