@@ -1,0 +1,37 @@
+// Sizes that the random pages never reach.
+import teaser { Limits, Scanner, TextField }
+
+fn paragraph_of(parts: [Text], limits: Limits = Limits {}) -> TextField? {
+  var scanner = Scanner(limits)
+  for part in parts { _ = scanner.feed(part) }
+  scanner.finish().paragraph
+}
+
+test "hidden elements nest to any depth" {
+  parts = ["<box hidden>", "<box>".repeat(70_000), "</box>".repeat(70_000), "secret</box>shown"]
+  expect paragraph_of(parts) == TextField { text: "shown", source: :body }
+}
+
+test "asides nest to any depth" {
+  parts = ["<story>", "<aside>".repeat(70_000), "</aside>".repeat(69_999), "caption"]
+  expect paragraph_of(parts) == TextField { text: "caption", source: :aside }
+}
+
+test "a name, a value or a script can be of any size" {
+  long = "x".repeat(1 << 20)
+  markup = each("<{long} {long}>", "<box a=\"{long}\">", "<script>{long}</script>")
+  expect paragraph_of([markup, "shown"]) == TextField { text: "shown", source: :body }
+}
+
+test "links far past the buffer's end still count against a paragraph" {
+  start = "<para>{"語".repeat(100_000)}"
+  expect paragraph_of([start])
+    == TextField { text: "語".repeat(100), source: :body, is_shortened: true }
+  expect paragraph_of([start, "<link>", "x".repeat(600_001)]) is none
+}
+
+test "a character that's larger than the limit is dropped whole" {
+  parts = ["<para>ab", "\u{301}".repeat(10_000)]
+  expect paragraph_of(parts) == TextField { text: "a", source: :body, is_shortened: true }
+  expect paragraph_of(parts, Limits { paragraph: 0 })?.text == ""
+}
