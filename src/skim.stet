@@ -2,15 +2,15 @@
 //
 // Few tags matter there: those with the element's own name, and those that start a script, a style
 // or a comment. This only finds how far it's safe to jump, and leaves those tags to the tokenizer,
-// along with anything irregular, such as a bracket in quotes or a quote outside a tag.
+// along with any that leaves a quote open.
 import masks
 import ./names { Name }
 
 // A window's last < needs this many more bytes, as in "</me".
 const lookahead = 3
 
-// There must be no tag open at `from`. Returns `from` or the start of a later tag, with no tag that
-// matters in between.
+// There must be no tag open at `from`. Returns `from` or the place of a later < that's outside any
+// value, with no tag that matters in between.
 pub simd fn skip_other_tags(chunk: [u8], from: Size, name: Name) -> Size {
   require from <= chunk.size
   claim from <= result <= chunk.size
@@ -19,11 +19,9 @@ pub simd fn skip_other_tags(chunk: [u8], from: Size, name: Name) -> Size {
   ignored: u8 = if name.size < 2 { 0xFF } else { 0x20 }
   (first, second) = (name.byte(0) | 0x20, name.byte(1) | ignored)
 
-  var at: Size = from, safe: Size = from
-  var tag_carry: u64 = 0, quote_carry: u64 = 0
+  var at: Size = from, safe: Size = from, carry: u64 = 0
   while at + 64 + lookahead <= chunk.size {
     opens = masks.bitmask_x64(k => chunk[at + k] == '<')
-    closes = masks.bitmask_x64(k => chunk[at + k] == '>')
     quotes = masks.bitmask_x64(k => chunk[at + k] == '"')
     could_matter = masks.bitmask_x64(k => {
       (a, b, c) = (chunk[at + k + 1], chunk[at + k + 2], chunk[at + k + 3])
@@ -33,20 +31,18 @@ pub simd fn skip_other_tags(chunk: [u8], from: Size, name: Name) -> Size {
         | (a == '!')
     })
 
-    // These suppose that the brackets take turns, and are right up to the first place they don't.
-    in_tag = running_parity(opens | closes) ^ tag_carry
-    in_quotes = running_parity(quotes) ^ quote_carry
-    irregular = ((opens | quotes) & ~in_tag) | (closes & in_tag) | ((opens | closes) & in_quotes)
-    stops = irregular | (opens & could_matter)
+    // After an even number of quotes, a < can't be in a value, whether or not the last tag ended.
+    // After an odd number it may be, and only the tokenizer can tell.
+    odd_quotes = running_parity(quotes) ^ carry
+    stops = opens & (odd_quotes | could_matter)
 
     // With no stop, this mask has every bit.
     up_to_stop = stops ^ (stops -% 1)
-    starts = opens & in_tag & up_to_stop
+    starts = opens & ~odd_quotes & up_to_stop
     if starts != 0 { safe = at + 63 - starts.leading_zeros() }
     if stops != 0 { break }
 
-    tag_carry = 0 -% (in_tag >> 63)
-    quote_carry = 0 -% (in_quotes >> 63)
+    carry = 0 -% (odd_quotes >> 63)
     at += 64
   }
 
