@@ -2,6 +2,43 @@
 
 A Stet package that pulls a headline, a date and an opening paragraph from a page while it downloads, and says as soon as the rest can be skipped.
 
+## Using it
+Add it with `stet add PATH news/teaser`, where PATH is this folder. Make a scanner for each page, and feed it chunks as they arrive.
+
+```stet
+import news/teaser { Limits, Scanner }
+
+fn main() {
+  chunks = [
+    "<head><headline>Bridge reo",
+    "pens</headline><date>2027-01-08</date><summary>It opened at dawn.</summary>",
+    "<script>This is never downloaded.",
+  ]
+
+  var scanner = Scanner(Limits { headline: 120, paragraph: 12 })
+  for chunk in chunks {
+    if scanner.feed(chunk) is :can_stop { break }
+  }
+
+  found = scanner.finish()
+  if found.headline is some(headline) { Console.print(headline.text) }  // Bridge reopens
+  if found.date is some(date) { Console.print("{date.day}, {date.source.name}") }  // 2027-01-08, metadata
+  if found.paragraph is some(paragraph) { Console.print(paragraph.text) }  // It opened at
+}
+```
+
+| Call | What it does |
+|-|-|
+| `Scanner(limits)` | Allocates the buffers, which are about as large as the limits. Those are in bytes, and are 120 and 300 by default |
+| `feed(chunk)` | Scans any number of bytes, and returns `:needs_more` or `:can_stop`. It accepts any page, however broken |
+| `finish()` | Returns the `Teaser`. Each field is none or has a `source`, and a text has `is_shortened` |
+| `bytes_scanned` | How far it has read |
+
+demo/main.stet prints the teaser of a page on its standard input:
+
+    stet build demo/main.stet -o tmp/demo
+    tmp/demo < demo/bridge.page
+
 ## The markup
 Pages are UTF-8, in an invented markup. It isn't HTML.
 
@@ -53,3 +90,22 @@ Guesses from the same source are ranked by marks out of 100, which are rounded u
 A date's text starts with a form such as `2027-01-08`, `8 January 2027` or `Jan 8, 2027`.
 
 Nothing counts after the end of the first story that has a paragraph. So the signal comes there at the latest, and sooner if each field is declared, or has full marks in the story. A page with neither a story nor all three declarations has to be read to its end.
+
+## What's proved
+- Once the signal has come, no further text or tag would change the chosen fields, and nor does the end of the page.
+- The headline and the paragraph are never over their byte limits.
+- When a field is offered both a declared value and a guess, it keeps the declared one. Telling which is which is only tested.
+- `feed` always ends and never allocates. No index or sum in the package goes out of range, short of a page of 64 PiB.
+
+## What's only tested
+Random pages, many of them broken, are fed in random chunks up to the signal, and compared with a plain model that reads the whole page (tests/model.tests). That and other tests check that:
+- Text from scripts, menus and hidden blocks is never chosen.
+- Fields are chosen as described above, wherever the chunks are cut.
+- A shortened text ends on a whole character as a reader sees it, so an accent, a flag or a joined emoji isn't split. `finish` also checks on every call that its text is valid UTF-8, and would panic if it weren't.
+- The signal isn't late: after a block ends without it, some rest of the page would still change the teaser.
+
+## Speed
+bench/main.stet scans 5,000 made-up pages of 100 KB, from memory, in chunks of 16 KB. On one x86-64 core that takes about 10 ms, and the signal saves two thirds of the bytes. Scripts go by at about 50 GB/s, menus at 15 GB/s, and visible text at 1 GB/s. The slowest page that was tried, all stray `<`, goes at 40 MB/s.
+
+    stet build bench/main.stet -o tmp/bench
+    tmp/bench
