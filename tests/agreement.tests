@@ -1,7 +1,7 @@
 import random
 import teaser { Limits }
 import ./model { whole_page_teaser }
-import ./pages { download, messy_page }
+import ./pages { date_text, download, messy_page }
 
 test "stopping at the signal gives the teaser of the whole page, for any chunks" (seed: u32) {
   var rng = random.new(seed)
@@ -11,4 +11,18 @@ test "stopping at the signal gives the teaser of the whole page, for any chunks"
     (found, _) = download(page, limits, edit rng)
     expect found == whole_page_teaser(page, limits)
   }
+}
+
+// A whole page has many dates, and shows only its best, so these pages have one each.
+test "a date in any form is read as the model reads it" (seed: u32) {
+  var rng = random.new(seed)
+  for _ in 0..30 {
+    page = "<date>{date_text(edit rng)}</date>"
+    expect download(page, Limits {}, edit rng).0 == whole_page_teaser(page, Limits {})
+  }
+}
+
+test "the model reads each form of a date" {
+  text = each("2027-09-30", "30 September 2027", "Sep 30, 2027", "30 SEPTEMBER., 2027, at 12")
+  expect whole_page_teaser("<date>{text}", Limits {}).date.map(it => "{it.day}") == "2027-09-30"
 }

@@ -232,12 +232,47 @@ fn Walk.end_block(edit self) {
   }
 }
 
-// The pages in these tests write a date only as 2027-01-08. The other forms have tests of their
-// own.
-fn date_in(text: Str) -> Date? {
-  start = text.trim().bytes
-  if start.get(10) is some(next) and next.is_digit() { return none }
-  Date.parse(try start.slice(0, 10))
+pub const month_names: List<Text> = [
+  "January", "February", "March", "April", "May", "June", "July", "August", "September", "October",
+  "November", "December",
+]
+
+// This doesn't parse. It writes out each day that the text's numbers could mean, in every way, and
+// looks for the one that the text starts with.
+fn date_in(raw: Str) -> Date? {
+  text = raw.lower_ascii().words().list().join(" ")
+  numbers =
+    text.bytes.split_where(byte => not byte.is_digit()).filter_map(it => it.parse_digits(10))
+  for year in numbers.first_items(2) {
+    for day in numbers.first_items(3) {
+      for month in 1..=12 {
+        date = Date.of(year, month, day) else continue
+        for spelling in spellings(year, month, day) {
+          rest = text.strip_prefix(spelling) else continue
+          if rest.get(0) is not some('0'..='9') { return date }
+        }
+      }
+    }
+  }
+
+  none
+}
+
+fn spellings(year: Int, month: Int, day: Int) -> List<Text> {
+  var all: List<Text> = ["{year.zero_pad(4)}-{month.zero_pad(2)}-{day.zero_pad(2)}"]
+  full_name = month_names[month - 1].lower_ascii()
+  for size in 3..=full_name.size {
+    for name in ["{full_name[..size]}", "{full_name[..size]}."] {
+      for digits in ["{day}", day.zero_pad(2)] {
+        for ending in [" {year.zero_pad(4)}", ", {year.zero_pad(4)}"] {
+          all.push("{digits} {name}{ending}")
+          all.push("{name} {digits}{ending}")
+        }
+      }
+    }
+  }
+
+  all
 }
 
 fn best(candidates: [Candidate]) -> Candidate? {

@@ -1,6 +1,7 @@
 // Makes random pages, and feeds them to a scanner.
 import random { Rng }
 import teaser { Limits, Scanner, Teaser }
+import ./model { month_names }
 
 const visible_pieces: List<Text> = [
   "<head>",
@@ -89,10 +90,34 @@ const hazards: List<Text> = [
 
 pub fn pick(edit rng: Rng, choices: [Text]) -> Text { choices[rng.below(choices.size)] }
 
+// A date in one of its three forms. About half are spoiled, or aren't real days.
+pub fn date_text(edit rng: Rng) -> Text {
+  year = pick(edit rng, ["2027", "2028", "1900", "2000", "0000", "0012", "9999", "27", "20271"])
+  day = [rng.below(33), 28 + rng.below(4)][rng.below(2)].zero_pad([1, 2, 2, 2, 3][rng.below(5)])
+  name = pick(edit rng, month_names).first_bytes(2 + rng.below(9))
+    + pick(edit rng, ["", "", "", ".", ".", "o"])
+  month = pick(edit rng, [name, name.lower_ascii(), name.upper_ascii()])
+  space = pick(edit rng, [" ", " ", " ", " \n ", "&nbsp;", "<br>", " <em> ", ""])
+  comma = pick(edit rng, ["", ","])
+  date = pick(edit rng, [
+    "{year}-{rng.below(14).zero_pad([1, 2, 2, 2][rng.below(4)])}-{day}",
+    "{day}{space}{month}{comma}{space}{year}",
+    "{month}{space}{day}{comma}{space}{year}",
+  ])
+
+  pick(edit rng, ["", "", "", " ", "\n", "On "])
+    + date
+    + pick(edit rng, ["", "", "T09:30:00Z", ", at 12", "語語語語語", "1"])
+}
+
 // Whole tags and bits of text in any order, with nothing to skip.
 pub fn visible_page(edit rng: Rng) -> List<Text> {
   var pieces: List<Text> = [pick(edit rng, ["", "<head>", "<story>"])]
-  for _ in 0..rng.below(80) { pieces.push(pick(edit rng, visible_pieces)) }
+  for _ in 0..rng.below(80) {
+    pieces.push(pick(edit rng, visible_pieces))
+    if rng.below(20) == 0 { pieces.push("<date>{date_text(edit rng)}</date>") }
+  }
+
   pieces
 }
 
