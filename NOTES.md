@@ -22,6 +22,7 @@
 - `hidden` hides whatever its value. The text on either side of a hidden element, a script or a comment joins up, while a menu ends the block.
 - A menu or a hidden element ends only at the closing tag of its own name, which also ends all that's open inside it. If there's none, or its name is over 32 bytes, the rest of the page is skipped.
 - A `<` is text unless a letter, `/` or `!` follows. Inside a tag, and outside quotes, it ends that tag and starts the next.
+- Only `/>` makes an element empty. A value without quotes runs up to a space or the end of the tag, so `<script src=/js/>` opens a script, and `<script src=/js/ />` doesn't.
 - The end of the page ends an open block or date, and drops an unfinished tag.
 - The head ends at `</head>`, or at a tag of a story, an aside, a box, a para or a menu. Loose text in the head is ignored, and so is a date inside another field there.
 - A date ends at `</date>`, the next `<date>` or the end of its block. It has to be a real day. A time or a zone after it is ignored, and a month's name is English, and may be cut to three letters or more.

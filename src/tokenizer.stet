@@ -11,13 +11,16 @@ pub type Token = text([u8]) | open(Tag) | close(Tag) | empty(Tag)
 // What the next byte belongs to.
 type Mode = text | after_angle | tag_name | attributes | quoted_value | raw_text
 
+// What a tag's latest byte was part of. A value is bare if it has no quotes.
+type Latest = other | equals | bare_value | slash
+
 // The tag that's being read.
 type PartialTag {
   name: Name = Name(),
   attribute: Name = Name(),
   is_closing: Bool = false,
   is_hidden: Bool = false,
-  ends_in_slash: Bool = false,
+  latest: Latest = :other,
 }
 
 pub type Tokenizer {
@@ -121,16 +124,21 @@ inline fn Tokenizer.read_attributes(edit self, chunk: [u8], edit at: Size) -> Bo
     if @tag.attribute.size > 0 {
       if @tag.attribute.is_hidden_attribute() { @tag.is_hidden = true }
       @tag.attribute = Name()
-      @tag.ends_in_slash = false
+      @tag.latest = if @tag.latest is :equals | :bare_value { :bare_value } else { :other }
     }
 
     byte = chunk[at]
 
-    // A tag that lacks its > mustn't swallow the next one, which could be a script's.
-    if byte == '<' { return true }
+    // A tag that lacks its > mustn't swallow the next one, which could be a script's. Nor is it
+    // taken for empty, which would reveal what's in it.
+    if byte == '<' {
+      @tag.latest = :other
+      return true
+    }
+
     at += 1
     if byte == '>' { return true }
-    @tag.ends_in_slash = byte == '/'
+    @tag.latest = after_separator(@tag.latest, byte)
     if byte == '"' {
       @mode = :quoted_value
       return false
@@ -138,10 +146,20 @@ inline fn Tokenizer.read_attributes(edit self, chunk: [u8], edit at: Size) -> Bo
   }
 }
 
+// The last slash of <script src=/js/> is the value's, and doesn't make the script empty.
+table after_separator(latest: Latest, separator: u8) -> Latest {
+  _                      | '"' => :other
+  _                      | '=' => :equals
+  :equals or :bare_value | '/' => :bare_value
+  _                      | '/' => :slash
+  :equals                | _   => :equals
+  _                      | _   => :other
+}
+
 fn Tokenizer.end_tag(edit self) -> Token? {
   @mode = :text
   tag = @tag.name.tag()
-  is_empty = @tag.ends_in_slash or tag is :br
+  is_empty = @tag.latest is :slash or tag is :br
 
   // This goes for a script in a menu too, since its code could spell the menu's closing tag.
   if tag is :script | :style and not @tag.is_closing {

@@ -96,6 +96,17 @@ test "a tag that lacks its end doesn't reveal a script or a hidden element" {
   expect tokens("<box <script>x</script><box hidden<para>y</box>a") == "[box]a"
 }
 
+test "a slash doesn't empty an element if it's in a bare value, or no > follows it" {
+  name = each("script", "style", "box")
+  ending =
+    each(" src=/js/>", " src = /js/>", " src=/>", " src=a=/>", " a= src= /js/>", "/", ` src="a"/`)
+  expect tokens("a<{name} hidden{ending}<para>x</{name}>b") == "ab"
+}
+
+test "a slash that stands apart from a bare value still empties an element" {
+  expect tokens(`<menu to=/a/ />a<script src=a defer/>b<menu a=b c="d"/>c`) == "[menu/]ab[menu/]c"
+}
+
 const ordinary: List<Text> = [
   `<link to="/a b">`,
   "</link>",

@@ -62,6 +62,42 @@ test "what's in a menu, a script or a hidden block makes no difference" (seed: u
   expect download(filled, Limits {}, edit rng).0 == teaser_of(empty)
 }
 
+// Each of these is a slip away from `to="/a/"` or `wide`.
+const broken_attributes: List<Text> = [
+  "to=/a/", "to= /a/", "to=a=/", "to=/", "to=", "wide/ ", "/ wide",
+]
+
+// A tag whose attributes may be broken, and which may lack its >.
+fn broken_tag(edit rng: Rng, name: Str, is_hidden: Bool = false) -> Text {
+  var attributes = List.filled_by(rng.below(3), _ => {
+    if rng.below(3) == 0 { `to="/a/"` } else { pick(edit rng, broken_attributes) }
+  })
+
+  if is_hidden { attributes.insert(rng.below(attributes.size + 1), "hidden") }
+  "<{name}{attributes.map(it => " {it}").join("")}{pick(edit rng, [">", ">", ">", "", " ", "/"])}"
+}
+
+// This knows which text is secret because it wrote it, and not by reading any tag.
+test "a broken tag doesn't reveal a menu, a script or a hidden block" (seed: u32) {
+  var rng = random.new(seed)
+  for _ in 0..50 {
+    name = pick(edit rng, ["menu", "script", "style", "box", "advertisement"])
+    var inside = "<em>{bait(edit rng, 2)}"
+    if name is "script" | "style" {
+      inside = inside.replace("</{name}>", "</{name}s>")
+    } else if rng.below(2) == 0 {
+      inside = "{broken_tag(edit rng, "em")}{broken_tag(edit rng, name)}{inside}</{name}>"
+    }
+
+    before = if rng.below(2) == 0 { broken_tag(edit rng, "em") } else { "" }
+    opening = broken_tag(edit rng, name, is_hidden: name is "box" | "advertisement")
+    page = "<para>Shown</para>{before}{opening}{inside}{tempting_fields}</{name}>"
+    found = download(page, Limits {}, edit rng).0
+    if found != teaser_of("<para>Shown") { trace(page) }
+    expect found == teaser_of("<para>Shown")
+  }
+}
+
 test "a shortened text is within its limit, and is whole characters of the full one" (seed: u32) {
   var rng = random.new(seed)
   page = messy_page(edit rng)

@@ -70,7 +70,7 @@ fn first_tag(bytes: [u8]) -> (Tag, Int)? {
     if byte is '<' | '>' {
       words = unquoted.lower_ascii().split_where(it => it <= ' ' or it is '/' | '=' | '"')
       name = words[0].percent_encode(ascii_set_where(it => it != '%'))
-      is_empty = not is_closing and (unquoted.ends_with("/") or name == "br")
+      is_empty = not is_closing and ((byte == '>' and ends_in_free_slash(unquoted)) or name == "br")
       is_hidden = not is_closing and words[1..].any(word => word == "hidden")
       return (Tag { name, is_closing, is_empty, is_hidden }, at + Int(byte == '>'))
     }
@@ -79,6 +79,14 @@ fn first_tag(bytes: [u8]) -> (Tag, Int)? {
   }
 
   none
+}
+
+// Whether a tag ends in a slash that's no part of a value. Each quoted value is one quote here.
+fn ends_in_free_slash(tag: [u8]) -> Bool {
+  if not tag.ends_with("/") { return false }
+  value = tag.cut_last('=').1 else return true
+  start = value.find_where(it => it > ' ') else never
+  value[start..].any(it => it <= ' ' or it == '"')
 }
 
 // Drops hidden elements, empties menus, and joins the text that's then side by side.

@@ -86,6 +86,9 @@ const hazards: List<Text> = [
   "<menu",
   " hidden",
   "=",
+  "<menu to=/a/>",
+  "<box hidden to=a />",
+  "<script/",
 ]
 
 pub fn pick(edit rng: Rng, choices: [Text]) -> Text { choices[rng.below(choices.size)] }
