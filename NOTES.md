@@ -5,6 +5,8 @@
 - **Is the byte limit for the whole teaser, or for each text?** The headline and the paragraph each have their own, so that a long headline can't crowd out the paragraph. Their sum limits the whole.
 - **What is a whole character?** One that a reader sees, so a letter keeps its accent, and a flag or a joined emoji is kept or dropped whole.
 - **May metadata come anywhere?** Only in the page's head. If it could come last, no page without it could ever be cut short. For the same reason, nothing after the page's story counts, not even a date when the story had none.
+- **What should a missing quote cost?** A value may hold `<` and `>`, so one that lacks a quote runs on, and can swallow the start of a script, a menu or a hidden block. Rule 2 is put first: the page ends at a tag that has a `<` or `>` in quotes and also looks broken, because it lacks its `>`, a value in quotes follows no `=`, or a name comes right after a closing quote or a slash that's in no value. The teaser comes from what was before it.
+- **What of a slip that spells other markup?** It's read as it's spelled, so text that its author meant to hide can be chosen. That's a misspelled name, a `<` or `>` that ends a tag before its `hidden`, and stray quotes that pair up, as in `<box a="b hidden c=d">` or `<link to="/a><script>say("> x")`. Forbidding `<` and `>` in values would close the last, but would refuse pages that README.md allows.
 
 ## Rules that must always hold
 1. Stopping at the signal gives the same teaser as reading the whole page.

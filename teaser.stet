@@ -97,6 +97,7 @@ fn Scanner.read(edit self, token: Token) {
       @reader.open(tag)
       @reader.close(tag)
     }
+    :end => @reader.end_page()
   }
 }
 

@@ -126,6 +126,12 @@ test "with a weak or missing field, the signal comes at the end of the story" {
   )
 }
 
+test "the signal comes at a tag that has lost a quote, and what came before it is kept" {
+  start = `<para>Shown<link to="/a><script>say("1 >`
+  expect_signal(start, ` secret")</script>`)
+  expect paragraph("{start}<para>{opening}") == "body: Shown"
+}
+
 test "a page with no story has to be read to its end" {
   var scanner = Scanner()
   expect scanner.feed(

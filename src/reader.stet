@@ -5,8 +5,8 @@ import ./names { Tag }
 import ./picks { DatePick, Picks, TextPick }
 import ./scoring { Measure, Rating, Source }
 
-// A page only moves forward through these.
-type Stage = start | head | body | after_story
+// A page only moves forward through these. It's over after its story, or at its end.
+type Stage = start | head | body | over
 
 // What the text since the last block tag could become.
 type Block = loose | paragraph | headline | title
@@ -53,7 +53,7 @@ pub fn Reader.is_settled(self) -> Bool { @picks.all_reach(best_score_left(@stage
 table best_score_left(stage: Stage) -> Int {
   :start or :head => Rating { source: :metadata }.score()
   :body           => Rating { source: :story }.score()
-  :after_story    => 0
+  :over           => 0
 }
 
 // Takes a piece from the decoder.
@@ -99,7 +99,10 @@ pub fn Reader.close(edit self, tag: Tag) {
 }
 
 // The end of the page ends whatever was open.
-pub fn Reader.end_page(edit self) { @end_block() }
+pub fn Reader.end_page(edit self) {
+  @end_block()
+  @stage = :over
+}
 
 table block_opened_by(tag: Tag) -> Block {
   :title            => :title
@@ -121,7 +124,7 @@ fn Reader.leave_story(edit self) {
 
   if @story_depth == 0 { return }
   @story_depth -= 1
-  if @story_depth == 0 and @story_has_paragraph { @stage = :after_story }
+  if @story_depth == 0 and @story_has_paragraph { @stage = :over }
 }
 
 // The source of a candidate that stands here, or none if nothing here can be one.
@@ -135,7 +138,7 @@ fn Reader.source(self) -> Source? {
     } else {
       :body
     }
-    :after_story => none
+    :over => none
   }
 }
 

@@ -6,13 +6,14 @@ import ./names { Name, Tag }
 import ./raw_text { RawText }
 import ./skim
 
-pub type Token = text([u8]) | open(Tag) | close(Tag) | empty(Tag)
+// After :end, the rest of the page gives no tokens.
+pub type Token = text([u8]) | open(Tag) | close(Tag) | empty(Tag) | end
 
 // What the next byte belongs to.
-type Mode = text | after_angle | tag_name | attributes | quoted_value | raw_text
+type Mode = text | after_angle | tag_name | attributes | quoted_value | raw_text | ended
 
 // What a tag's latest byte was part of. A value is bare if it has no quotes.
-type Latest = other | equals | bare_value | slash
+type Latest = other | equals | bare_value | quoted_value | slash
 
 // The tag that's being read.
 type PartialTag {
@@ -21,6 +22,10 @@ type PartialTag {
   is_closing: Bool = false,
   is_hidden: Bool = false,
   latest: Latest = :other,
+
+  // Together, these suggest that a quote is missing, and that a value has run on past its tag.
+  has_angle_in_value: Bool = false,
+  looks_misquoted: Bool = false,
 }
 
 pub type Tokenizer {
@@ -81,12 +86,13 @@ pub fn Tokenizer.next(edit self, chunk: [u8], edit at: Size) -> Token? {
         return token
       }
       :quoted_value => {
-        at += chunk[at..].find_or_end('"')
+        at += chunk[at..].find_in_or_end(quote_or_angle)
         if at == chunk.size { break }
+        if chunk[at] == '"' { @mode = :attributes } else { @tag.has_angle_in_value = true }
         at += 1
-        @mode = :attributes
       }
       :raw_text => if @raw_text.skip(chunk, edit at) { @mode = :text }
+      :ended => at = chunk.size
     }
   }
 
@@ -99,10 +105,11 @@ pub spec fn Tokenizer.steps_left(self, bytes_left: Int) -> Int {
     :after_angle => 3
     :tag_name => 2
     :attributes => 1
-    :text | :quoted_value | :raw_text => 0
+    :text | :quoted_value | :raw_text | :ended => 0
   }
 }
 
+const quote_or_angle = ascii_set(`"<>`)
 const name_ends = ascii_set_where(byte => byte <= ' ' or byte is '/' | '=' | '"' | '<' | '>')
 
 inline fn read_name(chunk: [u8], edit at: Size, edit name: Name) {
@@ -119,12 +126,17 @@ inline fn Tokenizer.read_attributes(edit self, chunk: [u8], edit at: Size) -> Bo
   claim result or at > old at or at == chunk.size
 
   loop {
+    start = at
     read_name(chunk, edit at, edit @tag.attribute)
+    if at > start {
+      if @tag.latest is :quoted_value | :slash { @tag.looks_misquoted = true }
+      @tag.latest = if @tag.latest is :equals | :bare_value { :bare_value } else { :other }
+    }
+
     if at == chunk.size { return false }
     if @tag.attribute.size > 0 {
       if @tag.attribute.is_hidden_attribute() { @tag.is_hidden = true }
       @tag.attribute = Name()
-      @tag.latest = if @tag.latest is :equals | :bare_value { :bare_value } else { :other }
     }
 
     byte = chunk[at]
@@ -133,11 +145,13 @@ inline fn Tokenizer.read_attributes(edit self, chunk: [u8], edit at: Size) -> Bo
     // taken for empty, which would reveal what's in it.
     if byte == '<' {
       @tag.latest = :other
+      @tag.looks_misquoted = true
       return true
     }
 
     at += 1
     if byte == '>' { return true }
+    if byte == '"' and @tag.latest is not :equals { @tag.looks_misquoted = true }
     @tag.latest = after_separator(@tag.latest, byte)
     if byte == '"' {
       @mode = :quoted_value
@@ -148,7 +162,7 @@ inline fn Tokenizer.read_attributes(edit self, chunk: [u8], edit at: Size) -> Bo
 
 // The last slash of <script src=/js/> is the value's, and doesn't make the script empty.
 table after_separator(latest: Latest, separator: u8) -> Latest {
-  _                      | '"' => :other
+  _                      | '"' => :quoted_value
   _                      | '=' => :equals
   :equals or :bare_value | '/' => :bare_value
   _                      | '/' => :slash
@@ -157,6 +171,13 @@ table after_separator(latest: Latest, separator: u8) -> Latest {
 }
 
 fn Tokenizer.end_tag(edit self) -> Token? {
+  // The value may have swallowed the start of a script, a menu or a hidden block. There's no
+  // telling where that ends, so nothing more is safe to show.
+  if @tag.has_angle_in_value and @tag.looks_misquoted {
+    @mode = :ended
+    return :end
+  }
+
   @mode = :text
   tag = @tag.name.tag()
   is_empty = @tag.latest is :slash or tag is :br

@@ -10,6 +10,7 @@ fn tokens_of(page: Str, chunk_size: Int) -> Text {
         :open(tag) => "[{tag.name}]"
         :close(tag) => "[/{tag.name}]"
         :empty(tag) => "[{tag.name}/]"
+        :end => "[end]"
       })
     }
   }
@@ -107,6 +108,24 @@ test "a slash that stands apart from a bare value still empties an element" {
   expect tokens(`<menu to=/a/ />a<script src=a defer/>b<menu a=b c="d"/>c`) == "[menu/]ab[menu/]c"
 }
 
+test "a value that seems to have run on past its tag ends the page" {
+  markup = each(
+    `<link to="/a>Home</link><script>say("1 > secret")</script>`,
+    `<box class="a hidden>He said "hi <em>secret</em>"</box>`,
+    `<box class="a hidden>5" nails<para>secret</box>`,
+    `<menu to="/a/><em to="/a/>secret</menu>`,
+    `<box class=a"><menu>5" > secret</menu>`,
+    `<box hidden><link to="a><box>5" nails</box>secret</box>`,
+  )
+
+  expect tokens("a{markup}b") == "a[end]"
+}
+
+test "a slip that can't have swallowed anything doesn't end the page" {
+  tag = each(`<box a="The "big" one">`, `<box a="b"c="d">`, `<box a = "1 > 0" b=c>`, `<box a="b"`)
+  expect tokens("{tag}<para>a") == "[box][para]a"
+}
+
 const ordinary: List<Text> = [
   `<link to="/a b">`,
   "</link>",
@@ -137,6 +156,8 @@ const hazards: List<Text> = [
   `<box a="</menu></b>">`,
   `<box a="`,
   "< 2",
+  `<box a="1 > 0">`,
+  `<box a=">"b>`,
 ]
 
 // A chunk of one byte is too short to skim, so there every tag goes through the tokenizer.

@@ -67,34 +67,52 @@ const broken_attributes: List<Text> = [
   "to=/a/", "to= /a/", "to=a=/", "to=/", "to=", "wide/ ", "/ wide",
 ]
 
-// A tag whose attributes may be broken, and which may lack its >.
-fn broken_tag(edit rng: Rng, name: Str, is_hidden: Bool = false) -> Text {
+const stray_quotes: List<Text> = [`to="/a/`, `to="/a/""`, `to=""/a/"`, `size="5" wide"`]
+const stray_closing_quotes: List<Text> = [`to=/a/"`, `"`]
+
+// Adds a tag whose attributes may be broken, and which may lack its > or one quote.
+fn add_broken_tag(edit page: Text, edit rng: Rng, name: Str, is_hidden: Bool = false) {
   var attributes = List.filled_by(rng.below(3), _ => {
     if rng.below(3) == 0 { `to="/a/"` } else { pick(edit rng, broken_attributes) }
   })
 
+  // A stray closing quote would mend an open one, and no reader can tell <a b="c><d e"> from a tag
+  // that was meant.
+  if rng.below(3) == 0 {
+    is_quote_open = page.count(`"`) % 2 == 1
+    choices = if is_quote_open { stray_quotes } else { stray_quotes + stray_closing_quotes }
+    attributes.insert(rng.below(attributes.size + 1), pick(edit rng, choices))
+  }
+
   if is_hidden { attributes.insert(rng.below(attributes.size + 1), "hidden") }
-  "<{name}{attributes.map(it => " {it}").join("")}{pick(edit rng, [">", ">", ">", "", " ", "/"])}"
+  page.add("<{name}")
+  for attribute in attributes { page.add(" {attribute}") }
+  page.add(pick(edit rng, [">", ">", ">", "", " ", "/"]))
 }
 
 // This knows which text is secret because it wrote it, and not by reading any tag.
 test "a broken tag doesn't reveal a menu, a script or a hidden block" (seed: u32) {
   var rng = random.new(seed)
+  expected = teaser_of("<para>Shown</para>")
   for _ in 0..50 {
+    var page = "<para>Shown</para>"
     name = pick(edit rng, ["menu", "script", "style", "box", "advertisement"])
-    var inside = "<em>{bait(edit rng, 2)}"
+    if rng.below(2) == 0 { add_broken_tag(edit page, edit rng, "em") }
+    add_broken_tag(edit page, edit rng, name, is_hidden: name is "box" | "advertisement")
     if name is "script" | "style" {
-      inside = inside.replace("</{name}>", "</{name}s>")
+      page.add("<em>{bait(edit rng, 2)}".replace("</{name}>", "</{name}s>"))
     } else if rng.below(2) == 0 {
-      inside = "{broken_tag(edit rng, "em")}{broken_tag(edit rng, name)}{inside}</{name}>"
+      add_broken_tag(edit page, edit rng, "em")
+      add_broken_tag(edit page, edit rng, name)
+      page.add("<em>{bait(edit rng, 2)}</{name}>")
+    } else {
+      page.add("<em>{bait(edit rng, 2)}")
     }
 
-    before = if rng.below(2) == 0 { broken_tag(edit rng, "em") } else { "" }
-    opening = broken_tag(edit rng, name, is_hidden: name is "box" | "advertisement")
-    page = "<para>Shown</para>{before}{opening}{inside}{tempting_fields}</{name}>"
+    page.add("{tempting_fields}</{name}>")
     found = download(page, Limits {}, edit rng).0
-    if found != teaser_of("<para>Shown") { trace(page) }
-    expect found == teaser_of("<para>Shown")
+    if found != expected { trace(page) }
+    expect found == expected
   }
 }
 

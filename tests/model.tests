@@ -60,14 +60,17 @@ fn after(bytes: [u8], ending: Str) -> [u8] {
   bytes[at + ending.size..]
 }
 
+// This is none if the page ends in the tag, or is given up there.
 fn first_tag(bytes: [u8]) -> (Tag, Int)? {
   is_closing = bytes[1] == '/'
-  var unquoted = List<u8>(), is_in_quotes = false
+  var unquoted = List<u8>(), is_in_quotes = false, has_quoted_angle = false
   for at in 1 + Int(is_closing)..bytes.size {
     byte = bytes[at]
     if byte == '"' { is_in_quotes = not is_in_quotes }
+    if is_in_quotes and byte is '<' | '>' { has_quoted_angle = true }
     if is_in_quotes { continue }
     if byte is '<' | '>' {
+      if has_quoted_angle and (byte == '<' or not is_well_quoted(unquoted)) { return none }
       words = unquoted.lower_ascii().split_where(it => it <= ' ' or it is '/' | '=' | '"')
       name = words[0].percent_encode(ascii_set_where(it => it != '%'))
       is_empty = not is_closing and ((byte == '>' and ends_in_free_slash(unquoted)) or name == "br")
@@ -79,6 +82,19 @@ fn first_tag(bytes: [u8]) -> (Tag, Int)? {
   }
 
   none
+}
+
+// Each quoted value is one quote here, which should follow an =. No name should come right after
+// one, or after a slash that's in no value.
+fn is_well_quoted(tag: [u8]) -> Bool {
+  for at, byte in tag {
+    before = tag[..at]
+    if byte == '"' and not before.filter(it => it > ' ').ends_with("=") { return false }
+    if byte is 0..=' ' | '/' | '=' | '"' { continue }
+    if before.ends_with(`"`) or ends_in_free_slash(before) { return false }
+  }
+
+  true
 }
 
 // Whether a tag ends in a slash that's no part of a value. Each quoted value is one quote here.

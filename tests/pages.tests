@@ -89,6 +89,7 @@ const hazards: List<Text> = [
   "<menu to=/a/>",
   "<box hidden to=a />",
   "<script/",
+  `<box a="1 > 0"`,
 ]
 
 pub fn pick(edit rng: Rng, choices: [Text]) -> Text { choices[rng.below(choices.size)] }
