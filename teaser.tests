@@ -132,6 +132,12 @@ test "the signal comes at a tag that has lost a quote, and what came before it i
   expect paragraph("{start}<para>{opening}") == "body: Shown"
 }
 
+test "the signal comes at a hidden element whose name is too long to be closed" {
+  name = "x".repeat(32)
+  expect paragraph("<{name} hidden>secret</{name}>Shown") == "body: Shown"
+  expect_signal("<{name}x hidden>", "secret</{name}x>")
+}
+
 test "a page with no story has to be read to its end" {
   var scanner = Scanner()
   expect scanner.feed(

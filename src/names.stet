@@ -17,7 +17,7 @@ pub type Tag =
   | style
   | other
 
-const max_name_size = 32
+pub const max_name_size = 32
 
 // Holds a name's first bytes in lower case, with the first of them in the lowest bits.
 pub type Name {

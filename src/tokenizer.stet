@@ -173,10 +173,7 @@ table after_separator(latest: Latest, separator: u8) -> Latest {
 fn Tokenizer.end_tag(edit self) -> Token? {
   // The value may have swallowed the start of a script, a menu or a hidden block. There's no
   // telling where that ends, so nothing more is safe to show.
-  if @tag.has_angle_in_value and @tag.looks_misquoted {
-    @mode = :ended
-    return :end
-  }
+  if @tag.has_angle_in_value and @tag.looks_misquoted { return @end_page() }
 
   @mode = :text
   tag = @tag.name.tag()
@@ -202,10 +199,17 @@ fn Tokenizer.end_tag(edit self) -> Token? {
 
   if @tag.is_closing { return :close(tag) }
   if (@tag.is_hidden or tag is :menu) and not is_empty {
+    // No closing tag could match this name.
+    if @tag.name.size > names.max_name_size { return @end_page() }
     @skipped_name = @tag.name
     @skipped_depth = 1
   }
 
   // A menu takes up room on the page, so it still separates the text on either side.
   if @tag.is_hidden { none } else if is_empty or tag is :menu { :empty(tag) } else { :open(tag) }
+}
+
+fn Tokenizer.end_page(edit self) -> Token {
+  @mode = :ended
+  :end
 }
