@@ -3,7 +3,10 @@
 // Few tags matter there: those with the element's own name, and those that start a script, a style
 // or a comment. This only finds how far it's safe to jump, and leaves those tags to the tokenizer,
 // along with any that may have a < or > in a value.
+part proofs/skim
+
 import masks
+import ./markup { Cover, State, read_from }
 import ./names { Name }
 
 // A window's last < needs this many more bytes, as in "</me".
@@ -13,45 +16,109 @@ const lookahead = 3
 // any value, with no tag that matters in between.
 pub simd fn skip_other_tags(chunk: [u8], from: Size, name: Name) -> Size {
   require from <= chunk.size
+  proved require name.size > 0
   claim from <= result <= chunk.size
 
-  // Setting 0x20 ignores case. After a name of one letter, setting every bit lets any byte match.
-  ignored: u8 = if name.size < 2 { 0xFF } else { 0x20 }
-  (first, second) = (name.byte(0) | 0x20, name.byte(1) | ignored)
+  // The jump makes no difference to what the page shows, or to where the element ends.
+  claim every depth: Size {
+    if depth > 0 {
+      read_from(inside(name, depth), chunk, result) == read_from(inside(name, depth), chunk, from)
+    }
+  }
 
   var at: Size = from, safe: Size = from, carry: u64 = 0
   while at + 64 + lookahead <= chunk.size {
+    invariant from <= safe <= at <= chunk.size and (safe == from or can_land(chunk, from, safe))
+    invariant every i in from..at { is_passable(chunk, from, i, name.spelling) }
+    invariant carry == if has_odd_quotes(chunk, from, at) { u64.max_value() } else { 0 }
+
     angles = masks.bitmask_x64(k => (chunk[at + k] | 2) == '>')  // < and > differ in one bit.
-    quotes = masks.bitmask_x64(k => chunk[at + k] == '"')
-    could_matter = masks.bitmask_x64(k => {
-      (a, b, c) = (chunk[at + k + 1], chunk[at + k + 2], chunk[at + k + 3])
-      (((a | 0x20) == first) & ((b | ignored) == second))
-        | ((a == '/') & ((b | 0x20) == first) & ((c | ignored) == second))
-        | (((a | 0x20) == 's') & (((b | 0x20) == 'c') | ((b | 0x20) == 't')))
-        | (a == '!')
-    })
 
     // After an even number of quotes, a < or > can't be in a value, whether or not the last tag
     // ended. After an odd number it may be, and only the tokenizer can tell.
-    odd_quotes = running_parity(quotes) ^ carry
-    stops = angles & (odd_quotes | could_matter)
+    odd_quotes = after_odd_quotes(chunk, proof_only(from), at, carry)
+    stops = angles & (odd_quotes | masks.bitmask_x64(k => could_matter(chunk, at + k, name)))
+    prove every i in at..at + 64 {
+      has_bit(stops, i - at) or is_passable(chunk, from, i, name.spelling)
+    }
 
-    // With no stop, this mask has every bit.
-    up_to_stop = stops ^ (stops -% 1)
-    starts = angles & ~odd_quotes & up_to_stop
-    if starts != 0 { safe = at + 63 - starts.leading_zeros() }
+    if last_up_to_stop(angles & ~odd_quotes, stops) is some(k) { safe = at + k }
+    prove safe == from or can_land(chunk, from, safe)
+    prove every i in from..safe { is_passable(chunk, from, i, name.spelling) }
     if stops != 0 { break }
 
     carry = 0 -% (odd_quotes >> 63)
     at += 64
   }
 
+  prove every depth: Size {
+    if depth > 0 and safe != from {
+      read_from(inside(name, depth), chunk, safe) == read_from(inside(name, depth), chunk, from)
+    }
+  } by {
+    passes_unchanged(inside(name, depth), chunk, from, from, safe)
+  }
+
   safe
+}
+
+pub spec fn inside(name: Name, depth: Int) -> State {
+  State { cover: Cover { name: name.spelling, depth } }
+}
+
+// This is false only if a < at `at` would start nothing that matters.
+inline fn could_matter(chunk: [u8], at: Size, name: Name) -> Bool {
+  require at + lookahead < chunk.size
+  proved require name.size > 0
+  claim result or starts_nothing(chunk, at, name.spelling)
+
+  // Setting 0x20 ignores case. After a name of one letter, setting every bit lets any byte match.
+  ignored: u8 = if name.size < 2 { 0xFF } else { 0x20 }
+  (first, second) = (name.byte(0) | 0x20, name.byte(1) | ignored)
+  (a, b, c) = (chunk[at + 1], chunk[at + 2], chunk[at + 3])
+  (((a | 0x20) == first) & ((b | ignored) == second))
+    | ((a == '/') & ((b | 0x20) == first) & ((c | ignored) == second))
+    | (((a | 0x20) == 's') & (((b | 0x20) == 'c') | ((b | 0x20) == 't')))
+    | (a == '!')
+}
+
+// Bit k is set if the quotes are odd up to and including the byte at `at + k`.
+inline fn after_odd_quotes(chunk: [u8], from: ProofOnly<Size>, at: Size, carry: u64) -> u64 {
+  require at + 64 <= chunk.size
+  proved require from <= at,
+    carry == if has_odd_quotes(chunk, from, at) { u64.max_value() } else { 0 }
+  claim every k in 0..64 {
+    has_bit(result, k) == has_odd_quotes(chunk, from, at + k + 1)
+  }
+
+  quotes = masks.bitmask_x64(k => chunk[at + k] == '"')
+  parity = running_parity(quotes)
+  prove every k in 0..64 {
+    has_odd_quotes(chunk, from, at + k + 1)
+      == (has_bit(parity, k) != has_odd_quotes(chunk, from, at))
+  }
+
+  parity ^ carry
 }
 
 // Bit k is set if an odd number of bits 0 to k are.
 inline fn running_parity(bits: u64) -> u64 {
+  claim every k in 0..64 {
+    has_bit(result, k) == (has_bit(result, k - 1) != has_bit(bits, k))
+  }
+
   var parity = bits
   for step in 0..6 { parity ^= parity <<% (1 << step) }
   parity
+}
+
+// The highest of the bits that has no stop below it.
+inline fn last_up_to_stop(bits: u64, stops: u64) -> Int? {
+  claim if result is some(k) {
+    has_bit(bits, k) and every below in 0..64 { below >= k or not has_bit(stops, below) }
+  }
+
+  // With no stop, this mask has every bit.
+  reached = bits & (stops ^ (stops -% 1))
+  if reached == 0 { none } else { 63 - reached.leading_zeros() }
 }

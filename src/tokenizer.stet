@@ -38,6 +38,10 @@ pub type Tokenizer {
   skipped_name: Name = Name(),
   skipped_depth: Size = 0,
 }
+  claim if @skipped_depth > 0 { 0 < @skipped_name.size <= names.max_name_size }
+  claim if @mode is :tag_name | :attributes | :quoted_value {
+    @tag.is_closing or @tag.name.size > 0
+  }
 
 pub fn Tokenizer.new() -> Tokenizer { Tokenizer {} }
 
@@ -67,7 +71,8 @@ pub fn Tokenizer.next(edit self, chunk: [u8], edit at: Size) -> Token? {
         byte = chunk[at]
         if byte.is_letter() or byte == '/' {
           @tag = PartialTag { is_closing: byte == '/' }
-          at += Int(@tag.is_closing)
+          if byte != '/' { @tag.name.push(byte) }
+          at += 1
           @mode = :tag_name
         } else if byte == '!' {
           at += 1
@@ -122,6 +127,7 @@ inline fn read_name(chunk: [u8], edit at: Size, edit name: Name) {
 // Reads up to a quoted value or the end of the tag, and returns true if the tag has ended.
 inline fn Tokenizer.read_attributes(edit self, chunk: [u8], edit at: Size) -> Bool {
   require at <= chunk.size
+  proved require @mode is :attributes
   claim old at <= at <= chunk.size
   claim result or at > old at or at == chunk.size
 
@@ -171,6 +177,8 @@ table after_separator(latest: Latest, separator: u8) -> Latest {
 }
 
 fn Tokenizer.end_tag(edit self) -> Token? {
+  proved require @mode is :attributes
+
   // The value may have swallowed the start of a script, a menu or a hidden block. There's no
   // telling where that ends, so nothing more is safe to show.
   if @tag.has_angle_in_value and @tag.looks_misquoted { return @end_page() }

@@ -1,0 +1,178 @@
+// What a page shows, defined a byte at a time. This is only for claims, and is never built.
+import ./names { Tag, tag_named }
+import ./raw_text { Kind }
+
+// One thing that's shown. After :end, nothing else is.
+pub spec type Mark = byte(u8) | open(Tag) | close(Tag) | empty(Tag) | end
+
+pub spec type Part = other | equals | bare_value | quoted_value | slash
+
+pub spec data OpenTag {
+  name: List<u8>,
+  is_closing: Bool,
+  attribute: List<u8> = [],
+  is_hidden: Bool = false,
+  latest: Part = :other,
+  has_angle_in_value: Bool = false,
+  looks_misquoted: Bool = false,
+}
+
+// In a script, a style or a comment, the number says how much of its ending has been seen.
+pub spec type Place =
+  | text
+  | after_angle
+  | name(OpenTag)
+  | attributes(OpenTag)
+  | value(OpenTag)
+  | code(Kind, Int)
+  | ended
+
+// The outermost menu or hidden element, and how many of its name are open. That's 0 outside one.
+pub spec data Cover { name: List<u8> = [], depth: Int = 0 }
+
+pub spec data State { place: Place = :text, cover: Cover = Cover {} }
+
+// What some bytes show, and where they leave off.
+pub spec data Reading { shown: List<Mark>, state: State }
+
+// Reads the bytes from `at` on.
+pub spec fn read_from(state: State, bytes: [u8], at: Int) -> Reading {
+  require 0 <= at <= bytes.size
+  decreases bytes.size - at
+
+  if at == bytes.size { return Reading { shown: [], state } }
+  first = step(state, bytes[at])
+  preceded(first.shown, read_from(first.state, bytes, at + 1))
+}
+
+pub spec fn preceded(marks: [Mark], rest: Reading) -> Reading {
+  Reading { shown: marks + rest.shown, state: rest.state }
+}
+
+pub spec fn step(state: State, byte: u8) -> Reading {
+  cover = state.cover
+  match state.place {
+    :text => step_in_text(cover, byte)
+    :after_angle => step_after_angle(cover, byte)
+    :name(tag) => if is_in_name(byte) {
+      silently(:name(OpenTag { ..tag, name: tag.name + [byte.lower_ascii()] }), cover)
+    } else {
+      step_in_attributes(tag, cover, byte)
+    }
+    :attributes(tag) => step_in_attributes(tag, cover, byte)
+    :value(tag) => if byte == '"' {
+      silently(:attributes(tag), cover)
+    } else {
+      silently(
+        :value(OpenTag { ..tag, has_angle_in_value: tag.has_angle_in_value or is_angle(byte) }),
+        cover,
+      )
+    }
+    :code(kind, matched) => {
+      now = raw_text.matched_after(kind, matched, byte)
+      silently(if now == kind.ending.size { :text } else { :code(kind, now) }, cover)
+    }
+    :ended => silently(:ended, cover)
+  }
+}
+
+pub spec fn is_angle(byte: u8) -> Bool { byte is '<' | '>' }
+pub spec fn is_in_name(byte: u8) -> Bool { byte > ' ' and byte is not '/' | '=' | '"' | '<' | '>' }
+
+spec fn silently(place: Place, cover: Cover) -> Reading { showing([], place, cover) }
+
+spec fn showing(shown: [Mark], place: Place, cover: Cover) -> Reading {
+  Reading { shown, state: State { place, cover } }
+}
+
+spec fn step_in_text(cover: Cover, byte: u8) -> Reading {
+  if byte == '<' { return silently(:after_angle, cover) }
+  if cover.depth > 0 { silently(:text, cover) } else { showing([:byte(byte)], :text, cover) }
+}
+
+spec fn step_after_angle(cover: Cover, byte: u8) -> Reading {
+  if byte.is_letter() {
+    return silently(:name(OpenTag { name: [byte.lower_ascii()], is_closing: false }), cover)
+  }
+
+  if byte == '/' {
+    return silently(:name(OpenTag { name: [], is_closing: true }), cover)
+  }
+
+  if byte == '!' { return silently(:code(:comment, 0), cover) }
+  if cover.depth > 0 { return step_in_text(cover, byte) }
+  preceded([:byte('<')], step_in_text(cover, byte))
+}
+
+spec fn step_in_attributes(tag: OpenTag, cover: Cover, byte: u8) -> Reading {
+  next = tag_after(tag, byte)
+  if byte == '"' { return silently(:value(next), cover) }
+  if not is_angle(byte) { return silently(:attributes(next), cover) }
+  ended = end_tag(next, cover)
+  if byte == '>' { return ended }
+
+  // A < also belongs to what follows the tag.
+  place: Place = match ended.state.place {
+    :text => :after_angle
+    :code(kind, _) => :code(kind, 1)
+    else => :ended
+  }
+
+  showing(ended.shown, place, ended.state.cover)
+}
+
+// The tag after one more byte that's outside quotes.
+pub spec fn tag_after(tag: OpenTag, byte: u8) -> OpenTag {
+  is_in_value = tag.latest is :equals | :bare_value
+  if is_in_name(byte) {
+    return OpenTag {
+      ..tag,
+      attribute: tag.attribute + [byte.lower_ascii()],
+      latest: if is_in_value { :bare_value } else { :other },
+      looks_misquoted: tag.looks_misquoted or tag.latest is :quoted_value | :slash,
+    }
+  }
+
+  OpenTag {
+    ..tag,
+    attribute: [],
+    is_hidden: tag.is_hidden or tag.attribute == "hidden",
+    latest: match byte {
+      '>' => tag.latest
+      '<' => :other
+      '"' => :quoted_value
+      '=' => :equals
+      '/' => if is_in_value { :bare_value } else { :slash }
+      else => if tag.latest is :equals { :equals } else { :other }
+    },
+    looks_misquoted: tag.looks_misquoted
+      or byte == '<'
+      or (byte == '"' and tag.latest is not :equals),
+  }
+}
+
+pub spec fn end_tag(tag: OpenTag, cover: Cover) -> Reading {
+  if tag.has_angle_in_value and tag.looks_misquoted { return showing([:end], :ended, cover) }
+  known = tag_named(tag.name)
+  has_inside = not tag.is_closing and tag.latest is not :slash and known is not :br
+  if known is :script | :style and not tag.is_closing {
+    kind: Kind = if known is :script { :script } else { :style }
+    return silently(if has_inside { :code(kind, 0) } else { :text }, cover)
+  }
+
+  if cover.depth > 0 {
+    change = if tag.name == cover.name { Int(has_inside) - Int(tag.is_closing) } else { 0 }
+    return silently(:text, Cover { ..cover, depth: cover.depth + change })
+  }
+
+  if tag.is_closing { return showing([:close(known)], :text, cover) }
+  is_covering = has_inside and (tag.is_hidden or known is :menu)
+  if is_covering and tag.name.size > 32 { return showing([:end], :ended, cover) }
+  inside = if is_covering { Cover { name: tag.name, depth: 1 } } else { cover }
+  if tag.is_hidden { return silently(:text, inside) }
+  showing(
+    [if has_inside and not is_covering { :open(known) } else { :empty(known) }],
+    :text,
+    inside,
+  )
+}

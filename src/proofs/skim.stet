@@ -1,0 +1,99 @@
+// Why the markup shows nothing, and keeps its depth, over a stretch that the masks let through.
+part of skim
+
+// Whether an odd number of quotes stands from `from` up to `at`.
+spec fn has_odd_quotes(chunk: [u8], from: Int, at: Int) -> Bool {
+  require 0 <= from, at <= chunk.size
+  decreases at - from
+
+  at > from and has_odd_quotes(chunk, from, at - 1) != (chunk[at - 1] == '"')
+}
+
+// The name that starts at `at`, in lower case.
+spec fn name_at(chunk: [u8], at: Int) -> List<u8> {
+  require 0 <= at
+  decreases chunk.size - at
+  claim result.size <= max(chunk.size - at, 0)
+  claim if result.size > 0 { result[0] | 0x20 == chunk[at] | 0x20 }
+  claim if result.size > 1 { result[1] | 0x20 == chunk[at + 1] | 0x20 }
+
+  if at >= chunk.size or not markup.is_in_name(chunk[at]) { return [] }
+  [chunk[at].lower_ascii()] + name_at(chunk, at + 1)
+}
+
+spec fn is_other_name(name: [u8], is_closing: Bool, own: [u8]) -> Bool {
+  name != own and (is_closing or (name != "script" and name != "style"))
+}
+
+// A < at `at` would start no comment, and no tag that matters.
+spec fn starts_nothing(chunk: [u8], at: Int, own: [u8]) -> Bool {
+  require 0 <= at
+
+  at + 1 < chunk.size
+    and chunk[at + 1] != '!'
+    and is_other_name(name_at(chunk, at + 1), false, own)
+    and (chunk[at + 1] != '/' or is_other_name(name_at(chunk, at + 2), true, own))
+}
+
+spec fn is_passable(chunk: [u8], from: Int, at: Int, own: [u8]) -> Bool {
+  require 0 <= from <= at < chunk.size
+
+  not markup.is_angle(chunk[at])
+    or (not has_odd_quotes(chunk, from, at) and starts_nothing(chunk, at, own))
+}
+
+spec fn can_land(chunk: [u8], from: Int, at: Int) -> Bool {
+  0 <= from <= at < chunk.size
+    and markup.is_angle(chunk[at])
+    and not has_odd_quotes(chunk, from, at)
+}
+
+// Where the markup can be while it reads such a stretch.
+spec fn is_idle(state: State, chunk: [u8], from: Int, at: Int) -> Bool {
+  require 0 <= from <= at <= chunk.size
+
+  own = state.cover.name
+  is_odd = has_odd_quotes(chunk, from, at)
+  match state.place {
+    :text => true
+    :after_angle => not is_odd and at > 0 and starts_nothing(chunk, at - 1, own)
+    :name(tag) => not is_odd
+      and not tag.has_angle_in_value
+      and is_other_name(tag.name + name_at(chunk, at), tag.is_closing, own)
+    :attributes(tag) =>
+      not is_odd and not tag.has_angle_in_value and is_other_name(tag.name, tag.is_closing, own)
+    :value(tag) =>
+      is_odd and not tag.has_angle_in_value and is_other_name(tag.name, tag.is_closing, own)
+    else => false
+  }
+}
+
+proof fn stays_idle(state: State, chunk: [u8], from: Int, at: Int) {
+  require 0 <= from <= at < chunk.size, state.cover.depth > 0
+  require is_idle(state, chunk, from, at), is_passable(chunk, from, at, state.cover.name)
+
+  spec next = markup.step(state, chunk[at])
+
+  claim next.shown == [] and next.state.cover == state.cover
+  claim is_idle(next.state, chunk, from, at + 1)
+}
+
+proof fn lands_as_text(state: State, chunk: [u8], from: Int, at: Int) {
+  require can_land(chunk, from, at), state.cover.depth > 0, is_idle(state, chunk, from, at)
+  claim markup.step(state, chunk[at]) == markup.step(State { cover: state.cover }, chunk[at])
+}
+
+proof fn passes_unchanged(state: State, chunk: [u8], from: Int, at: Int, to: Int) {
+  require can_land(chunk, from, to), from <= at <= to, state.cover.depth > 0
+  require is_idle(state, chunk, from, at)
+  require every i in from..to { is_passable(chunk, from, i, state.cover.name) }
+  decreases to - at
+  claim read_from(state, chunk, at) == read_from(State { cover: state.cover }, chunk, to)
+
+  if at == to {
+    lands_as_text(state, chunk, from, at)
+  } else {
+    stays_idle(state, chunk, from, at)
+    passes_unchanged(markup.step(state, chunk[at]).state, chunk, from, at + 1, to)
+  }
+}
