@@ -5,14 +5,15 @@ import ./raw_text { Kind }
 // One thing that's shown. After :end, nothing else is.
 pub spec type Mark = byte(u8) | open(Tag) | close(Tag) | empty(Tag) | end
 
-pub spec type Part = other | equals | bare_value | quoted_value | slash
+// What a tag's latest byte was part of. A value is bare if it has no quotes.
+pub type Latest = other | equals | bare_value | quoted_value | slash
 
 pub spec data OpenTag {
   name: List<u8>,
   is_closing: Bool,
   attribute: List<u8> = [],
   is_hidden: Bool = false,
-  latest: Part = :other,
+  latest: Latest = :other,
   has_angle_in_value: Bool = false,
   looks_misquoted: Bool = false,
 }

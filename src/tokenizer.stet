@@ -2,6 +2,9 @@
 //
 // Comments, scripts, styles, hidden elements and the insides of menus give no tokens at all, so no
 // later stage can choose their text.
+part proofs/tokenizer
+
+import ./markup { Cover, Latest, Mark, OpenTag, Place, Reading, State, preceded, read_from }
 import ./names { Name, Tag }
 import ./raw_text { RawText }
 import ./skim
@@ -11,9 +14,6 @@ pub type Token = text([u8]) | open(Tag) | close(Tag) | empty(Tag) | end
 
 // What the next byte belongs to.
 type Mode = text | after_angle | tag_name | attributes | quoted_value | raw_text | ended
-
-// What a tag's latest byte was part of. A value is bare if it has no quotes.
-type Latest = other | equals | bare_value | quoted_value | slash
 
 // The tag that's being read.
 type PartialTag {
@@ -43,7 +43,11 @@ pub type Tokenizer {
     @tag.is_closing or @tag.name.size > 0
   }
 
-pub fn Tokenizer.new() -> Tokenizer { Tokenizer {} }
+pub fn Tokenizer.new() -> Tokenizer {
+  claim result.state() == State {}
+
+  Tokenizer {}
+}
 
 // Reads on from `at` and moves it, until a token is complete or the chunk runs out.
 pub fn Tokenizer.next(edit self, chunk: [u8], edit at: Size) -> Token? {
@@ -53,15 +57,24 @@ pub fn Tokenizer.next(edit self, chunk: [u8], edit at: Size) -> Token? {
     @steps_left(chunk.size - at) < (old self).steps_left(chunk.size - old at)
   }
 
+  // The token is just what the markup shows next, and there's none only when the chunk is used up.
+  spec reading = (old self).reading_of(chunk, old at)
+
+  claim reading == preceded(marks_of(result), @reading_of(chunk, at))
+  claim result is not none or at == chunk.size
+
   while at < chunk.size {
+    invariant @reading_of(chunk, at) == reading
     invariant @steps_left(chunk.size - at) <= (old self).steps_left(chunk.size - old at)
     decreases @steps_left(chunk.size - at)
 
     match @mode {
       :text => {
         if @skipped_depth > 0 { at = skim.skip_other_tags(chunk, at, @skipped_name) }
+        prove @reading_of(chunk, at) == reading
         start = at
         at += chunk[at..].find_or_end('<')
+        proof reads_text(@cover(), chunk, start, at)
         if at > start and @skipped_depth == 0 { return :text(chunk[start..at]) }
         if at == chunk.size { break }
         at += 1
@@ -84,24 +97,81 @@ pub fn Tokenizer.next(edit self, chunk: [u8], edit at: Size) -> Token? {
         }
       }
       :tag_name => {
+        spec (start, before) = (at, @tag.as_markup())
         read_name(chunk, edit at, edit @tag.name)
+        proof reads_name(before, @cover(), chunk, start, at)
         if at < chunk.size { @mode = :attributes }
       }
       :attributes => if @read_attributes(chunk, edit at) and @end_tag() is some(token) {
         return token
       }
       :quoted_value => {
+        spec start = at
         at += chunk[at..].find_in_or_end(quote_or_angle)
+        proof reads_value(@state(), chunk, start, at)
         if at == chunk.size { break }
         if chunk[at] == '"' { @mode = :attributes } else { @tag.has_angle_in_value = true }
         at += 1
       }
-      :raw_text => if @raw_text.skip(chunk, edit at) { @mode = :text }
-      :ended => at = chunk.size
+      :raw_text => {
+        proof reads_code(@raw_text.kind, @raw_text.matched, @cover(), chunk, at)
+        if @raw_text.skip(chunk, edit at) { @mode = :text }
+      }
+      :ended => {
+        proof reads_nothing(@state(), chunk, at)
+        at = chunk.size
+      }
     }
   }
 
   none
+}
+
+pub spec fn marks_of(token: Token?) -> List<Mark> {
+  match token {
+    none => []
+    some(:text(bytes)) => bytes.map(byte => Mark.byte(byte))
+    some(:open(tag)) => [:open(tag)]
+    some(:close(tag)) => [:close(tag)]
+    some(:empty(tag)) => [:empty(tag)]
+    some(:end) => [:end]
+  }
+}
+
+pub spec fn Tokenizer.reading_of(self, chunk: [u8], at: Int) -> Reading {
+  require 0 <= at <= chunk.size
+
+  read_from(@state(), chunk, at)
+}
+
+pub spec fn Tokenizer.state(self) -> State {
+  place: Place = match @mode {
+    :text => :text
+    :after_angle => :after_angle
+    :tag_name => :name(@tag.as_markup())
+    :attributes => :attributes(@tag.as_markup())
+    :quoted_value => :value(@tag.as_markup())
+    :raw_text => :code(@raw_text.kind, @raw_text.matched)
+    :ended => :ended
+  }
+
+  State { place, cover: @cover() }
+}
+
+spec fn Tokenizer.cover(self) -> Cover {
+  Cover { name: @skipped_name.spelling, depth: @skipped_depth }
+}
+
+spec fn PartialTag.as_markup(self) -> OpenTag {
+  OpenTag {
+    name: @name.spelling,
+    is_closing: @is_closing,
+    attribute: @attribute.spelling,
+    is_hidden: @is_hidden,
+    latest: @latest,
+    has_angle_in_value: @has_angle_in_value,
+    looks_misquoted: @looks_misquoted,
+  }
 }
 
 // Each step takes a byte, or else moves to a mode that's closer to taking one.
@@ -118,7 +188,16 @@ const quote_or_angle = ascii_set(`"<>`)
 const name_ends = ascii_set_where(byte => byte <= ' ' or byte is '/' | '=' | '"' | '<' | '>')
 
 inline fn read_name(chunk: [u8], edit at: Size, edit name: Name) {
+  require at <= chunk.size
+  claim old at <= at <= chunk.size
+  claim every i in old at..at { markup.is_in_name(chunk[i]) }
+  claim at == chunk.size or not markup.is_in_name(chunk[at])
+  claim name.spelling == (old name).spelling + lowered(chunk[old at..at])
+
   while at < chunk.size and not name_ends.has(chunk[at]) {
+    invariant old at <= at <= chunk.size
+    invariant name.spelling == (old name).spelling + lowered(chunk[old at..at])
+
     name.push(chunk[at])
     at += 1
   }
@@ -131,14 +210,27 @@ inline fn Tokenizer.read_attributes(edit self, chunk: [u8], edit at: Size) -> Bo
   claim old at <= at <= chunk.size
   claim result or at > old at or at == chunk.size
 
+  spec reading = (old self).reading_of(chunk, old at)
+
+  claim if result {
+    @mode is :attributes and reading == after_tag(@tag.as_markup(), @cover(), chunk, at)
+  } else {
+    reading == @reading_of(chunk, at)
+  }
+
   loop {
+    invariant at <= chunk.size and @mode is :attributes and @reading_of(chunk, at) == reading
+
     start = at
+    spec before = @tag.as_markup()
     read_name(chunk, edit at, edit @tag.attribute)
     if at > start {
+      proof reads_attribute(before, @cover(), chunk, start, at)
       if @tag.latest is :quoted_value | :slash { @tag.looks_misquoted = true }
       @tag.latest = if @tag.latest is :equals | :bare_value { :bare_value } else { :other }
     }
 
+    prove @reading_of(chunk, at) == reading
     if at == chunk.size { return false }
     if @tag.attribute.size > 0 {
       if @tag.attribute.is_hidden_attribute() { @tag.is_hidden = true }
@@ -178,6 +270,8 @@ table after_separator(latest: Latest, separator: u8) -> Latest {
 
 fn Tokenizer.end_tag(edit self) -> Token? {
   proved require @mode is :attributes
+  claim Reading { shown: marks_of(result), state: @state() }
+    == markup.end_tag((old @tag).as_markup(), (old self).cover())
 
   // The value may have swallowed the start of a script, a menu or a hidden block. There's no
   // telling where that ends, so nothing more is safe to show.
