@@ -7,6 +7,7 @@ must only panic explicitly
 
 import time { Date }
 import ./src/decoder { Decoder }
+import ./src/markup { Mark, Reading, preceded }
 import ./src/picks { Picks, TextPick }
 import ./src/reader { Reader }
 import ./src/scoring
@@ -35,12 +36,22 @@ pub type Scanner {
   decoder: Decoder,
   reader: Reader,
   pub readonly bytes_scanned: Size = 0,  // This stops growing at the tag that settles the teaser.
+  seen: ProofOnly<List<Mark>> = proof_only([]),  // all that the decoder and the reader were given
 }
   claim @reader.picks.headline.excerpt.limit() == @limits.headline
   claim @reader.picks.paragraph.excerpt.limit() == @limits.paragraph
 
+// The fields come from what this page shows, and nothing else. Until they're settled, that's all of
+// what it shows.
+spec fn Scanner.has_read(self, page: [u8]) -> Bool {
+  reading = markup.read(page)
+  if @reader.is_settled() { return @seen.is_prefix_of(reading.shown) }
+  @seen == reading.shown and @tokenizer.state() == reading.state and @bytes_scanned == page.size
+}
+
 pub fn Scanner.new(limits: Limits = Limits {}) -> Scanner {
   claim result.limits == limits
+  claim result.has_read([]) and not result.reader.is_settled()
 
   Scanner {
     limits,
@@ -57,9 +68,26 @@ pub fn Scanner.feed(edit self, chunk: [u8]) -> Progress {
   claim @limits == old @limits
   claim never allocates
   claim terminates
+  claim if (old self).reader.is_settled() { identical(self, old self) }
+  claim if result is :needs_more { @bytes_scanned == old @bytes_scanned + chunk.size }
+  claim every page: List<u8> {
+    if (old self).has_read(page) { @has_read(page + chunk) }
+  } by {
+    markup.reads_in_parts(markup.State {}, page, chunk, 0)
+  }
 
+  // Nothing reaches the fields without being counted in `seen`.
+  claim never uses Reader.add_text except [Scanner.read]
+  claim if @seen == old @seen {
+    identical(@reader, old @reader) and identical(@decoder, old @decoder)
+  }
+
+  spec reading = preceded(@seen, @tokenizer.reading_of(chunk, 0))
   var at: Size = 0
   while not @reader.is_settled() and @tokenizer.next(chunk, edit at) is some(token) {
+    invariant at <= chunk.size and preceded(@seen, @tokenizer.reading_of(chunk, at)) == reading
+    invariant @seen.size > (old @seen).size or (at == 0 and identical(self, old self))
+    invariant if (old self).reader.is_settled() { at == 0 and identical(self, old self) }
     decreases @tokenizer.steps_left(chunk.size - at)
 
     @read(token)
@@ -87,6 +115,9 @@ fn Scanner.read(edit self, token: Token) {
     @reader.is_settled() and identical(@reader.picks, old @reader.picks)
   }
 
+  claim @seen == old @seen + tokenizer.marks_of(token)
+
+  @seen = proof_only(@seen + tokenizer.marks_of(token))
   if token is not :text(_) { @end_text() }
 
   match token {

@@ -36,6 +36,8 @@ pub spec data State { place: Place = :text, cover: Cover = Cover {} }
 // What some bytes show, and where they leave off.
 pub spec data Reading { shown: List<Mark>, state: State }
 
+pub spec fn read(page: [u8]) -> Reading { read_from(State {}, page, 0) }
+
 // Reads the bytes from `at` on.
 pub spec fn read_from(state: State, bytes: [u8], at: Int) -> Reading {
   require 0 <= at <= bytes.size
@@ -176,4 +178,30 @@ pub spec fn end_tag(tag: OpenTag, cover: Cover) -> Reading {
     :text,
     inside,
   )
+}
+
+// It makes no difference where a page is cut in two.
+pub proof fn reads_in_parts(state: State, start: [u8], rest: [u8], at: Int) {
+  require 0 <= at <= start.size
+  decreases start.size - at
+
+  spec first = read_from(state, start, at)
+
+  claim read_from(state, start + rest, at) == preceded(first.shown, read_from(first.state, rest, 0))
+
+  if at < start.size {
+    reads_in_parts(step(state, start[at]).state, start, rest, at + 1)
+  } else {
+    never_looks_back(state, start, rest, 0)
+  }
+}
+
+proof fn never_looks_back(state: State, start: [u8], rest: [u8], at: Int) {
+  require 0 <= at <= rest.size
+  decreases rest.size - at
+  claim read_from(state, start + rest, start.size + at) == read_from(state, rest, at)
+
+  if at < rest.size {
+    never_looks_back(step(state, rest[at]).state, start, rest, at + 1)
+  }
 }

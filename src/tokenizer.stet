@@ -61,7 +61,7 @@ pub fn Tokenizer.next(edit self, chunk: [u8], edit at: Size) -> Token? {
   spec reading = (old self).reading_of(chunk, old at)
 
   claim reading == preceded(marks_of(result), @reading_of(chunk, at))
-  claim result is not none or at == chunk.size
+  claim if marks_of(result) == [] { result is none and at == chunk.size }
 
   while at < chunk.size {
     invariant @reading_of(chunk, at) == reading
