@@ -180,6 +180,26 @@ pub spec fn end_tag(tag: OpenTag, cover: Cover) -> Reading {
   )
 }
 
+// Whether an odd number of quotes stands from `from` up to `at`.
+pub spec fn has_odd_quotes(chunk: [u8], from: Int, at: Int) -> Bool {
+  require 0 <= from, at <= chunk.size
+  decreases at - from
+
+  at > from and has_odd_quotes(chunk, from, at - 1) != (chunk[at - 1] == '"')
+}
+
+// The name that starts at `at`, in lower case.
+pub spec fn name_at(chunk: [u8], at: Int) -> List<u8> {
+  require 0 <= at
+  decreases chunk.size - at
+  claim result.size <= max(chunk.size - at, 0)
+  claim if result.size > 0 { result[0] | 0x20 == chunk[at] | 0x20 }
+  claim if result.size > 1 { result[1] | 0x20 == chunk[at + 1] | 0x20 }
+
+  if at >= chunk.size or not is_in_name(chunk[at]) { return [] }
+  [chunk[at].lower_ascii()] + name_at(chunk, at + 1)
+}
+
 // It makes no difference where a page is cut in two.
 pub proof fn reads_in_parts(state: State, start: [u8], rest: [u8], at: Int) {
   require 0 <= at <= start.size
@@ -204,4 +224,12 @@ proof fn never_looks_back(state: State, start: [u8], rest: [u8], at: Int) {
   if at < rest.size {
     never_looks_back(step(state, rest[at]).state, start, rest, at + 1)
   }
+}
+
+pub proof fn nothing_follows_the_end(state: State, chunk: [u8], at: Int) {
+  require state.place is :ended, 0 <= at <= chunk.size
+  decreases chunk.size - at
+  claim read_from(state, chunk, at) == Reading { shown: [], state }
+
+  if at < chunk.size { nothing_follows_the_end(state, chunk, at + 1) }
 }

@@ -6,7 +6,7 @@
 part proofs/skim
 
 import masks
-import ./markup { Cover, State, read_from }
+import ./markup { Cover, State, has_odd_quotes, name_at, read_from }
 import ./names { Name }
 
 // A window's last < needs this many more bytes, as in "</me".

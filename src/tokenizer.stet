@@ -118,7 +118,7 @@ pub fn Tokenizer.next(edit self, chunk: [u8], edit at: Size) -> Token? {
         if @raw_text.skip(chunk, edit at) { @mode = :text }
       }
       :ended => {
-        proof reads_nothing(@state(), chunk, at)
+        proof markup.nothing_follows_the_end(@state(), chunk, at)
         at = chunk.size
       }
     }

@@ -1,26 +1,6 @@
 // Why the markup shows nothing, and keeps its depth, over a stretch that the masks let through.
 part of skim
 
-// Whether an odd number of quotes stands from `from` up to `at`.
-spec fn has_odd_quotes(chunk: [u8], from: Int, at: Int) -> Bool {
-  require 0 <= from, at <= chunk.size
-  decreases at - from
-
-  at > from and has_odd_quotes(chunk, from, at - 1) != (chunk[at - 1] == '"')
-}
-
-// The name that starts at `at`, in lower case.
-spec fn name_at(chunk: [u8], at: Int) -> List<u8> {
-  require 0 <= at
-  decreases chunk.size - at
-  claim result.size <= max(chunk.size - at, 0)
-  claim if result.size > 0 { result[0] | 0x20 == chunk[at] | 0x20 }
-  claim if result.size > 1 { result[1] | 0x20 == chunk[at + 1] | 0x20 }
-
-  if at >= chunk.size or not markup.is_in_name(chunk[at]) { return [] }
-  [chunk[at].lower_ascii()] + name_at(chunk, at + 1)
-}
-
 spec fn is_other_name(name: [u8], is_closing: Bool, own: [u8]) -> Bool {
   name != own and (is_closing or (name != "script" and name != "style"))
 }

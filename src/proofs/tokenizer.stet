@@ -79,11 +79,3 @@ proof fn reads_code(kind: raw_text.Kind, matched: Int, cover: Cover, chunk: [u8]
     if now < kind.ending.size { reads_code(kind, now, cover, chunk, at + 1) }
   }
 }
-
-proof fn reads_nothing(state: State, chunk: [u8], at: Int) {
-  require state.place is :ended, 0 <= at <= chunk.size
-  decreases chunk.size - at
-  claim read_from(state, chunk, at) == Reading { shown: [], state }
-
-  if at < chunk.size { reads_nothing(state, chunk, at + 1) }
-}

@@ -1,0 +1,111 @@
+// Follows the markup through an element's opening tag, and then through its inside.
+part of leaks
+
+// The first tag, and the place of the < or > that ends it, or the size of the bytes if none does.
+spec fn first_tag(cover: Cover, bytes: [u8]) -> (OpenTag, Int) {
+  require bytes.first() is some(byte) and byte.is_letter()
+  claim is_first_tag(State { place: :after_angle, cover }, bytes, 0, result.0, result.1)
+
+  rest_of_tag(step(State { place: :after_angle, cover }, bytes[0]).state, bytes, 1)
+}
+
+spec fn rest_of_tag(state: State, bytes: [u8], at: Int) -> (OpenTag, Int) {
+  require 0 < at <= bytes.size, is_reading_first_tag(state, bytes, at)
+  decreases bytes.size - at
+  claim is_first_tag(state, bytes, at, result.0, result.1)
+
+  if at == bytes.size or (state.place is not :value(_) and is_angle(bytes[at])) {
+    return (tag_in(state), at)
+  }
+
+  proof keeps_reading_tag(state, bytes, at)
+  rest_of_tag(step(state, bytes[at]).state, bytes, at + 1)
+}
+
+spec fn is_first_tag(state: State, bytes: [u8], at: Int, tag: OpenTag, end: Int) -> Bool {
+  if not (0 <= at <= end <= bytes.size) { return false }
+  shown = read_from(state, bytes, at).shown
+  if end == bytes.size { return shown == [] }
+  last = markup.tag_after(tag, bytes[end])
+  shown == read_from(State { place: :attributes(tag), cover: state.cover }, bytes, end).shown
+    and is_angle(bytes[end])
+    and tag.name == name_at(bytes, 0)
+    and not tag.is_closing
+    and (last.latest is not :slash or closes_itself(bytes))
+    and (last.is_hidden or not says_hidden(bytes))
+}
+
+spec fn tag_in(state: State) -> OpenTag {
+  match state.place {
+    :name(tag) | :attributes(tag) | :value(tag) => tag
+    else => OpenTag { name: [], is_closing: true }
+  }
+}
+
+spec fn is_reading_first_tag(state: State, bytes: [u8], at: Int) -> Bool {
+  require 0 < at <= bytes.size
+
+  tag = tag_in(state)
+  is_naming = state.place is :name(_)
+  not tag.is_closing
+    and name_at(bytes, 0) == (if is_naming { tag.name + name_at(bytes, at) } else { tag.name })
+    and (not is_naming or is_in_name(bytes[at - 1]))
+    and (state.place is :value(_)) == has_odd_quotes(bytes, 0, at)
+    and (every i in 0..at { not is_angle(bytes[i]) or has_odd_quotes(bytes, 0, i) })
+    and (tag.latest is not :slash or (state.place is :attributes(_) and bytes[at - 1] == '/'))
+    and (state.place is :value(_) or (tag.latest is :equals) == follows_equals(bytes, at))
+    and (state.place is :value(_)
+      or (tag.latest is :equals | :bare_value) == is_in_bare_value(bytes, at))
+    and (state.place is not :value(_) or tag.latest is :quoted_value)
+    and (tag.attribute == [] or (state.place is :attributes(_) and is_in_name(bytes[at - 1])))
+    and (tag.is_hidden
+      or (state.place is :attributes(_) and tag.attribute + name_at(bytes, at) == "hidden")
+      or every i in 0..at { not is_hidden_at(bytes, i) })
+}
+
+proof fn keeps_reading_tag(state: State, bytes: [u8], at: Int) {
+  require 0 < at < bytes.size, is_reading_first_tag(state, bytes, at)
+  require state.place is :value(_) or not is_angle(bytes[at])
+
+  spec next = step(state, bytes[at])
+
+  claim next.shown == [] and next.state.cover == state.cover
+  claim is_reading_first_tag(next.state, bytes, at + 1)
+}
+
+proof fn code_is_silent(kind: Kind, matched: Int, cover: Cover, bytes: [u8], at: Int) {
+  require follows_ending(bytes, at, kind, matched), not has_ending(bytes, kind)
+  decreases bytes.size - at
+  claim read_from(State { place: :code(kind, matched), cover }, bytes, at).shown == []
+
+  if at < bytes.size {
+    now = raw_text.matched_after(kind, matched, bytes[at])
+    prove follows_ending(bytes, at + 1, kind, now)
+    code_is_silent(kind, now, cover, bytes, at + 1)
+  }
+}
+
+// No tag that's being read could close the cover.
+spec fn is_covered(state: State, bytes: [u8], at: Int) -> Bool {
+  require 0 < at <= bytes.size
+
+  state.cover.depth > 0 and match state.place {
+    :after_angle => bytes[at - 1] == '<'
+    :name(tag) => not tag.is_closing or tag.name + name_at(bytes, at) != state.cover.name
+    :attributes(tag) | :value(tag) => not tag.is_closing or tag.name != state.cover.name
+    else => true
+  }
+}
+
+proof fn cover_is_silent(state: State, bytes: [u8], at: Int) {
+  require 0 < at <= bytes.size, is_covered(state, bytes, at)
+  require not has_closing_tag(bytes, state.cover.name)
+  decreases bytes.size - at
+  claim shows_nothing(state, bytes, at)
+
+  if at < bytes.size {
+    next = step(state, bytes[at])
+    prove next.state.cover.name == state.cover.name and every mark in next.shown { mark is :end }
+    cover_is_silent(next.state, bytes, at + 1)
+  }
+}
