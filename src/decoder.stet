@@ -132,14 +132,30 @@ fn escaped_code_point(name: [u8]) -> u32? {
   if number is 0..=0xD7FF | 0xE000..=0x10FFFF { u32(number) } else { replacement }
 }
 
-fn emit_code_point(code: u32, emit: fn([u8])) {
+pub type Treatment = dropped | made_space | kept
+
+// A soft hyphen, a zero-width space and a byte-order mark would make an empty block look full.
+pub fn treatment_of(code: u32) -> Treatment {
   match code {
-    // A soft hyphen, a zero-width space and a byte-order mark would make an empty block look full.
-    0xAD | 0x200B | 0xFEFF => {}
-    0..=0x20 | 0x7F..=0xA0 | 0x1680 | 0x2000..=0x200A => emit(" ")
-    0x2028 | 0x2029 | 0x202F | 0x205F | 0x3000 => emit(" ")
-    0x21..=0x7E => emit([u8(code)])
-    0xA1..=0x7FF => emit([0xC0 | u8(code >> 6), trailing_byte(code)])
+    0xAD | 0x200B | 0xFEFF => :dropped
+    0..=0x20 | 0x7F..=0xA0 | 0x1680 | 0x2000..=0x200A => :made_space
+    0x2028 | 0x2029 | 0x202F | 0x205F | 0x3000 => :made_space
+    else => :kept
+  }
+}
+
+fn emit_code_point(code: u32, emit: fn([u8])) {
+  match treatment_of(code) {
+    :dropped => {}
+    :made_space => emit(" ")
+    :kept => emit_utf8(code, emit)
+  }
+}
+
+fn emit_utf8(code: u32, emit: fn([u8])) {
+  match code {
+    0..=0x7F => emit([u8(code)])
+    0x80..=0x7FF => emit([0xC0 | u8(code >> 6), trailing_byte(code)])
     0x800..=0xFFFF => emit([0xE0 | u8(code >> 12), trailing_byte(code >> 6), trailing_byte(code)])
     else => emit([
       0xF0 | u8((code >> 18) & 7),

@@ -1,5 +1,8 @@
 // Finds, 32 bytes at a time, how much text the decoder can emit just as it is.
+part proofs/plain_text
+
 import masks
+import ./decoder
 
 const window_size = 32
 
@@ -9,10 +12,16 @@ const window_size = 32
 pub simd fn end(bytes: [u8], from: Size) -> Size {
   require from <= bytes.size
   claim from <= result <= bytes.size
+  claim is_plain(bytes[from..result])
+  claim every i in from..result { not starts_two_spaces(bytes, i) }
 
   var at: Size = from
   while at + window_size < bytes.size {
+    invariant from <= at <= bytes.size and is_plain(bytes[from..at])
+    invariant every i in from..at { not starts_two_spaces(bytes, i) }
+
     size = plain_size(bytes[at..at + window_size + 1])
+    proof runs_join(bytes, from, at, at + size)
     at += size
     if size < window_size - 3 { return at }
   }
@@ -20,18 +29,66 @@ pub simd fn end(bytes: [u8], from: Size) -> Size {
   // Zeros aren't plain, so the text ends before them.
   var padded = [u8(0); window_size + 1]
   padded[..bytes.size - at].copy_from(bytes[at..])
-  at + plain_size(padded)
+  size = plain_size(padded)
+  prove size <= bytes.size - at and padded[..size] == bytes[at..at + size]
+  proof runs_join(bytes, from, at, at + size)
+  at + size
+}
+
+// Decoding this a byte at a time would leave each character as it is.
+pub spec fn is_plain(text: [u8]) -> Bool {
+  is_utf8(text)
+    and every at in 0..text.size { is_continuation_byte(text, at) or is_plain_at(text, at) }
+}
+
+pub spec fn is_plain_at(text: [u8], at: Int) -> Bool {
+  require 0 <= at < text.size
+
+  if not utf8_whole(text, at) { return false }
+  code = match utf8_width(text[at]) {
+    1 => Int(text[at])
+    2 => text[at] % 32 * 64 + text[at + 1] % 64
+    3 => text[at] % 16 * 4096 + text[at + 1] % 64 * 64 + text[at + 2] % 64
+    else => return false
+  }
+
+  code == 0x20 or (text[at] != '&' and decoder.treatment_of(u32(code)) is :kept)
+}
+
+pub spec fn starts_two_spaces(bytes: [u8], at: Int) -> Bool {
+  bytes.get(at) == ' ' and bytes.get(at + 1) == ' '
 }
 
 // The window starts a character, and has one more byte to look ahead to. The answer is below
 // window_size, so that no character runs past the masks.
 inline fn plain_size(window: [u8]) -> Size {
   require window.size == window_size + 1
+  claim result < window_size and is_plain(window[..result])
+  claim every i in 0..result { window[i] != 0 and not starts_two_spaces(window, i) }
 
   singles = masks.bitmask_x32(k => is_plain_ascii(window[k], window[k + 1]))
   doubles = masks.bitmask_x32(k => (window[k] >= 0xC3) & (window[k] <= 0xDF))
   triples = masks.bitmask_x32(k => starts_plain_triple(window[k], window[k + 1]))
   trailing = masks.bitmask_x32(k => (window[k] & 0xC0) == 0x80)
+  size = size_of_whole_characters(singles, doubles, triples, trailing)
+  proof run_is_plain(window, 0, size)
+  size
+}
+
+// The masks have the first bytes of characters of each size, and the bytes that follow those.
+inline fn size_of_whole_characters(
+  singles: u32,
+  doubles: u32,
+  triples: u32,
+  trailing: u32,
+) -> Size {
+  claim result < window_size and not should_trail(doubles, triples, result)
+  claim every k in 0..window_size {
+    if k < result {
+      (has_bit(singles, k) or has_bit(doubles, k) or has_bit(triples, k) or has_bit(trailing, k))
+        and has_bit(trailing, k) == should_trail(doubles, triples, k)
+    }
+  }
 
   expected = ((doubles | triples) <<% 1) | (triples <<% 2)
   stops =

@@ -1,0 +1,68 @@
+// From what the masks say of each byte to what that means for whole characters.
+part of plain_text
+
+spec fn should_trail(doubles: u32, triples: u32, k: Int) -> Bool {
+  has_bit(doubles, k - 1) or has_bit(triples, k - 1) or has_bit(triples, k - 2)
+}
+
+// The size of the character that the masks find at `at`, or 0 if they find none.
+spec fn width_at(window: [u8], at: Int) -> Int {
+  if at < 0 or at + 1 >= window.size { return 0 }
+  if is_plain_ascii(window[at], window[at + 1]) { return 1 }
+  if 0xC3 <= window[at] <= 0xDF { return 2 }
+  if starts_plain_triple(window[at], window[at + 1]) { 3 } else { 0 }
+}
+
+spec fn is_inside_character(window: [u8], at: Int) -> Bool {
+  width_at(window, at - 1) > 1 or width_at(window, at - 2) > 2
+}
+
+spec fn is_as_expected(window: [u8], at: Int) -> Bool {
+  if is_inside_character(window, at) {
+    is_continuation_byte(window, at)
+  } else {
+    width_at(window, at) > 0
+  }
+}
+
+proof fn run_is_plain(window: [u8], at: Int, to: Int) {
+  require 0 <= at <= to < window.size, every i in at..to { is_as_expected(window, i) }
+  require not is_inside_character(window, at), not is_inside_character(window, to)
+  decreases to - at
+  claim is_plain(window[at..to])
+
+  if at < to {
+    prove is_as_expected(window, at)
+    next = at + width_at(window, at)
+    prove at < next <= to
+    character_is_plain(window, at, next)
+    run_is_plain(window, next, to)
+    runs_join(window, at, next, to)
+  }
+}
+
+proof fn character_is_plain(window: [u8], at: Int, to: Int) {
+  require 0 <= at < to < window.size, to == at + width_at(window, at)
+  require every i in at..to { is_as_expected(window, i) }, not is_inside_character(window, at)
+  claim is_plain(window[at..to]) and not is_inside_character(window, to)
+
+  prove if at + 1 < to { is_as_expected(window, at + 1) }
+  prove if at + 2 < to { is_as_expected(window, at + 2) }
+  prove is_plain_at(window[at..to], 0)
+}
+
+proof fn runs_join(bytes: [u8], from: Int, at: Int, to: Int) {
+  require 0 <= from <= at <= to <= bytes.size, is_plain(bytes[from..at]), is_plain(bytes[at..to])
+  claim is_plain(bytes[from..to])
+
+  (first, second, both) = (bytes[from..at], bytes[at..to], bytes[from..to])
+  prove both == first + second
+  utf8_join(first, second)
+  prove every i in 0..first.size {
+    if is_plain_at(first, i) { is_plain_at(both, i) }
+  }
+
+  prove every i in first.size..both.size {
+    if is_plain_at(second, i - first.size) { is_plain_at(both, i) }
+  }
+}
