@@ -22,6 +22,17 @@ pub type Decoder {
   next_low: u8 = 0x80,
   next_high: u8 = 0xBF,
 } where escape_size <= max_escape_size
+  claim every at in 0..@escape_size { @escape[at] is '!'..='~' }
+  claim @missing <= 3 and 0x80 <= @next_low <= @next_high <= 0xBF
+  claim @missing == 0 or ends_as_character(@code, @missing, @next_low, @next_high)
+
+// Whatever bytes complete this code point, it's no surrogate, and isn't past U+10FFFF.
+spec fn ends_as_character(code: Int, missing: Int, next_low: Int, next_high: Int) -> Bool {
+  scale = if missing == 1 { 1 } else if missing == 2 { 64 } else { 4096 }
+  lowest = (code * 64 + next_low - 0x80) * scale
+  highest = (code * 64 + next_high - 0x80 + 1) * scale - 1
+  highest < 0xD800 or (lowest > 0xDFFF and highest <= 0x10FFFF)
+}
 
 pub fn Decoder.new() -> Decoder { Decoder {} }
 
@@ -62,20 +73,20 @@ fn Decoder.begin(edit self, byte: u8, emit: fn([u8])) {
       @escape_size = 1
     }
     0..=0x7F => emit_code_point(byte, emit)
-    0xC2..=0xDF => @await_bytes(1, byte & 0x1F)
-    0xE0..=0xEF => @await_bytes(2, byte & 0x0F)
-    0xF0..=0xF4 => @await_bytes(3, byte & 0x07)
+    0xC2..=0xF4 => @await_rest(byte)
     else => emit_code_point(replacement, emit)
   }
-
-  // These rule out overlong forms, surrogates and anything past U+10FFFF.
-  @next_low = if byte == 0xE0 { 0xA0 } else if byte == 0xF0 { 0x90 } else { 0x80 }
-  @next_high = if byte == 0xED { 0x9F } else if byte == 0xF4 { 0x8F } else { 0xBF }
 }
 
-fn Decoder.await_bytes(edit self, count: Size, first_bits: u8) {
-  @missing = count
-  @code = first_bits
+fn Decoder.await_rest(edit self, first: u8) {
+  proved require first is 0xC2..=0xF4
+
+  @missing = if first < 0xE0 { 1 } else if first < 0xF0 { 2 } else { 3 }
+  @code = first & (0x3F >> @missing)
+
+  // These rule out overlong forms, surrogates and anything past U+10FFFF.
+  @next_low = if first == 0xE0 { 0xA0 } else if first == 0xF0 { 0x90 } else { 0x80 }
+  @next_high = if first == 0xED { 0x9F } else if first == 0xF4 { 0x8F } else { 0xBF }
 }
 
 // Returns false if the byte isn't part of the code point.
@@ -153,6 +164,8 @@ fn emit_code_point(code: u32, emit: fn([u8])) {
 }
 
 fn emit_utf8(code: u32, emit: fn([u8])) {
+  proved require code is 0x21..=0xD7FF | 0xE000..=0x10FFFF
+
   match code {
     0..=0x7F => emit([u8(code)])
     0x80..=0x7FF => emit([0xC0 | u8(code >> 6), trailing_byte(code)])

@@ -26,9 +26,17 @@ pub fn Excerpt.clear(edit self) {
   @owes_space = false
 }
 
-// Adds whole code points of UTF-8, with no two spaces in a row. Where two pieces meet, their spaces
-// become one, and those at the ends of the text are dropped.
+// Whole code points of UTF-8, with no byte below a space, and no two spaces in a row.
+pub spec fn is_clean(text: [u8]) -> Bool {
+  is_utf8(text) and every at in 0..text.size {
+    text[at] > ' ' or (text[at] == ' ' and text.get(at + 1) != ' ')
+  }
+}
+
+// Where two pieces meet, their spaces become one, and those at the ends of the text are dropped.
 pub fn Excerpt.add(edit self, piece: [u8]) {
+  proved require is_clean(piece)
+
   var words = piece
   if words.first() == ' ' {
     @owes_space = true

@@ -58,6 +58,8 @@ table best_score_left(stage: Stage) -> Int {
 
 // Takes a piece from the decoder.
 pub fn Reader.add_text(edit self, piece: [u8]) {
+  proved require excerpt.is_clean(piece)
+
   size_before = @text.size
   @text.add(piece)
   if @open_date is not none { @date_text.add(piece) }
