@@ -7,6 +7,7 @@ must only panic explicitly
 
 import time { Date }
 import ./src/decoder { Decoder }
+import ./src/excerpt
 import ./src/markup { Mark, Reading, preceded }
 import ./src/picks { Picks, TextPick }
 import ./src/reader { Reader }
@@ -102,10 +103,25 @@ pub fn Scanner.finish(take self) -> Teaser {
   claim if result.headline is some(field) { field.text.size <= old @limits.headline }
   claim if result.paragraph is some(field) { field.text.size <= old @limits.paragraph }
   claim if (old self).reader.is_settled() { result == teaser_of(old @reader.picks) }
+  claim shows(result.headline, (old self).final_picks().headline, old @limits.headline)
+  claim shows(result.paragraph, (old self).final_picks().paragraph, old @limits.paragraph)
 
+  teaser_of(@final_picks())
+}
+
+// The field has as much of the chosen text as fits, and says truly whether that's all of it.
+spec fn shows(field: TextField?, pick: TextPick, limit: Size) -> Bool {
+  rating = pick.rating else return field is none
+  field is some(shown)
+    and excerpt.is_cut_from(shown.text.bytes, pick.excerpt.whole, limit)
+    and shown.is_shortened == (pick.excerpt.whole.size > limit)
+    and shown.source == rating.source
+}
+
+fn Scanner.final_picks(take self) -> Picks {
   @end_text()
   @reader.end_page()
-  teaser_of(@reader.picks)
+  @reader.picks
 }
 
 // Nothing here or in the reader looks at the signal, so the claim shows that feed loses nothing by

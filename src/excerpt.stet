@@ -8,7 +8,14 @@ pub type Excerpt {
   buffer: List<u8>,
   pub readonly size: Size = 0,  // of the whole text, and not only of the part that's kept
   owes_space: Bool = false,     // A space is held back until a word follows it.
+  pub readonly whole: ProofOnly<List<u8>> = proof_only([]),
 } where buffer.size >= lookahead
+  claim @size == @whole.size and holds_start(@buffer, @whole)
+  claim is_clean(@whole) and @whole.first() != ' ' and @whole.last() != ' '
+
+spec fn holds_start(buffer: [u8], whole: [u8]) -> Bool {
+  every at in 0..min(buffer.size, whole.size) { buffer[at] == whole[at] }
+}
 
 pub fn Excerpt.new(limit: Size) -> Excerpt {
   claim result.limit() == limit
@@ -22,6 +29,9 @@ pub fn Excerpt.limit(self) -> Size { @buffer.size - lookahead }
 pub fn Excerpt.kept(self) -> [u8] { @buffer[..min(@size, @buffer.size)] }
 
 pub fn Excerpt.clear(edit self) {
+  claim @whole == []
+
+  @whole = proof_only([])
   @size = 0
   @owes_space = false
 }
@@ -36,6 +46,7 @@ pub spec fn is_clean(text: [u8]) -> Bool {
 // Where two pieces meet, their spaces become one, and those at the ends of the text are dropped.
 pub fn Excerpt.add(edit self, piece: [u8]) {
   proved require is_clean(piece)
+  claim without_spaces(@whole) == without_spaces(old @whole) + without_spaces(piece)
 
   var words = piece
   if words.first() == ' ' {
@@ -44,35 +55,114 @@ pub fn Excerpt.add(edit self, piece: [u8]) {
   }
 
   if words.is_empty() { return }
-  if @owes_space and @size > 0 { @append(" ") }
-  @owes_space = words.last() == ' '
-  @append(words[..words.size - Int(@owes_space)])
-}
-
-fn Excerpt.append(edit self, bytes: [u8]) {
-  if @size < @buffer.size {
-    fitting = bytes.first_items(@buffer.size - @size)
-    @buffer[@size..@size + fitting.size].copy_from(fitting)
+  spec var whole = @whole
+  if @owes_space and @size > 0 {
+    append(edit @buffer, edit @size, " ")
+    spec whole += [' ']
   }
 
-  @size = Size.of(@size + bytes.size) else panic("a text is under 64 PiB")
+  @owes_space = words.last() == ' '
+  words = words[..words.size - Int(@owes_space)]
+  append(edit @buffer, edit @size, words)
+  prove is_clean(whole) and is_clean(words)
+  @whole = proof_only(whole + words)
+}
+
+pub spec fn without_spaces(text: [u8]) -> List<u8> { text.filter(byte => byte != ' ') }
+
+fn append(edit buffer: [u8], edit size: Size, bytes: [u8]) {
+  if size < buffer.size {
+    fitting = bytes.first_items(buffer.size - size)
+    buffer[size..size + fitting.size].copy_from(fitting)
+  }
+
+  size = Size.of(size + bytes.size) else panic("a text is under 64 PiB")
 }
 
 pub fn Excerpt.copy_from(edit self, other: Excerpt) {
   require other.limit() >= @limit()
+  claim @whole == other.whole
 
   kept = other.kept().first_items(@buffer.size)
   @buffer[..kept.size].copy_from(kept)
   @size = other.size
+  @whole = proof_only(other.whole)
   @owes_space = other.owes_space
 }
 
-pub fn Excerpt.is_shortened(self) -> Bool { @size > @limit() }
+pub fn Excerpt.is_shortened(self) -> Bool {
+  claim result == (@whole.size > @limit())
+
+  @size > @limit()
+}
 
 // As much of the text as fits in the limit without splitting a character that a reader sees.
 pub fn Excerpt.text(self) -> Str {
   claim result.size <= @limit()
+  claim is_cut_from(result.bytes, @whole, @limit())
+  claim never panics
 
-  kept = @kept().trim_partial_char().utf8() else panic("only UTF-8 is added to an excerpt")
-  kept[..unicode.grapheme_start(kept, @limit())].trim_end()
+  kept = @whole_code_points().utf8() else panic("only UTF-8 is added to an excerpt")
+  if not @is_shortened() { return kept }
+  text = kept[..unicode.grapheme_start(kept, @limit())].trim_end()
+  prove ends_before_character(text.bytes, @whole[..kept.size], @limit())
+  text
+}
+
+// The text up to the end of the first code point that's over the limit, if there is one.
+fn Excerpt.whole_code_points(self) -> [u8] {
+  claim result.is_prefix_of(@whole)
+    and is_utf8(result)
+    and not is_continuation_byte(@whole, result.size)
+  claim result.size >= min(@size, @limit() + 1)
+
+  kept = @kept()
+  var end = min(kept.size, @limit() + 1)
+  while end < kept.size and kept[end] is 0x80..=0xBF {
+    invariant min(@size, @limit() + 1) <= end <= kept.size
+    invariant every at in @limit() + 1..end { is_continuation_byte(@whole, at) }
+
+    end += 1
+  }
+
+  proof code_points_are_short(@whole, @limit() + 1)
+  prove kept[..end] == @whole[..end]
+  proof utf8_part(@whole, 0, end)
+  kept[..end]
+}
+
+// The text is the start of the whole, up to the end of a code point, and is all of it if that fits.
+pub spec fn is_cut_from(text: [u8], whole: [u8], limit: Size) -> Bool {
+  if whole.size <= limit { return text == whole }
+  text.is_prefix_of(whole)
+    and not is_continuation_byte(whole, text.size)
+    and (not unicode.is_ascii_boundary(whole, limit) or text.size >= limit - 1)
+    and any size in limit + 1..=whole.size { ends_before_character(text, whole[..size], limit) }
+}
+
+// But for a final space, the text is all that comes before the first character that doesn't fit.
+pub spec fn ends_before_character(text: [u8], start: [u8], limit: Size) -> Bool {
+  start.size <= 1 << 48
+    and start.utf8() is some(valid)
+    and text == valid[..unicode.grapheme_start(valid, limit)].trim_end()
+}
+
+proof fn code_points_are_short(text: [u8], at: Int) {
+  require is_utf8(text), at >= 0
+  decreases text.size
+  claim any i in at..at + lookahead { not is_continuation_byte(text, i) }
+
+  if text.size > 0 {
+    utf8_rest(text)
+    width = utf8_width(text[0])
+    if width <= at {
+      code_points_are_short(text[width..], at - width)
+      prove every i in at - width..at - width + lookahead {
+        is_continuation_byte(text[width..], i) == is_continuation_byte(text, i + width)
+      }
+    } else {
+      if width < text.size { utf8_rest(text[width..]) }
+      prove not is_continuation_byte(text, width)
+    }
+  }
 }

@@ -48,3 +48,26 @@ test "a text is cut after the last whole character that fits" (choices: List<u8>
   expect excerpt.text() == fitting
   expect excerpt.is_shortened() == (fitting != whole)
 }
+
+// Code points that join what's before or after them: marks, joiners, halves of flags, Hangul's
+// parts, a Devanagari conjunct's, and an Arabic sign that comes before its number.
+const joining =
+  "a \u{301}\u{200D}\u{FE0F}👩🏽🇳\u{1100}\u{1161}\u{11A8}한क\u{94D}\u{93F}\u{600}\u{E0067}"
+
+test "the little that's kept past the limit is enough to find the character's end" (
+  choices: List<u8>,
+) {
+  chars = joining.char_list()
+  pieces = choices.first_items(12).map(choice => "{chars[choice % chars.size]}")
+  whole = pieces.join("").words().list().join(" ")
+  for limit in 0..=whole.size {
+    var excerpt = Excerpt(limit), fitting = ""
+    for piece in pieces { excerpt.add(piece) }
+    for character in unicode.graphemes(whole) {
+      if fitting.size + character.size > limit { break }
+      fitting.add(character)
+    }
+
+    expect excerpt.text() == fitting.trim_end()
+  }
+}

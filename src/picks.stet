@@ -13,6 +13,9 @@ pub fn TextPick.offer(edit self, text: Excerpt, rating: Rating) {
   claim if is_declared(old @rating) and not is_declared(rating) { identical(self, old self) }
   claim if is_declared(rating) and not is_declared(old @rating) { @rating == rating }
 
+  // A rating never comes with another candidate's text.
+  claim identical(self, old self) or (@rating == rating and @excerpt.whole == text.whole)
+
   if rating.score() <= score_of(@rating) { return }
   @excerpt.copy_from(text)
   @rating = rating
