@@ -11,3 +11,8 @@ test "the ending is found at any offset, wherever the chunk is cut" {
     }
   }
 }
+
+test "other tags in a script don't stop the search" {
+  code = "show('<box>a</box>');".repeat(each(1..20))
+  expect skip_to_likely_ending("{code}</script>{" ".repeat(80)}", 0, "</script>") == code.size
+}
