@@ -104,9 +104,7 @@ pub fn Excerpt.text(self) -> Str {
 
   kept = @whole_code_points().utf8() else panic("only UTF-8 is added to an excerpt")
   if not @is_shortened() { return kept }
-  text = kept[..unicode.grapheme_start(kept, @limit())].trim_end()
-  prove ends_before_character(text.bytes, @whole[..kept.size], @limit())
-  text
+  kept[..unicode.grapheme_start(kept, @limit())].trim_end()
 }
 
 // The text up to the end of the first code point that's over the limit, if there is one.
@@ -118,16 +116,9 @@ fn Excerpt.whole_code_points(self) -> [u8] {
 
   kept = @kept()
   var end = min(kept.size, @limit() + 1)
-  while end < kept.size and kept[end] is 0x80..=0xBF {
-    invariant min(@size, @limit() + 1) <= end <= kept.size
-    invariant every at in @limit() + 1..end { is_continuation_byte(@whole, at) }
-
-    end += 1
-  }
+  while end < kept.size and kept[end] is 0x80..=0xBF { end += 1 }
 
   proof code_points_are_short(@whole, @limit() + 1)
-  prove kept[..end] == @whole[..end]
-  proof utf8_part(@whole, 0, end)
   kept[..end]
 }
 
@@ -153,16 +144,7 @@ proof fn code_points_are_short(text: [u8], at: Int) {
   claim any i in at..at + lookahead { not is_continuation_byte(text, i) }
 
   if text.size > 0 {
-    utf8_rest(text)
     width = utf8_width(text[0])
-    if width <= at {
-      code_points_are_short(text[width..], at - width)
-      prove every i in at - width..at - width + lookahead {
-        is_continuation_byte(text[width..], i) == is_continuation_byte(text, i + width)
-      }
-    } else {
-      if width < text.size { utf8_rest(text[width..]) }
-      prove not is_continuation_byte(text, width)
-    }
+    if width <= at { code_points_are_short(text[width..], at - width) }
   }
 }

@@ -54,8 +54,6 @@ inline fn set_byte(edit words: [u64; max_name_size / 8], index: Size, byte: u8) 
   require index < max_name_size
   claim every i in 0..max_name_size {
     byte_of(words, i) == (byte_of(old words, i) | if i == index { byte } else { 0 })
-  } by {
-    cases index
   }
 
   words[index / 8] |= u64(byte) <<% (index % 8 * 8)

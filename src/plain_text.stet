@@ -17,9 +17,6 @@ pub simd fn end(bytes: [u8], from: Size) -> Size {
 
   var at: Size = from
   while at + window_size < bytes.size {
-    invariant from <= at <= bytes.size and is_plain(bytes[from..at])
-    invariant every i in from..at { not starts_two_spaces(bytes, i) }
-
     size = plain_size(bytes[at..at + window_size + 1])
     proof runs_join(bytes, from, at, at + size)
     at += size

@@ -79,8 +79,6 @@ simd fn skip_to_likely_ending(chunk: [u8], from: Size, ending: [u8]) -> Size {
   (first_byte, middle_byte, last_byte) = (ending[0], ending[middle] | 0x20, ending[last])
   var at: Size = from
   while at + 64 + last < chunk.size {
-    invariant every i in from..at { not could_end_at(chunk, i, ending) }
-
     found = masks.bitmask_x64(k => {
       (chunk[at + k] == first_byte)
         & ((chunk[at + k + middle] | 0x20) == middle_byte)
@@ -90,7 +88,6 @@ simd fn skip_to_likely_ending(chunk: [u8], from: Size, ending: [u8]) -> Size {
     prove every i in at..at + 64 {
       if could_end_at(chunk, i, ending) { has_bit(found, i - at) }
     } by {
-      prove if could_end_at(chunk, i, ending) { chunk[i + middle].lower_ascii() == ending[middle] }
       prove chunk[i + middle] | 0x20 == chunk[i + middle].lower_ascii() | 0x20
     }
 
@@ -109,8 +106,6 @@ proof fn false_starts_fail(kind: Kind, matched: Int, chunk: [u8], at: Int, to: I
   require chunk[to] == kind.ending[0] or to == chunk.size - 1
   decreases to - at
   claim plain_skip(kind, matched, chunk, at) == plain_skip(kind, 0, chunk, to)
-
-  prove if at - matched < to { not could_end_at(chunk, at - matched, kind.ending) }
 
   if at < to {
     false_starts_fail(kind, matched_after(kind, matched, chunk[at]), chunk, at + 1, to)

@@ -30,6 +30,8 @@ pub simd fn skip_other_tags(chunk: [u8], from: Size, name: Name) -> Size {
   while at + 64 + lookahead <= chunk.size {
     invariant from <= safe <= at <= chunk.size and (safe == from or can_land(chunk, from, safe))
     invariant every i in from..at { is_passable(chunk, from, i, name.spelling) }
+
+    // The carry has every bit if the earlier windows left a quote open.
     invariant carry == if has_odd_quotes(chunk, from, at) { u64.max_value() } else { 0 }
 
     angles = masks.bitmask_x64(k => (chunk[at + k] | 2) == '>')  // < and > differ in one bit.
@@ -43,8 +45,6 @@ pub simd fn skip_other_tags(chunk: [u8], from: Size, name: Name) -> Size {
     }
 
     if last_up_to_stop(angles & ~odd_quotes, stops) is some(k) { safe = at + k }
-    prove safe == from or can_land(chunk, from, safe)
-    prove every i in from..safe { is_passable(chunk, from, i, name.spelling) }
     if stops != 0 { break }
 
     carry = 0 -% (odd_quotes >> 63)
@@ -92,13 +92,7 @@ inline fn after_odd_quotes(chunk: [u8], from: ProofOnly<Size>, at: Size, carry: 
   }
 
   quotes = masks.bitmask_x64(k => chunk[at + k] == '"')
-  parity = running_parity(quotes)
-  prove every k in 0..64 {
-    has_odd_quotes(chunk, from, at + k + 1)
-      == (has_bit(parity, k) != has_odd_quotes(chunk, from, at))
-  }
-
-  parity ^ carry
+  running_parity(quotes) ^ carry
 }
 
 // Bit k is set if an odd number of bits 0 to k are.

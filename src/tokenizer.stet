@@ -195,9 +195,6 @@ inline fn read_name(chunk: [u8], edit at: Size, edit name: Name) {
   claim name.spelling == (old name).spelling + lowered(chunk[old at..at])
 
   while at < chunk.size and not name_ends.has(chunk[at]) {
-    invariant old at <= at <= chunk.size
-    invariant name.spelling == (old name).spelling + lowered(chunk[old at..at])
-
     name.push(chunk[at])
     at += 1
   }

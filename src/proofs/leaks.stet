@@ -80,7 +80,6 @@ proof fn code_is_silent(kind: Kind, matched: Int, cover: Cover, bytes: [u8], at:
 
   if at < bytes.size {
     now = raw_text.matched_after(kind, matched, bytes[at])
-    prove follows_ending(bytes, at + 1, kind, now)
     code_is_silent(kind, now, cover, bytes, at + 1)
   }
 }

@@ -32,37 +32,13 @@ proof fn run_is_plain(window: [u8], at: Int, to: Int) {
   claim is_plain(window[at..to])
 
   if at < to {
-    prove is_as_expected(window, at)
     next = at + width_at(window, at)
-    prove at < next <= to
-    character_is_plain(window, at, next)
     run_is_plain(window, next, to)
     runs_join(window, at, next, to)
   }
 }
 
-proof fn character_is_plain(window: [u8], at: Int, to: Int) {
-  require 0 <= at < to < window.size, to == at + width_at(window, at)
-  require every i in at..to { is_as_expected(window, i) }, not is_inside_character(window, at)
-  claim is_plain(window[at..to]) and not is_inside_character(window, to)
-
-  prove if at + 1 < to { is_as_expected(window, at + 1) }
-  prove if at + 2 < to { is_as_expected(window, at + 2) }
-  prove is_plain_at(window[at..to], 0)
-}
-
 proof fn runs_join(bytes: [u8], from: Int, at: Int, to: Int) {
   require 0 <= from <= at <= to <= bytes.size, is_plain(bytes[from..at]), is_plain(bytes[at..to])
   claim is_plain(bytes[from..to])
-
-  (first, second, both) = (bytes[from..at], bytes[at..to], bytes[from..to])
-  prove both == first + second
-  utf8_join(first, second)
-  prove every i in 0..first.size {
-    if is_plain_at(first, i) { is_plain_at(both, i) }
-  }
-
-  prove every i in first.size..both.size {
-    if is_plain_at(second, i - first.size) { is_plain_at(both, i) }
-  }
 }

@@ -58,11 +58,6 @@ proof fn stays_idle(state: State, chunk: [u8], from: Int, at: Int) {
   claim is_idle(next.state, chunk, from, at + 1)
 }
 
-proof fn lands_as_text(state: State, chunk: [u8], from: Int, at: Int) {
-  require can_land(chunk, from, at), state.cover.depth > 0, is_idle(state, chunk, from, at)
-  claim markup.step(state, chunk[at]) == markup.step(State { cover: state.cover }, chunk[at])
-}
-
 proof fn passes_unchanged(state: State, chunk: [u8], from: Int, at: Int, to: Int) {
   require can_land(chunk, from, to), from <= at <= to, state.cover.depth > 0
   require is_idle(state, chunk, from, at)
@@ -70,9 +65,7 @@ proof fn passes_unchanged(state: State, chunk: [u8], from: Int, at: Int, to: Int
   decreases to - at
   claim read_from(state, chunk, at) == read_from(State { cover: state.cover }, chunk, to)
 
-  if at == to {
-    lands_as_text(state, chunk, from, at)
-  } else {
+  if at < to {
     stays_idle(state, chunk, from, at)
     passes_unchanged(markup.step(state, chunk[at]).state, chunk, from, at + 1, to)
   }
