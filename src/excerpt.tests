@@ -1,4 +1,6 @@
 fn excerpt_of(limit: Size, pieces: [Str]) -> Excerpt {
+  proved require every piece in pieces { is_clean(piece) }
+
   var excerpt = Excerpt(limit)
   for piece in pieces { excerpt.add(piece) }
   excerpt

@@ -1,4 +1,6 @@
 fn name_of(text: Str) -> Name {
+  proved require not text.bytes.has(0)
+
   var name = Name()
   for byte in text.bytes { name.push(byte) }
   name
