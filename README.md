@@ -68,6 +68,7 @@ Pages are UTF-8, in an invented markup. It isn't HTML.
 
 - Names ignore case. Every element but `br` is closed, as `<x>…</x>` or `<x/>`.
 - An attribute is `name` or `name="value"`. Only `hidden` means anything: it hides the element and all that's in it.
+- A value may hold `<` and `>`. If one does and its tag also looks broken, a quote is taken to be missing, and the page ends there, since the value may have swallowed the start of a script. NOTES.md has the rules for broken tags.
 - A comment is `<! … !>`.
 - The escapes are `&amp;`, `&lt;`, `&gt;`, `&quot;`, `&apos;`, `&nbsp;`, `&#233;` and `&#xE9;`.
 
@@ -89,20 +90,38 @@ Guesses from the same source are ranked by marks out of 100, which are rounded u
 
 A date's text starts with a form such as `2027-01-08`, `8 January 2027` or `Jan 8, 2027`.
 
-Nothing counts after the end of the first story that has a paragraph. So the signal comes there at the latest, and sooner if each field is declared, or has full marks in the story. A page with neither a story nor all three declarations has to be read to its end.
+Nothing counts after the end of the first story that has a paragraph. So the signal comes there at the latest, and sooner if each field is declared, or has full marks in the story. A page with neither a story nor all three declarations has to be read to its end, or to a broken tag that ends it.
 
 ## What's proved
-- Once the signal has come, no further text or tag would change the chosen fields, and nor does the end of the page.
-- The headline and the paragraph are never over their byte limits.
+**The signal**
+- Once it has come, `feed` changes nothing. No further text or tag would have changed the chosen fields, and nor does the end of the page.
+- When `feed` returns `:needs_more`, it has read the whole chunk.
+
+**Scripts, menus and hidden blocks**
+- src/markup.stet defines, a byte at a time, which text and tags a page shows. Up to the signal, the code that chooses the fields is given exactly those, wherever the chunks are cut.
+- By that definition, a script, a style or a comment shows nothing before its ending, and a menu or a hidden block shows no text before the first closing tag of its name (src/leaks.stet). That holds whatever is inside, and however broken the opening tag is, so long as it has its name, has its `hidden` outside quotes, and doesn't close itself with `/>`.
+
+**The texts**
+- The headline and the paragraph are never over their byte limits, and are always valid UTF-8.
+- Each is the start of the chosen text, and all of it if that fits. `is_shortened` says which.
+- A shortened one ends on a whole code point. But for a final space, it's cut just where the `unicode` library finds the start of the first character that doesn't fit, when it's shown the text to just past the limit.
 - When a field is offered both a declared value and a guess, it keeps the declared one. Telling which is which is only tested.
+
+**The vector code**
+- Skimming a menu, and searching for the end of a script, give just what reading each byte would.
+- A run of text that's passed on undecoded is valid UTF-8, with no escape, no two spaces in a row and no character that decoding would change.
+
+**Time and memory**
 - `feed` always ends and never allocates. No index or sum in the package goes out of range, short of a page of 64 PiB.
 
 ## What's only tested
 Random pages, many of them broken, are fed in random chunks up to the signal, and compared with a plain model that reads the whole page (tests/model.tests). That and other tests check that:
-- Text from scripts, menus and hidden blocks is never chosen.
-- Fields are chosen as described above, wherever the chunks are cut.
-- A shortened text ends on a whole character as a reader sees it, so an accent, a flag or a joined emoji isn't split. `finish` also checks on every call that its text is valid UTF-8, and would panic if it weren't.
+- src/markup.stet agrees with the markup as it's described above. In particular, a menu or a hidden block stays hidden after an inner one of the same name has closed.
+- A tag with a stray or missing quote doesn't reveal a script, a menu or a hidden block by swallowing its start. That test plants the secret text, and doesn't use the model. A slip that happens to spell other markup can still reveal one, as NOTES.md explains.
+- Escapes, spaces and all three forms of a date are read rightly, and fields are chosen as described above, wherever the chunks are cut.
+- The cut is also at a character's end in the whole text, so an accent, a flag or a joined emoji isn't split.
 - The signal isn't late: after a block ends without it, some rest of the page would still change the teaser.
+- The vector code does pass over ordinary input, and doesn't leave it all to the slow path.
 
 ## Speed
 bench/main.stet scans 5,000 made-up pages of 100 KB, from memory, in chunks of 16 KB. On one x86-64 core that takes about 10 ms, and the signal saves two thirds of the bytes. Scripts go by at about 50 GB/s, menus at 15 GB/s, and visible text at 1 GB/s. The slowest page that was tried, all stray `<`, goes at 40 MB/s.
