@@ -99,7 +99,7 @@ Nothing counts after the end of the first story that has a paragraph. So the sig
 
 **Scripts, menus and hidden blocks**
 - src/markup.stet defines, a byte at a time, which text and tags a page shows. Up to the signal, the code that chooses the fields is given exactly those, wherever the chunks are cut.
-- By that definition, a script, a style or a comment shows nothing before its ending, and a menu or a hidden block shows no text before the first closing tag of its name (src/leaks.stet). That holds whatever is inside, and however broken the opening tag is, so long as it has its name, has its `hidden` outside quotes, and doesn't close itself with `/>`.
+- By that definition, a script, a style or a comment shows nothing before its ending, and a menu or a hidden block shows no text before the first closing tag of its name (proved.stet). That holds whatever is inside, and however broken the opening tag is, so long as it stands outside any value, has its name, has its `hidden` outside quotes, and doesn't close itself with `/>`.
 
 **The texts**
 - The headline and the paragraph are never over their byte limits, and are always valid UTF-8.

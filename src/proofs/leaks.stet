@@ -1,5 +1,5 @@
 // Follows the markup through an element's opening tag, and then through its inside.
-part of leaks
+part of proved
 
 // The first tag, and the place of the < or > that ends it, or the size of the bytes if none does.
 spec fn first_tag(cover: Cover, bytes: [u8]) -> (OpenTag, Int) {

@@ -1,14 +1,15 @@
-// The harm that markup.stet mustn't allow: showing what's in a script, a menu or a hidden block.
+// The harm that src/markup.stet mustn't allow: showing what's in a script, a menu or a hidden
+// block.
 //
 // Each law starts just after a < that begins a tag. It holds for any bytes from there on, so for
 // broken tags too, and describes them without reference to the markup's steps.
-part proofs/leaks
+part src/proofs/leaks
 
-import ./markup {
+import ./src/markup {
   Cover, OpenTag, State, has_odd_quotes, is_angle, is_in_name, name_at, read_from, step,
 }
-import ./names { tag_named }
-import ./raw_text { Kind }
+import ./src/names { tag_named }
+import ./src/raw_text { Kind }
 
 // This holds inside a menu or a hidden block too.
 pub proof fn code_shows_nothing(kind: Kind, cover: Cover, bytes: [u8]) {
