@@ -132,6 +132,10 @@ test "the signal comes at a tag that has lost a quote, and what came before it i
   expect paragraph("{start}<para>{opening}") == "body: Shown"
 }
 
+test "the signal comes after a lost quote, though each later tag then seems to be in a value" {
+  expect_signal(`<para>Shown<link to="/a>A</link><link to="/b">`, `B</link><link to="/c">C</link>`)
+}
+
 test "the signal comes at a hidden element whose name is too long to be closed" {
   name = "x".repeat(32)
   expect paragraph("<{name} hidden>secret</{name}>Shown") == "body: Shown"
