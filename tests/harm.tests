@@ -2,6 +2,7 @@
 import random { Rng }
 import teaser { Limits, Scanner, Teaser }
 import unicode
+import ./model { whole_page_teaser }
 import ./pages { download, messy_page, pick, visible_page }
 
 fn teaser_of(page: [u8], limits: Limits = Limits {}) -> Teaser {
@@ -151,6 +152,34 @@ test "after each block, the signal has come exactly if no ending would change th
       start => teaser_of("{page}{start}{tempting_fields}") != so_far
     )
     expect could_change == (progress is :needs_more)
+  }
+}
+
+// Ends any tag, code or element that the page has left open, and offers a date at each step.
+fn dates_on_the_way_out(page: [u8]) -> List<u8> {
+  date = "</head><date>1066-10-14</date>"  // In the head, one inside a field wouldn't count.
+  var ending = concat([" ></script></style>!>", date])
+  for tag in page.split('<') {
+    name = tag.split_where(it => it <= ' ' or it is '/' | '=' | '"' | '>')[0]
+    ending.append(concat(["</", name, ">", date]))
+  }
+
+  ending
+}
+
+// The page has no date of its own, so any that can still be read would change its teaser.
+test "however broken a page is, it needs more exactly if more of it could count" (seed: u32) {
+  var rng = random.new(seed)
+  for _ in 0..5 {
+    whole = messy_page(edit rng).replace("date", "time")
+    page = concat([whole.first_items(rng.below(whole.size + 1)), ">"])
+    could_count = ["", `"`].any(quote => {
+      whole_page_teaser(concat([page, quote, dates_on_the_way_out(page)]), Limits {}).date
+        is not none
+    })
+
+    var scanner = Scanner()
+    expect (scanner.feed(page) is :needs_more) == could_count
   }
 }
 

@@ -90,6 +90,9 @@ const hazards: List<Text> = [
   "<box hidden to=a />",
   "<script/",
   `<box a="1 > 0"`,
+  `<em to="/a">`,
+  `<em to="/a>`,
+  `<em to=/a">`,
 ]
 
 pub fn pick(edit rng: Rng, choices: [Text]) -> Text { choices[rng.below(choices.size)] }
