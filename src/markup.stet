@@ -65,6 +65,8 @@ pub spec fn step(state: State, byte: u8) -> Reading {
     :attributes(tag) => step_in_attributes(tag, cover, byte)
     :value(tag) => if byte == '"' {
       silently(:attributes(tag), cover)
+    } else if is_angle(byte) and tag.looks_misquoted {
+      showing([:end], :ended, cover)
     } else {
       silently(
         :value(OpenTag { ..tag, has_angle_in_value: tag.has_angle_in_value or is_angle(byte) }),

@@ -112,6 +112,9 @@ pub fn Tokenizer.next(edit self, chunk: [u8], edit at: Size) -> Token? {
         if at == chunk.size { break }
         if chunk[at] == '"' { @mode = :attributes } else { @tag.has_angle_in_value = true }
         at += 1
+
+        // This can't wait for the tag to end. With its quotes reversed, it may never.
+        if @mode is :quoted_value and @tag.looks_misquoted { return @end_page() }
       }
       :raw_text => {
         proof reads_code(@raw_text.kind, @raw_text.matched, @cover(), chunk, at)

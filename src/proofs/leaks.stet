@@ -18,6 +18,11 @@ spec fn rest_of_tag(state: State, bytes: [u8], at: Int) -> (OpenTag, Int) {
     return (tag_in(state), at)
   }
 
+  if ends_page(state, bytes[at]) {
+    proof markup.nothing_follows_the_end(step(state, bytes[at]).state, bytes, at + 1)
+    return (tag_in(state), bytes.size)
+  }
+
   proof keeps_reading_tag(state, bytes, at)
   rest_of_tag(step(state, bytes[at]).state, bytes, at + 1)
 }
@@ -25,7 +30,7 @@ spec fn rest_of_tag(state: State, bytes: [u8], at: Int) -> (OpenTag, Int) {
 spec fn is_first_tag(state: State, bytes: [u8], at: Int, tag: OpenTag, end: Int) -> Bool {
   if not (0 <= at <= end <= bytes.size) { return false }
   shown = read_from(state, bytes, at).shown
-  if end == bytes.size { return shown == [] }
+  if end == bytes.size { return shown == [] or shown == [:end] }
   last = markup.tag_after(tag, bytes[end])
   shown == read_from(State { place: :attributes(tag), cover: state.cover }, bytes, end).shown
     and is_angle(bytes[end])
@@ -34,6 +39,8 @@ spec fn is_first_tag(state: State, bytes: [u8], at: Int, tag: OpenTag, end: Int)
     and (last.latest is not :slash or closes_itself(bytes))
     and (last.is_hidden or not says_hidden(bytes))
 }
+
+spec fn ends_page(state: State, byte: u8) -> Bool { step(state, byte).state.place is :ended }
 
 spec fn tag_in(state: State) -> OpenTag {
   match state.place {
@@ -65,7 +72,7 @@ spec fn is_reading_first_tag(state: State, bytes: [u8], at: Int) -> Bool {
 
 proof fn keeps_reading_tag(state: State, bytes: [u8], at: Int) {
   require 0 < at < bytes.size, is_reading_first_tag(state, bytes, at)
-  require state.place is :value(_) or not is_angle(bytes[at])
+  require state.place is :value(_) or not is_angle(bytes[at]), not ends_page(state, bytes[at])
 
   spec next = step(state, bytes[at])
 
