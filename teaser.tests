@@ -69,6 +69,18 @@ test "inline tags and hidden elements don't break a block" {
   expect paragraph(page) == "body: Fish & chips to go"
 }
 
+test "a headline or a paragraph goes on through a block inside it" {
+  expect headline("<headline><box>Bridge reopens</box></headline>") == "body: Bridge reopens"
+  expect headline("<headline><menu>Share</menu>Bridge reopens</headline>") == "body: Bridge reopens"
+  expect paragraph("<para><aside><para>Photo</para></aside>{opening}</para><para>{longer}</para>")
+    == "body: {opening}"
+}
+
+test "a headline that isn't closed ends with what's around it, and doesn't reach into a story" {
+  start = each("<box><headline>Gazette</box>", "<headline>Gazette<story>")
+  expect headline(start + opening) == "body: Gazette"
+}
+
 test "a page's own date beats one in a link, and a dateline isn't a paragraph" {
   page = "<link><date>2020-02-02</date></link><para>On <date>Jan 8, 2027</date></para>"
   expect date(page) == "body: 2027-01-08" and paragraph(page) == "none"
