@@ -1,0 +1,57 @@
+// Well-formed pages. These tests know what encloses each text because they put it there, and not by
+// reading any tag.
+import random { Rng }
+import teaser { Limits, Source, TextField }
+import ./pages { download, pick }
+
+const full = "The harbor bridge opened at dawn, after two years of repairs."
+
+// As a paragraph, this beats the full one only if that's loose text.
+const rival = "Engineers replaced all of the old cables."
+
+// Elements that may hold others, but no text.
+fn blanks(edit rng: Rng, names: [Text], depth: Int = 3) -> Text {
+  var markup = ""
+  for _ in 0..min(rng.below(3), depth) {
+    name = pick(edit rng, names + ["menu"])
+    markup.add("<{name}>{blanks(edit rng, names, depth - 1)}</{name}>")
+  }
+
+  markup
+}
+
+// The path lists the elements around the markup, from the outermost in.
+fn wrapped(edit rng: Rng, markup: Str, path: [Text], names: [Text]) -> Text {
+  var page = "{markup}"
+  for name in reverse path {
+    page = "<{name}>{blanks(edit rng, names)}{page}{blanks(edit rng, names)}</{name}>"
+  }
+
+  page
+}
+
+test "a text counts as what encloses it, whatever has opened and closed beside it" (seed: u32) {
+  var rng = random.new(seed)
+  names: List<Text> = ["headline", "title", "para", "summary", "story", "aside", "box", "em"]
+  for _ in 0..10 {
+    path = List.filled_by(rng.below(8), _ => pick(edit rng, names))
+    page = wrapped(edit rng, "<para>{rival}</para>{full}", path, names)
+    nearest = path.last_where(name => name is not "aside" | "box" | "em") else "story"
+    source: Source = if path.has("aside") {
+      :aside
+    } else if path.has("story") {
+      :story
+    } else {
+      :body
+    }
+
+    found = download(page, Limits {}, edit rng).0
+    paragraph = if nearest is "para" | "summary" { full } else { rival }
+    expect found.paragraph == TextField { text: paragraph, source }
+    if nearest is "headline" | "title" {
+      expect found.headline == TextField { text: full, source }
+    } else {
+      expect found.headline is none
+    }
+  }
+}
