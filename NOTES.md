@@ -29,4 +29,5 @@
 - The head ends at `</head>`, or at a tag of a story, an aside, a box, a para or a menu. Loose text in the head is ignored, and so is a date inside another field there.
 - A date ends at `</date>`, the next `<date>` or the end of its block. It has to be a real day. A time or a zone after it is ignored, and a month's name is English, and may be cut to three letters or more.
 - Links don't nest, and one can span blocks. A space counts as linked if the character after it is.
-- A closing tag with nothing to close ends the block, if it's a block tag, and closes no other story or aside.
+- A block belongs to the nearest headline, title, summary or para around it, unless a story opens between them. One of those that isn't closed ends with the block element around it. Within one, the 32nd level of block tags starts afresh, as if it were in none.
+- A closing block tag with nothing to close ends the block and any open headline, title, summary or para, but no story or aside.

@@ -2,20 +2,19 @@
 import ./dates
 import ./excerpt { Excerpt }
 import ./names { Tag }
+import ./nest { Nest }
 import ./picks { DatePick, Picks, TextPick }
 import ./scoring { Measure, Rating, Source }
 
 // A page only moves forward through these. It's over after its story, or at its end.
 type Stage = start | head | body | over
 
-// What the text since the last block tag could become.
-type Block = loose | paragraph | headline | title
-
 pub type Reader {
   pub readonly picks: Picks,
   stage: Stage = :start,
 
   // The enclosing tags.
+  nest: Nest = Nest(),
   story_depth: Size = 0,
   aside_depth: Size = 0,
   is_in_link: Bool = false,
@@ -23,7 +22,7 @@ pub type Reader {
   // Until a story has a paragraph, it could be a placeholder, so its end doesn't end the page.
   story_has_paragraph: Bool = false,
 
-  block: Block = :loose,
+  // The text since the last block tag.
   text: Excerpt,
   linked_size: Size = 0,
 
@@ -76,7 +75,7 @@ pub fn Reader.open(edit self, tag: Tag) {
     }
     :title | :headline | :summary | :para | :story | :aside | :box | :menu => {
       @cross_block_tag(tag)
-      @block = block_opened_by(tag)
+      @nest.open(tag)
       if tag is :story { @story_depth += 1 }
       if tag is :aside { @aside_depth += 1 }
     }
@@ -91,6 +90,7 @@ pub fn Reader.close(edit self, tag: Tag) {
   match tag {
     :head | :title | :headline | :summary | :para | :story | :aside | :box | :menu => {
       @cross_block_tag(tag)
+      @nest.close(tag)
       if tag is :story { @leave_story() }
       if tag is :aside and @aside_depth > 0 { @aside_depth -= 1 }
     }
@@ -104,13 +104,6 @@ pub fn Reader.close(edit self, tag: Tag) {
 pub fn Reader.end_page(edit self) {
   @end_block()
   @stage = :over
-}
-
-table block_opened_by(tag: Tag) -> Block {
-  :title            => :title
-  :headline         => :headline
-  :summary or :para => :paragraph
-  else              => :loose
 }
 
 // Any block tag but a field's ends the head, so a page that forgets </head> can't declare its body.
@@ -150,7 +143,7 @@ fn Reader.start_date(edit self) {
   @date_text.clear()
   if source is not :metadata {
     @open_date = Rating { source, marks: scoring.date_marks(@is_in_link) }
-  } else if @block is :loose {  // A date that a summary only mentions isn't declared.
+  } else if @nest.block() is :loose {  // A date that a summary only mentions isn't declared.
     @open_date = Rating { source }
   }
 }
@@ -166,13 +159,12 @@ fn Reader.end_block(edit self) {
     if source is :metadata { @offer_declared() } else { @offer_guess(source) }
   }
 
-  @block = :loose
   @text.clear()
   @linked_size = 0
 }
 
 fn Reader.offer_declared(edit self) {
-  match @block {
+  match @nest.block() {
     :headline => @picks.headline.offer(@text, Rating { source: :metadata })
     :paragraph => @picks.paragraph.offer(@text, Rating { source: :metadata })
     :title => @picks.headline.offer(@text, Rating { source: :title })
@@ -182,13 +174,14 @@ fn Reader.offer_declared(edit self) {
 
 fn Reader.offer_guess(edit self, source: Source) {
   measure = Measure { size: @text.size, linked_size: @linked_size }
-  match @block {
+  block = @nest.block()
+  match block {
     :headline | :title => {
       marks = scoring.headline_marks(measure) else return
       @picks.headline.offer(@text, Rating { source, marks })
     }
     :paragraph | :loose => {
-      marks = scoring.paragraph_marks(measure, is_loose: @block is :loose) else return
+      marks = scoring.paragraph_marks(measure, is_loose: block is :loose) else return
       @picks.paragraph.offer(@text, Rating { source, marks })
       if source is :story { @story_has_paragraph = true }
     }

@@ -17,6 +17,17 @@ test "asides nest to any depth" {
   expect paragraph_of(parts) == TextField { text: "caption", source: :aside }
 }
 
+test "a para counts at any depth, and reaches through 31 blocks inside it" {
+  depth = each(31, 32)
+  parts = ["<para>Four</para>", "<box>".repeat(70_000), "<para>", "<box>".repeat(depth), "Longer"]
+  expect paragraph_of(parts)?.text == if depth == 31 { "Longer" } else { "Four" }
+}
+
+test "a para counts after any number of unclosed ones" {
+  parts = ["<para>Four".repeat(each(1..100)), "<para>Longer"]
+  expect paragraph_of(parts)?.text == "Longer"
+}
+
 test "a name, a value or a script can be of any size" {
   long = "x".repeat(1 << 20)
   markup = each("<{long} {long}>", "<box a=\"{long}\">", "<script>{long}</script>")

@@ -123,7 +123,10 @@ fn visible(items: [Item]) -> List<Item> {
       :tag(tag) => {
         has_inside = not tag.is_closing and not tag.is_empty
         if has_inside and (tag.is_hidden or tag.name == "menu") { skipped.push(tag.name) }
-        if not tag.is_hidden { shown.push(item) }
+        is_emptied = has_inside and tag.name == "menu"
+        if not tag.is_hidden {
+          shown.push(:tag(Tag { ..tag, is_empty: tag.is_empty or is_emptied }))
+        }
       }
     }
   }
@@ -172,7 +175,7 @@ type Walk {
   is_in_link: Bool = false,
   is_over: Bool = false,
   open: List<Text> = [],
-  block_name: Text = "",
+  in_field: List<Text> = [],  // the open elements, from the outermost field in
   letters: List<Letter> = [],
   date: Candidate? = none,
 }
@@ -197,7 +200,7 @@ fn Walk.cross(edit self, name: Text, is_opening: Bool) {
   if name == "br" and is_opening { @add([' ']) }
   if name == "date" {
     @end_date()
-    if is_opening and not (@is_in_head and field_names.has(@block_name)) {
+    if is_opening and not (@is_in_head and not @in_field.is_empty()) {
       marks = if @is_in_link and not @is_in_head { 50 } else { 100 }
       @date = Candidate { text: "", source: @source(), marks }
     }
@@ -205,7 +208,13 @@ fn Walk.cross(edit self, name: Text, is_opening: Bool) {
 
   if name != "head" and not field_names.has(name) and not layout_names.has(name) { return }
   @end_block()
-  @block_name = if is_opening { name } else { "" }
+  if not is_opening {
+    while @in_field.pop() is some(closed) and closed != name {}
+  } else {
+    if @in_field.size == 32 { @in_field = [] }
+    if not @in_field.is_empty() or field_names.has(name) or name == "para" { @in_field.push(name) }
+  }
+
   if name == "head" and is_opening and not @has_seen_block_tag { @is_in_head = true }
   if layout_names.has(name) or (name == "head" and not is_opening) { @is_in_head = false }
   @has_seen_block_tag = true
@@ -240,13 +249,14 @@ fn Walk.end_block(edit self) {
 
   @letters = []
   if text == "" { return }
-  is_headline = ["headline", "title"].has(@block_name)
-  is_paragraph = ["summary", "para"].has(@block_name)
+  block_name = @in_field.last_where(it => it is not "box" | "aside" | "head") else ""
+  is_headline = block_name is "headline" | "title"
+  is_paragraph = block_name is "summary" | "para"
   var marks = min(100, (100 * text.size).ceil_div(if is_headline { 16 } else { 60 }))
   if linked * 3 > text.size { marks = marks.ceil_div(2) }
   if not is_headline and not is_paragraph { marks = marks.ceil_div(2) }
   if @is_in_head {
-    source: Source = if @block_name == "title" { :title } else { :metadata }
+    source: Source = if block_name == "title" { :title } else { :metadata }
     if is_headline { @headlines.push(Candidate { text, source, marks: 100 }) }
     if is_paragraph { @paragraphs.push(Candidate { text, source, marks: 100 }) }
   } else if is_headline {

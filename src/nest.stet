@@ -1,0 +1,42 @@
+// Finds the headline, title, summary or para that a text is in, though other blocks stand between.
+import ./names { Tag }
+
+// What a text could become.
+pub type Block = loose | paragraph | headline | title
+
+const max_depth = 32
+
+// The open block tags, from the outermost field in. Those around it aren't kept, so there can be
+// any number of them.
+pub type Nest { tags: [Tag; max_depth] = [Tag.other; max_depth], depth: Size = 0 }
+  where depth <= max_depth
+
+pub fn Nest.new() -> Nest { Nest {} }
+
+pub fn Nest.open(edit self, tag: Tag) {
+  // A page that never closes its paras gets this deep, and its next field still has to count.
+  if @depth == max_depth { @depth = 0 }
+  if @depth == 0 and (block_opened_by(tag) else :loose) is :loose { return }
+  @tags[@depth] = tag
+  @depth += 1
+}
+
+// A tag that isn't open here is taken to close something around the field, which ends that too.
+pub fn Nest.close(edit self, tag: Tag) { @depth = @tags[..@depth].find_last(tag) else 0 }
+
+pub fn Nest.block(self) -> Block {
+  for tag in reverse @tags[..@depth] {
+    if block_opened_by(tag) is some(block) { return block }
+  }
+
+  :loose
+}
+
+// A story starts afresh, so that a site's unclosed headline can't take in the article.
+table block_opened_by(tag: Tag) -> Block? {
+  :title            => :title
+  :headline         => :headline
+  :summary or :para => :paragraph
+  :story            => :loose
+  else              => none
+}
