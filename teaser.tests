@@ -41,6 +41,18 @@ test "only the head at the top declares anything" {
   expect paragraph("<head>stray text</head>") == "none"
 }
 
+test "a block inside a declared field doesn't end the head" {
+  page = "<head><summary><para>B</para></summary><date>2027-01-08</date></head>"
+    + "<story><date>2020-02-02</date><para>{opening}</para></story>"
+  expect paragraph(page) == "metadata: B"
+  expect date(page) == "metadata: 2027-01-08"
+}
+
+test "a story or an aside is never declared, though a field and the head are left open" {
+  name = each("story", "aside")
+  expect paragraph("<head><summary><{name}><para>A") == "{name}: A"
+}
+
 test "the enclosing tags rank the guesses" {
   aside = "<aside><story><headline>From the sidebar</headline></story></aside>"
   body = "<headline>Gazette</headline>"
