@@ -84,6 +84,7 @@ test "inline tags and hidden elements don't break a block" {
 test "a headline or a paragraph goes on through a block inside it" {
   expect headline("<headline><box>Bridge reopens</box></headline>") == "body: Bridge reopens"
   expect headline("<headline><menu>Share</menu>Bridge reopens</headline>") == "body: Bridge reopens"
+  expect headline("<headline<head</head>>") == "body: >"
   expect paragraph("<para><aside><para>Photo</para></aside>{opening}</para><para>{longer}</para>")
     == "body: {opening}"
 }

@@ -71,6 +71,7 @@ pub fn Reader.open(edit self, tag: Tag) {
   match tag {
     :head => {
       @end_block()
+      @nest.open(tag)
       if @stage is :start { @stage = :head }
     }
     :title | :headline | :summary | :para | :story | :aside | :box | :menu => {
