@@ -55,3 +55,24 @@ test "a text counts as what encloses it, whatever has opened and closed beside i
     }
   }
 }
+
+test "what the head declares is chosen, however each field is laid out inside" (seed: u32) {
+  var rng = random.new(seed)
+  layout: List<Text> = ["box", "em"]
+  names = layout + ["para"]
+  headline_path = List.filled_by(rng.below(3), _ => pick(edit rng, layout))
+  summary_path = List.filled_by(rng.below(3), _ => pick(edit rng, names))
+  var fields: List<Text> = [
+    wrapped(edit rng, "A", ["headline"] + headline_path, names),
+    wrapped(edit rng, "B", ["summary"] + summary_path, names),
+    wrapped(edit rng, "C", ["title"], names),
+    "<date>2027-01-08</date>",
+  ]
+  rng.shuffle(edit fields)
+
+  story = "<story><headline>{rival}</headline><date>2020-02-02</date><para>{full}</para></story>"
+  found = download("<head>{fields.join("")}</head>{story}", Limits {}, edit rng).0
+  expect found.headline == TextField { text: "A", source: :metadata }
+  expect found.paragraph == TextField { text: "B", source: :metadata }
+  expect found.date.map(it => "{it.day}, {it.source.name}") == "2027-01-08, metadata"
+}
