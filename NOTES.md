@@ -26,7 +26,7 @@
 - A `<` is text unless a letter, `/` or `!` follows. Inside a tag, and outside quotes, it ends that tag and starts the next.
 - Only `/>` makes an element empty. A value without quotes runs up to a space or the end of the tag, so `<script src=/js/>` opens a script, and `<script src=/js/ />` doesn't.
 - The end of the page ends an open block or date, and drops an unfinished tag.
-- The head ends at `</head>`, or at a tag of a story, an aside, a box, a para or a menu. Loose text in the head is ignored, and so is a date inside another field there.
+- The head ends at `</head>`, at a tag of a story or an aside, or at that of a box, a para or a menu that's outside any field. A declared field that holds several blocks gives its first. Loose text in the head is ignored, and so is a date inside another field there.
 - A date ends at `</date>`, the next `<date>` or the end of its block. It has to be a real day. A time or a zone after it is ignored, and a month's name is English, and may be cut to three letters or more.
 - Links don't nest, and one can span blocks. A space counts as linked if the character after it is.
 - A block belongs to the nearest headline, title, summary or para around it, unless a story opens between them. One of those that isn't closed ends with the block element around it. Within one, the 32nd level of block tags starts afresh, as if it were in none.

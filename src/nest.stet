@@ -13,6 +13,9 @@ pub type Nest { tags: [Tag; max_depth] = [Tag.other; max_depth], depth: Size = 0
 
 pub fn Nest.new() -> Nest { Nest {} }
 
+pub fn Nest.is_empty(self) -> Bool { @depth == 0 }
+pub fn Nest.has(self, tag: Tag) -> Bool { @tags[..@depth].has(tag) }
+
 pub fn Nest.open(edit self, tag: Tag) {
   // A page that never closes its paras gets this deep, and its next field still has to count.
   if @depth == max_depth { @depth = 0 }
@@ -24,8 +27,10 @@ pub fn Nest.open(edit self, tag: Tag) {
 // A tag that isn't open here is taken to close something around the field, which ends that too.
 pub fn Nest.close(edit self, tag: Tag) { @depth = @tags[..@depth].find_last(tag) else 0 }
 
-pub fn Nest.block(self) -> Block {
+// In the head, a para declares nothing, and only lays out the field that it's in.
+pub fn Nest.block(self, is_in_head: Bool) -> Block {
   for tag in reverse @tags[..@depth] {
+    if is_in_head and tag is :para { continue }
     if block_opened_by(tag) is some(block) { return block }
   }
 

@@ -75,7 +75,7 @@ pub fn Reader.open(edit self, tag: Tag) {
       if @stage is :start { @stage = :head }
     }
     :title | :headline | :summary | :para | :story | :aside | :box | :menu => {
-      @cross_block_tag(tag)
+      @cross_block_tag(tag, is_in_field: not @nest.is_empty())
       @nest.open(tag)
       if tag is :story { @story_depth += 1 }
       if tag is :aside { @aside_depth += 1 }
@@ -90,7 +90,7 @@ pub fn Reader.open(edit self, tag: Tag) {
 pub fn Reader.close(edit self, tag: Tag) {
   match tag {
     :head | :title | :headline | :summary | :para | :story | :aside | :box | :menu => {
-      @cross_block_tag(tag)
+      @cross_block_tag(tag, is_in_field: @nest.has(tag))
       @nest.close(tag)
       if tag is :story { @leave_story() }
       if tag is :aside and @aside_depth > 0 { @aside_depth -= 1 }
@@ -107,12 +107,16 @@ pub fn Reader.end_page(edit self) {
   @stage = :over
 }
 
-// Any block tag but a field's ends the head, so a page that forgets </head> can't declare its body.
-fn Reader.cross_block_tag(edit self, tag: Tag) {
+fn Reader.cross_block_tag(edit self, tag: Tag, is_in_field: Bool) {
   @end_block()
-  if @stage is :start or (@stage is :head and tag is not :title | :headline | :summary) {
-    @stage = :body
-  }
+  if @stage is :start or (@stage is :head and ends_head(tag, is_in_field)) { @stage = :body }
+}
+
+// A page that forgets </head> mustn't declare its body.
+table ends_head(tag: Tag, is_in_field: Bool) -> Bool {
+  :title or :headline or :summary | _    => false
+  :box or :para or :menu          | true => false
+  _                               | _    => true
 }
 
 fn Reader.leave_story(edit self) {
@@ -144,7 +148,7 @@ fn Reader.start_date(edit self) {
   @date_text.clear()
   if source is not :metadata {
     @open_date = Rating { source, marks: scoring.date_marks(@is_in_link) }
-  } else if @nest.block() is :loose {  // A date that a summary only mentions isn't declared.
+  } else if @nest.is_empty() {  // A date that a summary only mentions isn't declared.
     @open_date = Rating { source }
   }
 }
@@ -165,7 +169,7 @@ fn Reader.end_block(edit self) {
 }
 
 fn Reader.offer_declared(edit self) {
-  match @nest.block() {
+  match @nest.block(is_in_head: true) {
     :headline => @picks.headline.offer(@text, Rating { source: :metadata })
     :paragraph => @picks.paragraph.offer(@text, Rating { source: :metadata })
     :title => @picks.headline.offer(@text, Rating { source: :title })
@@ -175,7 +179,7 @@ fn Reader.offer_declared(edit self) {
 
 fn Reader.offer_guess(edit self, source: Source) {
   measure = Measure { size: @text.size, linked_size: @linked_size }
-  block = @nest.block()
+  block = @nest.block(is_in_head: false)
   match block {
     :headline | :title => {
       marks = scoring.headline_marks(measure) else return

@@ -208,6 +208,8 @@ fn Walk.cross(edit self, name: Text, is_opening: Bool) {
 
   if name != "head" and not field_names.has(name) and not layout_names.has(name) { return }
   @end_block()
+  is_in_field = if is_opening { not @in_field.is_empty() } else { @in_field.has(name) }
+  starts_body = name is "story" | "aside" or (layout_names.has(name) and not is_in_field)
   if not is_opening {
     while @in_field.pop() is some(closed) and closed != name {}
   } else {
@@ -216,7 +218,7 @@ fn Walk.cross(edit self, name: Text, is_opening: Bool) {
   }
 
   if name == "head" and is_opening and not @has_seen_block_tag { @is_in_head = true }
-  if layout_names.has(name) or (name == "head" and not is_opening) { @is_in_head = false }
+  if starts_body or (name == "head" and not is_opening) { @is_in_head = false }
   @has_seen_block_tag = true
   if is_opening {
     @open.push(name)
@@ -249,7 +251,8 @@ fn Walk.end_block(edit self) {
 
   @letters = []
   if text == "" { return }
-  block_name = @in_field.last_where(it => it is not "box" | "aside" | "head") else ""
+  deciding = if @is_in_head { field_names } else { field_names + ["para", "story"] }
+  block_name = @in_field.last_where(it => deciding.has(it)) else ""
   is_headline = block_name is "headline" | "title"
   is_paragraph = block_name is "summary" | "para"
   var marks = min(100, (100 * text.size).ceil_div(if is_headline { 16 } else { 60 }))

@@ -58,9 +58,8 @@ test "a text counts as what encloses it, whatever has opened and closed beside i
 
 test "what the head declares is chosen, however each field is laid out inside" (seed: u32) {
   var rng = random.new(seed)
-  layout: List<Text> = ["box", "em"]
-  names = layout + ["para"]
-  headline_path = List.filled_by(rng.below(3), _ => pick(edit rng, layout))
+  names: List<Text> = ["box", "para", "em"]
+  headline_path = List.filled_by(rng.below(3), _ => pick(edit rng, names))
   summary_path = List.filled_by(rng.below(3), _ => pick(edit rng, names))
   var fields: List<Text> = [
     wrapped(edit rng, "A", ["headline"] + headline_path, names),
