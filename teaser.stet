@@ -105,6 +105,8 @@ pub fn Scanner.finish(take self) -> Teaser {
   claim if (old self).reader.is_settled() { result == teaser_of(old @reader.picks) }
   claim shows(result.headline, (old self).final_picks().headline, old @limits.headline)
   claim shows(result.paragraph, (old self).final_picks().paragraph, old @limits.paragraph)
+  claim result.date.map(field => (field.day, field.source))
+    == (old self).final_picks().date.best.map(((day, rating)) => (day, rating.source))
 
   teaser_of(@final_picks())
 }

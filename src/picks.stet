@@ -12,6 +12,11 @@ pub fn TextPick.offer(edit self, text: Excerpt, rating: Rating) {
   require text.limit() >= @excerpt.limit()
   claim if is_declared(old @rating) and not is_declared(rating) { identical(self, old self) }
   claim if is_declared(rating) and not is_declared(old @rating) { @rating == rating }
+  claim if beats(rating, old @rating) {
+    @rating == rating and @excerpt.whole == text.whole
+  } else {
+    identical(self, old self)
+  }
 
   // A rating never comes with another candidate's text.
   claim identical(self, old self) or (@rating == rating and @excerpt.whole == text.whole)
@@ -30,6 +35,8 @@ pub fn DatePick.offer(edit self, date: Date, rating: Rating) {
 
   claim if had_declared and not is_declared(rating) { @best == old @best }
   claim if is_declared(rating) and not had_declared { @best == (date, rating) }
+  claim @best
+    == if beats(rating, old @best.map(best => best.1)) { (date, rating) } else { old @best }
 
   if rating.score() > @score() { @best = (date, rating) }
 }
@@ -43,6 +50,13 @@ fn score_of(rating: Rating?) -> Int {
 }
 
 spec fn is_declared(rating: Rating?) -> Bool { rating is some(known) and known.source is :metadata }
+
+// The source comes before the marks, and any candidate is better than none.
+spec fn beats(rating: Rating, other: Rating?) -> Bool {
+  held = other else return true
+  if rating.source == held.source { return rating.marks > held.marks }
+  rating.source.rank > held.source.rank
+}
 
 pub data Picks { headline: TextPick, date: DatePick, paragraph: TextPick }
 

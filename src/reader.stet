@@ -1,6 +1,6 @@
 // Follows a page's visible tags and text, and offers each block and date to the picks as it ends.
 import ./dates
-import ./excerpt { Excerpt }
+import ./excerpt { Excerpt, without_spaces }
 import ./names { Tag }
 import ./nest { Nest }
 import ./picks { DatePick, Picks, TextPick }
@@ -55,9 +55,24 @@ table best_score_left(stage: Stage) -> Int {
   :over           => 0
 }
 
+pub spec fn Reader.stays_settled(self, before: Reader) -> Bool {
+  not before.is_settled() or (@is_settled() and identical(@picks, before.picks))
+}
+
+// The block gains nothing but a space, and a field's text can only become the block's.
+pub spec fn Reader.adds_no_text(self, before: Reader) -> Bool {
+  block = before.text.whole
+  (headline, paragraph) = (@picks.headline.excerpt.whole, @picks.paragraph.excerpt.whole)
+  (@text.whole == [] or without_spaces(@text.whole) == without_spaces(block))
+    and (headline == before.picks.headline.excerpt.whole or headline == block)
+    and (paragraph == before.picks.paragraph.excerpt.whole or paragraph == block)
+}
+
 // Takes a piece from the decoder.
 pub fn Reader.add_text(edit self, piece: [u8]) {
   proved require excerpt.is_clean(piece)
+  claim identical(@picks, old @picks)
+  claim without_spaces(@text.whole) == without_spaces(old @text.whole) + without_spaces(piece)
 
   size_before = @text.size
   @text.add(piece)
@@ -68,6 +83,9 @@ pub fn Reader.add_text(edit self, piece: [u8]) {
 }
 
 pub fn Reader.open(edit self, tag: Tag) {
+  claim @stays_settled(old self)
+  claim @adds_no_text(old self)
+
   match tag {
     :head => {
       @end_block()
@@ -88,6 +106,9 @@ pub fn Reader.open(edit self, tag: Tag) {
 }
 
 pub fn Reader.close(edit self, tag: Tag) {
+  claim @stays_settled(old self)
+  claim @adds_no_text(old self)
+
   match tag {
     :head | :title | :headline | :summary | :para | :story | :aside | :box | :menu => {
       @cross_block_tag(tag, is_in_field: @nest.has(tag))
@@ -103,6 +124,9 @@ pub fn Reader.close(edit self, tag: Tag) {
 
 // The end of the page ends whatever was open.
 pub fn Reader.end_page(edit self) {
+  claim @stays_settled(old self)
+  claim @adds_no_text(old self)
+
   @end_block()
   @stage = :over
 }
