@@ -29,7 +29,7 @@ fn main() {
 
 | Call | What it does |
 |-|-|
-| `Scanner(limits)` | Allocates the buffers, which are about as large as the limits. Those are in bytes, and are 120 and 300 by default |
+| `Scanner(limits)` | Allocates the buffers, which are about as large as the limits. Those are in bytes, and are 120 and 300 by default. A huge one doesn't mean no limit, and runs out of memory |
 | `feed(chunk)` | Scans any number of bytes, and returns `:needs_more` or `:can_stop`. It accepts any page, however broken |
 | `finish()` | Returns the `Teaser`. Each field is none or has a `source`, and a text has `is_shortened` |
 | `bytes_scanned` | How far it has read |
@@ -67,13 +67,13 @@ Pages are UTF-8, in an invented markup. It isn't HTML.
 | any other | Formatting inside a line, which is ignored |
 
 - Names ignore case. Every element but `br` is closed, as `<x>…</x>` or `<x/>`.
-- An attribute is `name` or `name="value"`. Only `hidden` means anything: it hides the element and all that's in it.
+- An attribute is `name` or `name="value"`. Only `hidden` means anything: it hides the element and all that's in it. A hidden element whose name is over 32 bytes ends the page.
 - A value may hold `<` and `>`. If one does and its tag also looks broken, a quote is taken to be missing, and the page ends there, since the value may have swallowed the start of a script. NOTES.md has the rules for broken tags.
 - A comment is `<! … !>`.
 - The escapes are `&amp;`, `&lt;`, `&gt;`, `&quot;`, `&apos;`, `&nbsp;`, `&#233;` and `&#xE9;`.
 
 ## How the fields are chosen
-A block is the text between two block tags, which are all the named ones but `date`, `link`, `br`, `script` and `style`. The best candidate for each field wins, and the first of several equals. Candidates are ranked by their source:
+A block is the text between two block tags, which are all the named ones but `date`, `link`, `br`, `script` and `style`. It counts as the headline or paragraph that it's in, even inside a box. The best candidate for each field wins, and the first of several equals. Candidates are ranked by their source:
 
 | Source | Where it stands |
 |-|-|
@@ -98,14 +98,19 @@ Nothing counts after the end of the first story that has a paragraph. So the sig
 - When `feed` returns `:needs_more`, it has read the whole chunk.
 
 **Scripts, menus and hidden blocks**
-- src/markup.stet defines, a byte at a time, which text and tags a page shows. Up to the signal, the code that chooses the fields is given exactly those, wherever the chunks are cut.
-- By that definition, a script, a style or a comment shows nothing before its ending, and a menu or a hidden block shows no text before the first closing tag of its name (proved.stet). That holds whatever is inside, and however broken the opening tag is, so long as it stands outside any value, has its name, has its `hidden` outside quotes, and doesn't close itself with `/>`.
+- src/markup.stet defines, a byte at a time, which text and tags a page shows. Up to the signal, the tokenizer gives exactly those, wherever the chunks are cut, and nothing else changes the fields. Passing each one on through the decoder is only tested.
+- A block holds just the decoded text that it's given, but for spaces, and a field's text can only be a block's.
+- By that definition, a script, a style or a comment shows nothing before its ending, and a menu or a hidden block shows no text before the first closing tag of its name (proved.stet). That holds whatever is inside, and however broken the opening tag is, so long as it stands outside any value, script, style or comment, has its name, has its `hidden` outside quotes, and doesn't close itself with `/>`.
+- For a menu or a hidden block inside another, only the outer one is covered. Its closing tag ends both, even if that comes too soon.
 
 **The texts**
 - The headline and the paragraph are never over their byte limits, and are always valid UTF-8.
 - Each is the start of the chosen text, and all of it if that fits. `is_shortened` says which.
 - A shortened one ends on a whole code point. But for a final space, it's cut just where the `unicode` library finds the start of the first character that doesn't fit, when it's shown the text to just past the limit.
-- When a field is offered both a declared value and a guess, it keeps the declared one. Telling which is which is only tested.
+
+**The choice**
+- Of the candidates that a field is offered, it keeps the one with the best source and then the most marks, and the first of equals. So a declared value beats any guess.
+- Each field is returned with the source of the candidate that was kept. Giving a candidate its source and marks, and offering every one, are only tested.
 
 **The vector code**
 - Skimming a menu, and searching for the end of a script, give just what reading each byte would.
@@ -119,8 +124,9 @@ Random pages, many of them broken, are fed in random chunks up to the signal, an
 - src/markup.stet agrees with the markup as it's described above. In particular, a menu or a hidden block stays hidden after an inner one of the same name has closed.
 - A tag with a stray or missing quote doesn't reveal a script, a menu or a hidden block by swallowing its start. That test plants the secret text, and doesn't use the model. A slip that happens to spell other markup can still reveal one, as NOTES.md explains.
 - Escapes, spaces and all three forms of a date are read rightly, and fields are chosen as described above, wherever the chunks are cut.
+- On a well-formed page, a text counts as the field around it, and a declared field stays declared, whatever boxes, paras and menus it holds. Those tests build the page as a tree, and don't use the model.
 - The cut is also at a character's end in the whole text, so an accent, a flag or a joined emoji isn't split.
-- The signal isn't late: after a block ends without it, some rest of the page would still change the teaser.
+- The signal isn't late: after a block ends without it, some rest of the page would still change the teaser. On a broken page, it has come by the next `>` if nothing more could be read.
 - The vector code does pass over ordinary input, and doesn't leave it all to the slow path.
 
 ## Speed
