@@ -98,8 +98,8 @@ Nothing counts after the end of the first story that has a paragraph. So the sig
 - When `feed` returns `:needs_more`, it has read the whole chunk.
 
 **Scripts, menus and hidden blocks**
-- src/markup.stet defines, a byte at a time, which text and tags a page shows. Up to the signal, the tokenizer gives exactly those, wherever the chunks are cut, and nothing else changes the fields. Passing each one on through the decoder is only tested.
-- A block holds just the decoded text that it's given, but for spaces, and a field's text can only be a block's.
+- src/markup.stet defines, a byte at a time, which text and tags a page shows. Up to the signal, the tokenizer gives exactly those, wherever the chunks are cut, and `feed` lets nothing else change the fields. Passing each one on through the decoder is only tested.
+- A block holds nothing but spaces and the decoded text that it's given, and a field's text can only be a block's.
 - By that definition, a script, a style or a comment shows nothing before its ending, and a menu or a hidden block shows no text before the first closing tag of its name (proved.stet). That holds whatever is inside, and however broken the opening tag is, so long as it stands outside any value, script, style or comment, has its name, has its `hidden` outside quotes, and doesn't close itself with `/>`.
 - For a menu or a hidden block inside another, only the outer one is covered. Its closing tag ends both, even if that comes too soon.
 
