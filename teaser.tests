@@ -3,6 +3,18 @@ const opening = "The harbor bridge opened at dawn, after two years of repairs."
 const longer =
   "Engineers replaced all of the cables, and most of the deck, at twice the planned cost."
 
+const story_paragraph =
+  "The harbor bridge opened at dawn on Friday, after two years of repairs and delays."
+
+const story = "<story><headline>Harbor bridge reopens</headline><date>2027-01-08</date>"
+  + "<para>{story_paragraph}</para></story>"
+
+const story_teaser = Teaser {
+  headline: TextField { text: "Harbor bridge reopens", source: :story },
+  date: DateField { day: Date { year: 2027, month: 1, day: 8 }, source: :story },
+  paragraph: TextField { text: story_paragraph, source: :story },
+}
+
 fn scan(page: [u8], limits: Limits = Limits {}) -> Teaser {
   var scanner = Scanner(limits)
   _ = scanner.feed(page)
@@ -32,6 +44,22 @@ test "declared metadata beats the best guesses, however short it is" {
 test "empty or invalid metadata leaves the field to the guesses" {
   page = "<head><headline>&nbsp;</headline><date>2027-02-30</date></head><headline>A</headline><date>1 May 2027</date>"
   expect headline(page) == "body: A" and date(page) == "body: 2027-05-01"
+}
+
+test "a declared field that shows nothing leaves it to the story" {
+  head = "<head><headline>&#x200E;</headline><summary>&#x202B; &#x202C;</summary></head>"
+  expect scan(head + story) == story_teaser
+}
+
+test "a story whose only paragraph shows nothing doesn't end the page" {
+  expect scan("<story><para>&#x200F;</para></story>{story}") == story_teaser
+}
+
+test "a text that shows something keeps its marks, even if only they fit" {
+  page = "<head><headline>&#x200F;Bridge</headline></head>{story}"
+  expect scan(page).headline == TextField { text: "\u{200F}Bridge", source: :metadata }
+  expect scan(page, Limits { headline: 3 }).headline
+    == TextField { text: "\u{200F}", source: :metadata, is_shortened: true }
 }
 
 test "only the head at the top declares anything" {
