@@ -6,6 +6,7 @@ pub module
 must only panic explicitly
 
 import time { Date }
+import ./src/blanks
 import ./src/decoder { Decoder }
 import ./src/excerpt
 import ./src/markup { Mark, Reading, preceded }
@@ -111,10 +112,12 @@ pub fn Scanner.finish(take self) -> Teaser {
   teaser_of(@final_picks())
 }
 
-// The field has as much of the chosen text as fits, and says truly whether that's all of it.
+// The chosen text isn't blank. The field has as much of it as fits, and says truly whether that's
+// all of it.
 spec fn shows(field: TextField?, pick: TextPick, limit: Size) -> Bool {
   rating = pick.rating else return field is none
   field is some(shown)
+    and not blanks.is_blank(pick.excerpt.whole)
     and excerpt.is_cut_from(shown.text.bytes, pick.excerpt.whole, limit)
     and shown.is_shortened == (pick.excerpt.whole.size > limit)
     and shown.source == rating.source

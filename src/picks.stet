@@ -1,10 +1,12 @@
 // The best candidate so far for each field. Only a higher score replaces one, so the first of
 // several equals stays.
 import time { Date }
+import ./blanks
 import ./excerpt { Excerpt }
 import ./scoring { Rating }
 
 pub type TextPick { pub readonly excerpt: Excerpt, pub readonly rating: Rating? = none }
+  claim @rating is none or not blanks.is_blank(@excerpt.whole)
 
 pub fn TextPick.new(limit: Size) -> TextPick { TextPick { excerpt: Excerpt(limit) } }
 

@@ -33,6 +33,7 @@ pub type Reader {
   claim @text.limit() >= max(@picks.headline.excerpt.limit(), @picks.paragraph.excerpt.limit())
   claim @linked_size <= @text.size
   claim if @open_date is some(rating) { rating.score() <= best_score_left(@stage) }
+  claim if @story_has_paragraph { @picks.paragraph.rating is not none }
 
 pub fn Reader.new(headline_limit: Size, paragraph_limit: Size) -> Reader {
   Reader {

@@ -163,6 +163,10 @@ fn escaped(name: Str) -> Char? {
   Char.of(u32(min(number, 0x110000))) else '\u{FFFD}'
 }
 
+pub fn is_invisible_mark(char: Char) -> Bool {
+  Int(char) is 0x61C | 0x200C..=0x200F | 0x202A..=0x202E | 0x2060..=0x2069
+}
+
 data Candidate { text: Text, source: Source, marks: Int }
 data Letter { char: Char, is_linked: Bool }
 
@@ -250,7 +254,7 @@ fn Walk.end_block(edit self) {
   }
 
   @letters = []
-  if text == "" { return }
+  if text.char_list().all(char => char == ' ' or is_invisible_mark(char)) { return }
   deciding = if @is_in_head { field_names } else { field_names + ["para", "story"] }
   block_name = @in_field.last_where(it => deciding.has(it)) else ""
   is_headline = block_name is "headline" | "title"

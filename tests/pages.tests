@@ -50,6 +50,9 @@ const visible_pieces: List<Text> = [
   "👩\u{200D}👧",
   "\u{A0}",
   "\u{FEFF}",
+  "\u{200E}",
+  "&#x61C; \u{2060}",
+  "<summary>&#x202B;</summary>",
   "&amp;",
   "&#x1F980;",
   "&#10;",
