@@ -10,7 +10,6 @@
 - **Should a menu outlast the hidden block around it?** It doesn't, so `<box hidden><menu></box>text</menu>` shows its text, and so does a hidden block whose menu closes first. If the inner one had to close too, one unclosed element in a menu would cost the whole teaser.
 - **Should a value without quotes be able to hide text?** It can, since rule 2 is put first. `<link to=/a/hidden/b>` and `<box class=hidden>` are hidden, which can drop words from a sentence, and `<img hidden src=a.png/>` hides the rest of the page. Reading them otherwise would reveal a block whose `hidden` had only lost its space, or whose last value ends in a slash.
 - **Should a caller be told that a page was given up?** It gets the usual signal, and the teaser so far. That happens at a missing quote, and at a hidden element whose name is over 32 bytes, even a well-formed one. A third `Progress` would tell it, but callers would have to handle that.
-- **Is a text of only invisible marks empty?** No, so a declared headline of just a direction mark or a word joiner beats the story's. Dropping those everywhere would change how real text is shown, so such a block would have to be ruled out instead.
 
 ## Rules that must always hold
 1. Stopping at the signal gives the same teaser as reading the whole page.
@@ -20,11 +19,12 @@
 5. The signal comes with the tag that settles the teaser, and no later.
 6. It makes no difference where the download is cut into chunks.
 7. No page, however large or broken, crashes the scanner or makes it use more memory.
+8. A block that shows nothing is never chosen, and the limits never affect which block is.
 
 ## Other rules
 - Whitespace and control characters become single spaces, and none is left at either end of a text. Soft hyphens, zero-width spaces and byte-order marks are dropped.
 - Broken UTF-8, and an escape for a number that's no character, become U+FFFD. An unknown escape, or one of over 12 bytes before its semicolon, stays as it's written.
-- A shortened text gets no ellipsis, and may end inside a word, but never in a space, even one that Unicode joins to the sign before it. It's empty if its first character doesn't fit. The limits never affect which text is chosen.
+- A shortened text gets no ellipsis, and may end inside a word, but never in a space, even one that Unicode joins to the sign before it. It's empty if its first character doesn't fit, and is only invisible marks if no more than those fit.
 - `hidden` hides whatever its value. The text on either side of a hidden element, a script or a comment joins up, while a menu ends the block.
 - A menu or a hidden element ends only at the closing tag of its own name, which also ends all that's open inside it. If there's none, or its name is over 32 bytes, the rest of the page is skipped.
 - A `<` is text unless a letter, `/` or `!` follows. Inside a tag, and outside quotes, it ends that tag and starts the next.

@@ -83,6 +83,8 @@ A block is the text between two block tags, which are all the named ones but `da
 | `:body` | In no story or aside |
 | `:aside` | In an aside |
 
+A block of nothing but spaces and invisible marks is empty: it's no candidate, and gives its story no paragraph. Those are U+061C, U+200C to U+200F, U+202A to U+202E and U+2060 to U+2069, written plainly or as escapes. A block with anything else in it keeps them, and they count toward its length.
+
 Guesses from the same source are ranked by marks out of 100, which are rounded up:
 - Length earns marks in proportion, up to 16 bytes for a headline and 60 for a paragraph. A date has full marks.
 - Marks are halved if over a third of the text is in links. A paragraph is ruled out if it's over two thirds. A date's text counts as a link there.
@@ -110,6 +112,7 @@ Nothing counts after the end of the first story that has a paragraph. So the sig
 
 **The choice**
 - Of the candidates that a field is offered, it keeps the one with the best source and then the most marks, and the first of equals. So a declared value beats any guess.
+- A chosen text has something besides spaces and invisible marks, though that may lie past its limit. A block is taken for empty exactly if it has nothing else, whatever the limits are.
 - Each field is returned with the source of the candidate that was kept. Giving a candidate its source and marks, and offering every one, are only tested.
 
 **The vector code**
@@ -125,6 +128,7 @@ Random pages, many of them broken, are fed in random chunks up to the signal, an
 - A tag with a stray or missing quote doesn't reveal a script, a menu or a hidden block by swallowing its start. That test plants the secret text, and doesn't use the model. A slip that happens to spell other markup can still reveal one, as NOTES.md explains.
 - Escapes, spaces and all three forms of a date are read rightly, and fields are chosen as described above, wherever the chunks are cut.
 - On a well-formed page, a text counts as the field around it, and a declared field stays declared, whatever boxes, paras and menus it holds. Those tests build the page as a tree, and don't use the model.
+- A block of spaces and invisible marks changes a teaser no more than an empty one does, and the limits don't affect which block is chosen.
 - The cut is also at a character's end in the whole text, so an accent, a flag or a joined emoji isn't split.
 - The signal isn't late: after a block ends without it, some rest of the page would still change the teaser. On a broken page, it has come by the next `>` if nothing more could be read.
 - The vector code does pass over ordinary input, and doesn't leave it all to the slow path.

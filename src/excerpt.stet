@@ -1,17 +1,20 @@
 // The start of a text of any length, in a buffer that never grows.
 import unicode
+import ./blanks
 
 // Whether a character ends at the limit depends on the code point that follows, so keep that too.
 const lookahead = 4
 
 pub type Excerpt {
   buffer: List<u8>,
-  pub readonly size: Size = 0,  // of the whole text, and not only of the part that's kept
-  owes_space: Bool = false,     // A space is held back until a word follows it.
+  pub readonly size: Size = 0,         // of the whole text, and not only of the part that's kept
+  pub readonly is_blank: Bool = true,  // also of the whole text, so the limit can't affect it
+  owes_space: Bool = false,            // A space is held back until a word follows it.
   pub readonly whole: ProofOnly<List<u8>> = proof_only([]),
 } where buffer.size >= lookahead
   claim @size == @whole.size and holds_start(@buffer, @whole)
   claim is_clean(@whole) and @whole.first() != ' ' and @whole.last() != ' '
+  claim @is_blank == blanks.is_blank(@whole)
 
 spec fn holds_start(buffer: [u8], whole: [u8]) -> Bool {
   every at in 0..min(buffer.size, whole.size) { buffer[at] == whole[at] }
@@ -33,6 +36,7 @@ pub fn Excerpt.clear(edit self) {
 
   @whole = proof_only([])
   @size = 0
+  @is_blank = true
   @owes_space = false
 }
 
@@ -58,6 +62,7 @@ pub fn Excerpt.add(edit self, piece: [u8]) {
   spec var whole = @whole
   if @owes_space and @size > 0 {
     append(edit @buffer, edit @size, " ")
+    proof blanks.blanks_join(whole, " ")
     spec whole += [' ']
   }
 
@@ -65,6 +70,8 @@ pub fn Excerpt.add(edit self, piece: [u8]) {
   words = words[..words.size - Int(@owes_space)]
   append(edit @buffer, edit @size, words)
   prove is_clean(whole) and is_clean(words)
+  proof blanks.blanks_join(whole, words)
+  if @is_blank { @is_blank = blanks.is_all_blank(words) }
   @whole = proof_only(whole + words)
 }
 
@@ -86,6 +93,7 @@ pub fn Excerpt.copy_from(edit self, other: Excerpt) {
   kept = other.kept().first_items(@buffer.size)
   @buffer[..kept.size].copy_from(kept)
   @size = other.size
+  @is_blank = other.is_blank
   @whole = proof_only(other.whole)
   @owes_space = other.owes_space
 }

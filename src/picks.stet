@@ -12,6 +12,7 @@ pub fn TextPick.new(limit: Size) -> TextPick { TextPick { excerpt: Excerpt(limit
 
 pub fn TextPick.offer(edit self, text: Excerpt, rating: Rating) {
   require text.limit() >= @excerpt.limit()
+  proved require not text.is_blank
   claim if is_declared(old @rating) and not is_declared(rating) { identical(self, old self) }
   claim if is_declared(rating) and not is_declared(old @rating) { @rating == rating }
   claim if beats(rating, old @rating) {

@@ -33,7 +33,9 @@ pub type Reader {
   claim @text.limit() >= max(@picks.headline.excerpt.limit(), @picks.paragraph.excerpt.limit())
   claim @linked_size <= @text.size
   claim if @open_date is some(rating) { rating.score() <= best_score_left(@stage) }
-  claim if @story_has_paragraph { @picks.paragraph.rating is not none }
+  claim if @story_has_paragraph {
+    @picks.paragraph.rating is some(rating) and rating.source is :story | :metadata
+  }
 
 pub fn Reader.new(headline_limit: Size, paragraph_limit: Size) -> Reader {
   Reader {
@@ -185,7 +187,7 @@ fn Reader.end_date(edit self) {
 
 fn Reader.end_block(edit self) {
   @end_date()
-  if @text.size > 0 and @source() is some(source) {
+  if not @text.is_blank and @source() is some(source) {
     if source is :metadata { @offer_declared() } else { @offer_guess(source) }
   }
 
@@ -194,6 +196,8 @@ fn Reader.end_block(edit self) {
 }
 
 fn Reader.offer_declared(edit self) {
+  proved require not @text.is_blank
+
   match @nest.block(is_in_head: true) {
     :headline => @picks.headline.offer(@text, Rating { source: :metadata })
     :paragraph => @picks.paragraph.offer(@text, Rating { source: :metadata })
@@ -203,6 +207,8 @@ fn Reader.offer_declared(edit self) {
 }
 
 fn Reader.offer_guess(edit self, source: Source) {
+  proved require not @text.is_blank
+
   measure = Measure { size: @text.size, linked_size: @linked_size }
   block = @nest.block(is_in_head: false)
   match block {

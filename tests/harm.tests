@@ -129,6 +129,7 @@ test "a shortened text is within its limit, and is whole characters of the full 
   ] {
     full_text = full_field?.text else ""
     short_text = short_field?.text else ""
+    expect short_field?.source == full_field?.source
     expect short_text.size <= limit
     expect unicode.graphemes(full_text).list().starts_with(unicode.graphemes(short_text).list())
     expect (short_field?.is_shortened else false) == (short_text != full_text)
