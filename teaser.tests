@@ -109,6 +109,18 @@ test "inline tags and hidden elements don't break a block" {
   expect paragraph(page) == "body: Fish & chips to go"
 }
 
+test "a value without quotes doesn't hide its element" {
+  expect paragraph("<para>Read <link to=/a/hidden/b>the report</link> today.</para>")
+    == "body: Read the report today."
+  expect paragraph("<para class=hidden>Shown</para>") == "body: Shown"
+}
+
+test "hidden still hides after a space or a quote, and before an =" {
+  page = "<box a=b hidden>One</box><box a= hidden>Two</box>"
+    + `<box a="b"hidden>Three</box><box hidden=hidden>Four</box>`
+  expect scan(page) == Teaser { headline: none, date: none, paragraph: none }
+}
+
 test "a headline or a paragraph goes on through a block inside it" {
   expect headline("<headline><box>Bridge reopens</box></headline>") == "body: Bridge reopens"
   expect headline("<headline><menu>Share</menu>Bridge reopens</headline>") == "body: Bridge reopens"
