@@ -1,5 +1,5 @@
 // The harm that src/markup.stet mustn't allow: showing what's in a script, a menu or a hidden
-// block.
+// block, or hiding what's in any other element.
 //
 // Each law starts just after a < that begins a tag. It holds for any bytes from there on, so for
 // broken tags too, and describes them without reference to the markup's steps.
@@ -49,6 +49,22 @@ pub proof fn menu_or_hidden_block_shows_nothing(cover: Cover, bytes: [u8]) {
       end + 1,
     )
   }
+}
+
+// Unless the page is given up at the tag, which ends at `end`, it goes on as after any other text.
+pub proof fn other_tag_hides_nothing(bytes: [u8], end: Int) {
+  require bytes.first() is some(byte) and byte.is_letter()
+  require 0 < end < bytes.size, bytes[end] == '>', is_in_first_tag(bytes, end)
+  require tag_named(name_at(bytes, 0)) is not :menu | :script | :style, not says_hidden(bytes)
+
+  spec shown = read_from(State { place: :after_angle }, bytes, 0).shown
+  spec tag = tag_named(name_at(bytes, 0))
+  spec rest = read_from(State {}, bytes, end + 1).shown
+
+  claim shown == [:end] or shown == [:open(tag)] + rest or shown == [:empty(tag)] + rest
+
+  (_, found_end) = first_tag(Cover {}, bytes)
+  markup.nothing_follows_the_end(State { place: :ended }, bytes, min(found_end + 1, bytes.size))
 }
 
 // There's no text and no tag, but for the gap that a menu leaves, or the end of the page.
@@ -102,6 +118,15 @@ pub spec fn is_hidden_at(bytes: [u8], at: Int) -> Bool {
     and not is_in_name(bytes[at - 1])
     and name_at(bytes, at) == "hidden"
     and is_in_first_tag(bytes, at)
+    and not is_joined_to_equals(bytes, at)
+}
+
+// An = comes before `at`, with no space or quote between them.
+pub spec fn is_joined_to_equals(bytes: [u8], at: Int) -> Bool {
+  decreases at
+
+  before = bytes.get(at - 1) else return false
+  before == '=' or (before > ' ' and before != '"' and is_joined_to_equals(bytes, at - 1))
 }
 
 pub spec fn has_closing_tag(bytes: [u8], name: [u8]) -> Bool {

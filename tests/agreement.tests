@@ -13,6 +13,20 @@ test "stopping at the signal gives the teaser of the whole page, for any chunks"
   }
 }
 
+test "every short run of attributes hides just what the model hides" {
+  var rng = random.new(1)
+  pieces: List<Text> = ["hidden", "a", "=", "/", " ", `"b="`]
+  start = "<para>A<em{pieces[each(0..6)]}{pieces[each(0..6)]}"
+  for third in pieces {
+    for fourth in pieces {
+      for ending in ["hidden>", "Hidden/b>", "hidden<em>", "\thidden>", ">"] {
+        page = "{start}{third}{fourth}{ending}B"
+        expect download(page, Limits {}, edit rng).0 == whole_page_teaser(page, Limits {})
+      }
+    }
+  }
+}
+
 // A whole page has many dates, and shows only its best, so these pages have one each.
 test "a date in any form is read as the model reads it" (seed: u32) {
   var rng = random.new(seed)

@@ -63,6 +63,21 @@ test "what's in a menu, a script or a hidden block makes no difference" (seed: u
   expect download(filled, Limits {}, edit rng).0 == teaser_of(empty)
 }
 
+test "no value drops words from a sentence, with or without its quotes" (seed: u32) {
+  var rng = random.new(seed)
+  for _ in 0..20 {
+    var tag = "<link"
+    for _ in 0..1 + rng.below(3) {
+      parts = List.filled_by(1 + rng.below(5), _ => pick(edit rng, ["hidden", "/", "=", "?a"]))
+      quote = pick(edit rng, ["", `"`])
+      tag.add(" to={quote}{parts.join("")}{quote}")
+    }
+
+    found = download("<para>Read {tag}>the report</link> today.", Limits {}, edit rng).0
+    expect found.paragraph?.text == "Read the report today."
+  }
+}
+
 // Each of these is a slip away from `to="/a/"` or `wide`.
 const broken_attributes: List<Text> = [
   "to=/a/", "to= /a/", "to=a=/", "to=/", "to=", "wide/ ", "/ wide",

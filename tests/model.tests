@@ -74,7 +74,7 @@ fn first_tag(bytes: [u8]) -> (Tag, Int)? {
       words = unquoted.lower_ascii().split_where(it => it <= ' ' or it is '/' | '=' | '"')
       name = words[0].percent_encode(ascii_set_where(it => it != '%'))
       is_empty = not is_closing and ((byte == '>' and ends_in_free_slash(unquoted)) or name == "br")
-      is_hidden = not is_closing and words[1..].any(word => word == "hidden")
+      is_hidden = not is_closing and says_hidden(unquoted[words[0].size..])
       return (Tag { name, is_closing, is_empty, is_hidden }, at + Int(byte == '>'))
     }
 
@@ -82,6 +82,12 @@ fn first_tag(bytes: [u8]) -> (Tag, Int)? {
   }
 
   none
+}
+
+// From an = up to the next space or quote, nothing hides.
+fn says_hidden(attributes: [u8]) -> Bool {
+  runs = attributes.lower_ascii().split_where(it => it <= ' ' or it == '"')
+  runs.any(run => run.cut('=').0.split('/').any(word => word == "hidden"))
 }
 
 // Each quoted value is one quote here, which should follow an =. No name should come right after

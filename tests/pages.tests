@@ -88,6 +88,9 @@ const hazards: List<Text> = [
   "<box ",
   "<menu",
   " hidden",
+  "hidden",
+  "<box class=hidden>",
+  "<em to=/a/hidden",
   "=",
   "<menu to=/a/>",
   "<box hidden to=a />",
