@@ -68,6 +68,7 @@ Pages are UTF-8, in an invented markup. It isn't HTML.
 
 - Names ignore case. Every element but `br` is closed, as `<x>…</x>` or `<x/>`.
 - An attribute is `name` or `name="value"`. Only `hidden` means anything: it hides the element and all that's in it. A hidden element whose name is over 32 bytes ends the page.
+- `hidden` hides nothing where an `=` comes before it in its tag, with no space or quote between them. So `<link to=/a/hidden/b>` and `<para class=hidden>` are shown, as `<para class="hidden">` is. Any other `hidden` outside quotes hides, as in `<box a= hidden>`, `<box a="b"hidden>` and `<box hidden=hidden>`.
 - A value may hold `<` and `>`. If one does and its tag also looks broken, a quote is taken to be missing, and the page ends there, since the value may have swallowed the start of a script. NOTES.md has the rules for broken tags.
 - A comment is `<! … !>`.
 - The escapes are `&amp;`, `&lt;`, `&gt;`, `&quot;`, `&apos;`, `&nbsp;`, `&#233;` and `&#xE9;`.
@@ -102,7 +103,8 @@ Nothing counts after the end of the first story that has a paragraph. So the sig
 **Scripts, menus and hidden blocks**
 - src/markup.stet defines, a byte at a time, which text and tags a page shows. Up to the signal, the tokenizer gives exactly those, wherever the chunks are cut, and `feed` lets nothing else change the fields. Passing each one on through the decoder is only tested.
 - A block holds nothing but spaces and the decoded text that it's given, and a field's text can only be a block's.
-- By that definition, a script, a style or a comment shows nothing before its ending, and a menu or a hidden block shows no text before the first closing tag of its name (proved.stet). That holds whatever is inside, and however broken the opening tag is, so long as it stands outside any value, script, style or comment, has its name, has its `hidden` outside quotes, and doesn't close itself with `/>`.
+- By that definition, a script, a style or a comment shows nothing before its ending, and a menu or a hidden block shows no text before the first closing tag of its name (proved.stet). That holds whatever is inside, and however broken the opening tag is, so long as it stands outside any value, script, style or comment, has its name, has a `hidden` that hides by the rule above, and doesn't close itself with `/>`.
+- By that definition too, no other opening tag that ends in `>` hides anything. Unless the page is given up at it, what follows is read as if the page began there.
 - For a menu or a hidden block inside another, only the outer one is covered. Its closing tag ends both, even if that comes too soon.
 
 **The texts**

@@ -14,6 +14,7 @@ pub spec data OpenTag {
   attribute: List<u8> = [],
   is_hidden: Bool = false,
   latest: Latest = :other,
+  is_after_equals: Bool = false,  // with no space or quote since
   has_angle_in_value: Bool = false,
   looks_misquoted: Bool = false,
 }
@@ -141,7 +142,8 @@ pub spec fn tag_after(tag: OpenTag, byte: u8) -> OpenTag {
   OpenTag {
     ..tag,
     attribute: [],
-    is_hidden: tag.is_hidden or tag.attribute == "hidden",
+    is_hidden: tag.is_hidden or (tag.attribute == "hidden" and not tag.is_after_equals),
+    is_after_equals: byte == '=' or (tag.is_after_equals and byte > ' ' and byte != '"'),
     latest: match byte {
       '>' => tag.latest
       '<' => :other

@@ -23,6 +23,10 @@ type PartialTag {
   is_hidden: Bool = false,
   latest: Latest = :other,
 
+  // There's been an =, and no space or quote since. A bare value can also start after a space, but
+  // `a= hidden` may be a hidden that follows an empty value.
+  is_after_equals: Bool = false,
+
   // Together, these suggest that a quote is missing, and that a value has run on past its tag.
   has_angle_in_value: Bool = false,
   looks_misquoted: Bool = false,
@@ -172,6 +176,7 @@ spec fn PartialTag.as_markup(self) -> OpenTag {
     attribute: @attribute.spelling,
     is_hidden: @is_hidden,
     latest: @latest,
+    is_after_equals: @is_after_equals,
     has_angle_in_value: @has_angle_in_value,
     looks_misquoted: @looks_misquoted,
   }
@@ -233,7 +238,7 @@ inline fn Tokenizer.read_attributes(edit self, chunk: [u8], edit at: Size) -> Bo
     prove @reading_of(chunk, at) == reading
     if at == chunk.size { return false }
     if @tag.attribute.size > 0 {
-      if @tag.attribute.is_hidden_attribute() { @tag.is_hidden = true }
+      if @tag.attribute.is_hidden_attribute() and not @tag.is_after_equals { @tag.is_hidden = true }
       @tag.attribute = Name()
     }
 
@@ -251,6 +256,7 @@ inline fn Tokenizer.read_attributes(edit self, chunk: [u8], edit at: Size) -> Bo
     if byte == '>' { return true }
     if byte == '"' and @tag.latest is not :equals { @tag.looks_misquoted = true }
     @tag.latest = after_separator(@tag.latest, byte)
+    if byte != '/' { @tag.is_after_equals = byte == '=' }
     if byte == '"' {
       @mode = :quoted_value
       return false

@@ -30,14 +30,20 @@ spec fn rest_of_tag(state: State, bytes: [u8], at: Int) -> (OpenTag, Int) {
 spec fn is_first_tag(state: State, bytes: [u8], at: Int, tag: OpenTag, end: Int) -> Bool {
   if not (0 <= at <= end <= bytes.size) { return false }
   shown = read_from(state, bytes, at).shown
-  if end == bytes.size { return shown == [] or shown == [:end] }
+  if end == bytes.size {
+    return shown == [:end]
+      or (shown == []
+        and every i in 0..end { not is_angle(bytes[i]) or has_odd_quotes(bytes, 0, i) })
+  }
+
   last = markup.tag_after(tag, bytes[end])
   shown == read_from(State { place: :attributes(tag), cover: state.cover }, bytes, end).shown
     and is_angle(bytes[end])
+    and is_in_first_tag(bytes, end)
     and tag.name == name_at(bytes, 0)
     and not tag.is_closing
     and (last.latest is not :slash or closes_itself(bytes))
-    and (last.is_hidden or not says_hidden(bytes))
+    and last.is_hidden == says_hidden(bytes)
 }
 
 spec fn ends_page(state: State, byte: u8) -> Bool { step(state, byte).state.place is :ended }
@@ -65,9 +71,16 @@ spec fn is_reading_first_tag(state: State, bytes: [u8], at: Int) -> Bool {
       or (tag.latest is :equals | :bare_value) == is_in_bare_value(bytes, at))
     and (state.place is not :value(_) or tag.latest is :quoted_value)
     and (tag.attribute == [] or (state.place is :attributes(_) and is_in_name(bytes[at - 1])))
-    and (tag.is_hidden
-      or (state.place is :attributes(_) and tag.attribute + name_at(bytes, at) == "hidden")
-      or every i in 0..at { not is_hidden_at(bytes, i) })
+    and tag.is_after_equals == (state.place is not :value(_) and is_joined_to_equals(bytes, at))
+    and (state.place is not :attributes(_) or tag.attribute != [] or not is_in_name(bytes[at - 1]))
+    and (tag.is_hidden or is_reading_hidden(tag, bytes, at))
+      == any i in 0..at { is_hidden_at(bytes, i) }
+}
+
+spec fn is_reading_hidden(tag: OpenTag, bytes: [u8], at: Int) -> Bool {
+  require 0 <= at
+
+  tag.attribute != [] and tag.attribute + name_at(bytes, at) == "hidden" and not tag.is_after_equals
 }
 
 proof fn keeps_reading_tag(state: State, bytes: [u8], at: Int) {
