@@ -38,6 +38,11 @@ pub type Scanner {
   decoder: Decoder,
   reader: Reader,
   pub readonly bytes_scanned: Size = 0,  // This stops growing at the tag that settles the teaser.
+
+  // The scan ended at a tag that has lost a quote, or at a hidden element whose name is too long.
+  // The signal then comes as usual, but the teaser is only that of the page before the tag.
+  pub readonly is_given_up: Bool = false,
+
   seen: ProofOnly<List<Mark>> = proof_only([]),  // all that the decoder and the reader were given
 }
   claim @reader.picks.headline.excerpt.limit() == @limits.headline
