@@ -49,15 +49,17 @@ pub type Scanner {
   claim @reader.picks.paragraph.excerpt.limit() == @limits.paragraph
 
 // The fields come from what this page shows, and nothing else. Until they're settled, that's all of
-// what it shows.
+// what it shows. It's given up exactly if the part that was read has a tag that ends it.
 spec fn Scanner.has_read(self, page: [u8]) -> Bool {
   reading = markup.read(page)
+  if @is_given_up != @seen.has(:end) { return false }
   if @reader.is_settled() { return @seen.is_prefix_of(reading.shown) }
   @seen == reading.shown and @tokenizer.state() == reading.state and @bytes_scanned == page.size
 }
 
 pub fn Scanner.new(limits: Limits = Limits {}) -> Scanner {
   claim result.limits == limits
+  claim not result.is_given_up
   claim result.has_read([]) and not result.reader.is_settled()
 
   Scanner {
@@ -77,11 +79,15 @@ pub fn Scanner.feed(edit self, chunk: [u8]) -> Progress {
   claim terminates
   claim if (old self).reader.is_settled() { identical(self, old self) }
   claim if result is :needs_more { @bytes_scanned == old @bytes_scanned + chunk.size }
+  claim if @is_given_up and not old @is_given_up { result is :can_stop }
   claim every page: List<u8> {
     if (old self).has_read(page) { @has_read(page + chunk) }
   } by {
     markup.reads_in_parts(markup.State {}, page, chunk, 0)
   }
+
+  // So a tag that comes after the signal can't give the page up.
+  claim before Scanner.read(scanner, _) { not scanner.reader.is_settled() }
 
   // Nothing reaches the fields without being counted in `seen`.
   claim never uses Reader.add_text except [Scanner.read]

@@ -1,6 +1,6 @@
 import random
-import teaser { Limits }
-import ./model { whole_page_teaser }
+import teaser { Limits, Scanner }
+import ./model { given_up_at, whole_page_teaser }
 import ./pages { date_text, download, messy_page }
 
 test "stopping at the signal gives the teaser of the whole page, for any chunks" (seed: u32) {
@@ -10,6 +10,30 @@ test "stopping at the signal gives the teaser of the whole page, for any chunks"
     limits = Limits { headline: rng.below(30), paragraph: rng.below(100) }
     (found, _) = download(page, limits, edit rng)
     expect found == whole_page_teaser(page, limits)
+  }
+}
+
+test "a page is given up exactly if the scan gets to a tag that ends it, for any chunks" (
+  seed: u32,
+) {
+  var rng = random.new(seed)
+  for _ in 0..5 {
+    whole = messy_page(edit rng)
+    page = whole.first_items(rng.below(2 * whole.size + 1))
+
+    // The tag's < may end the tag before it, and so bring the signal.
+    var up_to_tag = Scanner()
+    expected = given_up_at(page) is some(start) and up_to_tag.feed(page[..=start]) is :needs_more
+
+    for chunk_size in [1, 2 + rng.below(200), page.size + 1] {
+      var scanner = Scanner()
+      for chunk in page.chunks(chunk_size) {
+        progress = scanner.feed(chunk)
+        expect scanner.is_given_up == (expected and progress is :can_stop)
+      }
+
+      expect scanner.is_given_up == expected
+    }
   }
 }
 

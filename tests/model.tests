@@ -13,6 +13,7 @@ pub fn whole_page_teaser(page: [u8], limits: Limits) -> Teaser {
         if not tag.is_closing { walk.cross(tag.name, is_opening: true) }
         if tag.is_closing or tag.is_empty { walk.cross(tag.name, is_opening: false) }
       }
+      :given_up(_) => {}
     }
 
     if walk.is_over { break }
@@ -27,8 +28,21 @@ pub fn whole_page_teaser(page: [u8], limits: Limits) -> Teaser {
   }
 }
 
-data Tag { name: Text, is_closing: Bool, is_empty: Bool, is_hidden: Bool }
-type Item = text(List<u8>) | tag(Tag)
+// Where the tag starts at which a scan that never stopped early would give the page up.
+pub fn given_up_at(page: [u8]) -> Int? {
+  if visible(items_of(page)).last() is some(:given_up(start)) { start } else { none }
+}
+
+data Tag {
+  start: Int,
+  name: Text,
+  has_long_name: Bool,
+  is_closing: Bool,
+  is_empty: Bool,
+  is_hidden: Bool,
+}
+
+type Item = text(List<u8>) | tag(Tag) | given_up(Int)
 
 // The page's text and tags, without its comments, scripts and styles.
 fn items_of(page: [u8]) -> List<Item> {
@@ -37,7 +51,8 @@ fn items_of(page: [u8]) -> List<Item> {
     if rest.starts_with("<!") {
       rest = after(rest[2..], "!>")
     } else if rest[0] == '<' and (rest[1].is_letter() or rest[1] == '/') {
-      (tag, size) = first_tag(rest) else break
+      (item, size) = first_tag(rest, start: page.size - rest.size) else break
+      :tag(tag) = item else return items + [item]
       rest = rest[size..]
       if tag.is_closing or not ["script", "style"].has(tag.name) {
         items.push(:tag(tag))
@@ -60,22 +75,30 @@ fn after(bytes: [u8], ending: Str) -> [u8] {
   bytes[at + ending.size..]
 }
 
-// This is none if the page ends in the tag, or is given up there.
-fn first_tag(bytes: [u8]) -> (Tag, Int)? {
+// This is none if the page ends in the tag.
+fn first_tag(bytes: [u8], start: Int) -> (Item, Int)? {
   is_closing = bytes[1] == '/'
   var unquoted = List<u8>(), is_in_quotes = false, has_quoted_angle = false
   for at in 1 + Int(is_closing)..bytes.size {
     byte = bytes[at]
     if byte == '"' { is_in_quotes = not is_in_quotes }
-    if is_in_quotes and byte is '<' | '>' { has_quoted_angle = true }
+    if is_in_quotes and byte is '<' | '>' {
+      has_quoted_angle = true
+      if not is_well_quoted(concat([unquoted, `"`])) { return (:given_up(start), at) }
+    }
+
     if is_in_quotes { continue }
     if byte is '<' | '>' {
-      if has_quoted_angle and (byte == '<' or not is_well_quoted(unquoted)) { return none }
+      if has_quoted_angle and (byte == '<' or not is_well_quoted(unquoted)) {
+        return (:given_up(start), at)
+      }
+
       words = unquoted.lower_ascii().split_where(it => it <= ' ' or it is '/' | '=' | '"')
       name = words[0].percent_encode(ascii_set_where(it => it != '%'))
       is_empty = not is_closing and ((byte == '>' and ends_in_free_slash(unquoted)) or name == "br")
       is_hidden = not is_closing and says_hidden(unquoted[words[0].size..])
-      return (Tag { name, is_closing, is_empty, is_hidden }, at + Int(byte == '>'))
+      tag = Tag { start, name, has_long_name: words[0].size > 32, is_closing, is_empty, is_hidden }
+      return (:tag(tag), at + Int(byte == '>'))
     }
 
     unquoted.push(byte)
@@ -123,11 +146,16 @@ fn visible(items: [Item]) -> List<Item> {
           shown.push(item)
         }
       }
-      :tag(tag) if not skipped.is_empty() => if tag.name == skipped[0] and tag.name.size <= 32 {
+      :given_up(_) => shown.push(item)
+      :tag(tag) if not skipped.is_empty() => if tag.name == skipped[0] {
         if tag.is_closing { _ = skipped.pop() } else if not tag.is_empty { skipped.push(tag.name) }
       }
       :tag(tag) => {
         has_inside = not tag.is_closing and not tag.is_empty
+        if has_inside and tag.is_hidden and tag.has_long_name {
+          return shown + [:given_up(tag.start)]
+        }
+
         if has_inside and (tag.is_hidden or tag.name == "menu") { skipped.push(tag.name) }
         is_emptied = has_inside and tag.name == "menu"
         if not tag.is_hidden {

@@ -99,6 +99,11 @@ const hazards: List<Text> = [
   `<em to="/a">`,
   `<em to="/a>`,
   `<em to=/a">`,
+  `<em a="b"c="1 > 0">`,
+  "<a-name-of-just-thirty-two-bytes- hidden>",
+  "</a-name-of-just-thirty-two-bytes->",
+  "<a-name-of-just-thirty-three-bytes",
+  "<a-name-of-just-thirty-three-bytes hidden>",
 ]
 
 pub fn pick(edit rng: Rng, choices: [Text]) -> Text { choices[rng.below(choices.size)] }
