@@ -8,7 +8,6 @@
 - **What should a missing quote cost?** A value may hold `<` and `>`, so one that lacks a quote runs on, and can swallow the start of a script, a menu or a hidden block. Rule 2 is put first: the page ends at a tag that has a `<` or `>` in quotes and also looks broken, because it lacks its `>`, a value in quotes follows no `=`, or a name comes right after a closing quote or a slash that's in no value. The teaser comes from what was before it.
 - **What of a slip that spells other markup?** It's read as it's spelled, so text that its author meant to hide can be chosen. That's a misspelled name, a `<` or `>` that ends a tag before its `hidden`, and stray quotes that pair up, as in `<box a="b hidden c=d">` or `<link to="/a><script>say("> x")`. Forbidding `<` and `>` in values would close the last, but would refuse pages that README.md allows. A script that isn't closed, as by `<script src=a.js/>` or `</script >`, is another: it runs to the next `</script>`, and can swallow the start of a menu on the way.
 - **Should a menu outlast the hidden block around it?** It doesn't, so `<box hidden><menu></box>text</menu>` shows its text, and so does a hidden block whose menu closes first. If the inner one had to close too, one unclosed element in a menu would cost the whole teaser.
-- **Should a caller be told that a page was given up?** It gets the usual signal, and the teaser so far. That happens at a missing quote, and at a hidden element whose name is over 32 bytes, even a well-formed one. A third `Progress` would tell it, but callers would have to handle that.
 
 ## Rules that must always hold
 1. Stopping at the signal gives the same teaser as reading the whole page.
@@ -19,6 +18,7 @@
 6. It makes no difference where the download is cut into chunks.
 7. No page, however large or broken, crashes the scanner or makes it use more memory.
 8. A block that shows nothing is never chosen, and the limits never affect which block is.
+9. The scanner says that it gave up exactly when it did, wherever the chunks are cut.
 
 ## Other rules
 - Whitespace and control characters become single spaces, and none is left at either end of a text. Soft hyphens, zero-width spaces and byte-order marks are dropped.

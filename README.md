@@ -20,6 +20,8 @@ fn main() {
     if scanner.feed(chunk) is :can_stop { break }
   }
 
+  if scanner.is_given_up { Log.line("the page is broken, so this teaser may be a poor one") }
+
   found = scanner.finish()
   if found.headline is some(headline) { Console.print(headline.text) }  // Bridge reopens
   if found.date is some(date) { Console.print("{date.day}, {date.source.name}") }  // 2027-01-08, metadata
@@ -33,6 +35,7 @@ fn main() {
 | `feed(chunk)` | Scans any number of bytes, and returns `:needs_more` or `:can_stop`. It accepts any page, however broken |
 | `finish()` | Returns the `Teaser`. Each field is none or has a `source`, and a text has `is_shortened` |
 | `bytes_scanned` | How far it has read |
+| `is_given_up` | Whether the scan ended at a tag that has lost a quote, or at a hidden element whose name is too long. The signal is then `:can_stop` as usual, and the teaser comes from what was before that tag. It stays false if the signal came sooner, or if the page merely ends with something left open. Read it before `finish` |
 
 demo/main.stet prints the teaser of a page on its standard input:
 
@@ -67,9 +70,9 @@ Pages are UTF-8, in an invented markup. It isn't HTML.
 | any other | Formatting inside a line, which is ignored |
 
 - Names ignore case. Every element but `br` is closed, as `<x>…</x>` or `<x/>`.
-- An attribute is `name` or `name="value"`. Only `hidden` means anything: it hides the element and all that's in it. A hidden element whose name is over 32 bytes ends the page.
+- An attribute is `name` or `name="value"`. Only `hidden` means anything: it hides the element and all that's in it. A hidden element whose name is over 32 bytes ends the page, which is then given up.
 - `hidden` hides nothing where an `=` comes before it in its tag, with no space or quote between them. So `<link to=/a/hidden/b>` and `<para class=hidden>` are shown, as `<para class="hidden">` is. Any other `hidden` outside quotes hides, as in `<box a= hidden>`, `<box a="b"hidden>` and `<box hidden=hidden>`.
-- A value may hold `<` and `>`. If one does and its tag also looks broken, a quote is taken to be missing, and the page ends there, since the value may have swallowed the start of a script. NOTES.md has the rules for broken tags.
+- A value may hold `<` and `>`. If one does and its tag also looks broken, a quote is taken to be missing, and the page is given up there, since the value may have swallowed the start of a script. NOTES.md has the rules for broken tags.
 - A comment is `<! … !>`.
 - The escapes are `&amp;`, `&lt;`, `&gt;`, `&quot;`, `&apos;`, `&nbsp;`, `&#233;` and `&#xE9;`.
 
@@ -99,6 +102,7 @@ Nothing counts after the end of the first story that has a paragraph. So the sig
 **The signal**
 - Once it has come, `feed` changes nothing. No further text or tag would have changed the chosen fields, and nor does the end of the page.
 - When `feed` returns `:needs_more`, it has read the whole chunk.
+- `is_given_up` is true exactly if the scan has read a tag at which src/markup.stet gives the page up, wherever the chunks are cut. It starts false, and only becomes true with the signal. No tag is read after the signal, so it never changes again.
 
 **Scripts, menus and hidden blocks**
 - src/markup.stet defines, a byte at a time, which text and tags a page shows. Up to the signal, the tokenizer gives exactly those, wherever the chunks are cut, and `feed` lets nothing else change the fields. Passing each one on through the decoder is only tested.
@@ -133,6 +137,7 @@ Random pages, many of them broken, are fed in random chunks up to the signal, an
 - A block of spaces and invisible marks changes a teaser no more than an empty one does, and the limits don't affect which block is chosen.
 - The cut is also at a character's end in the whole text, so an accent, a flag or a joined emoji isn't split.
 - The signal isn't late: after a block ends without it, some rest of the page would still change the teaser. On a broken page, it has come by the next `>` if nothing more could be read.
+- A page is given up at just the broken tags that are described above, unless the signal came before them.
 - The vector code does pass over ordinary input, and doesn't leave it all to the slow path.
 
 ## Speed

@@ -101,6 +101,8 @@ pub fn Scanner.feed(edit self, chunk: [u8]) -> Progress {
     invariant at <= chunk.size and preceded(@seen, @tokenizer.reading_of(chunk, at)) == reading
     invariant @seen.size > (old @seen).size or (at == 0 and identical(self, old self))
     invariant if (old self).reader.is_settled() { at == 0 and identical(self, old self) }
+    invariant if old @is_given_up == (old @seen).has(:end) { @is_given_up == @seen.has(:end) }
+    invariant if @is_given_up and not old @is_given_up { @reader.is_settled() }
     decreases @tokenizer.steps_left(chunk.size - at)
 
     @read(token)
@@ -148,6 +150,8 @@ fn Scanner.read(edit self, token: Token) {
   }
 
   claim @seen == old @seen + tokenizer.marks_of(token)
+  claim @is_given_up == (old @is_given_up or tokenizer.marks_of(token).has(:end))
+  claim if token is :end { @reader.is_settled() }
 
   @seen = proof_only(@seen + tokenizer.marks_of(token))
   if token is not :text(_) { @end_text() }
@@ -160,7 +164,10 @@ fn Scanner.read(edit self, token: Token) {
       @reader.open(tag)
       @reader.close(tag)
     }
-    :end => @reader.end_page()
+    :end => {
+      @reader.end_page()
+      @is_given_up = true
+    }
   }
 }
 

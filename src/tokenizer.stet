@@ -9,7 +9,7 @@ import ./names { Name, Tag }
 import ./raw_text { RawText }
 import ./skim
 
-// After :end, the rest of the page gives no tokens.
+// :end gives the page up, and the rest of it gives no tokens.
 pub type Token = text([u8]) | open(Tag) | close(Tag) | empty(Tag) | end
 
 // What the next byte belongs to.
