@@ -37,7 +37,7 @@ fn main() {
 | `bytes_scanned` | How far it has read |
 | `is_given_up` | Whether the scan ended at a tag that has lost a quote, or at a hidden element whose name is too long. The signal is then `:can_stop` as usual, and the teaser comes from what was before that tag. It stays false if the signal came sooner, or if the page merely ends with something left open. Read it before `finish` |
 
-demo/main.stet prints the teaser of a page on its standard input:
+demo/main.stet prints the teaser of a page on its standard input, and says if the page was given up:
 
     stet build demo/main.stet -o tmp/demo
     tmp/demo < demo/bridge.page

@@ -13,7 +13,7 @@ fn main() {
     if scanner.feed(chunk) is :can_stop { break }
   }
 
-  bytes_scanned = scanner.bytes_scanned
+  (bytes_scanned, is_given_up) = (scanner.bytes_scanned, scanner.is_given_up)
   found = scanner.finish()
   Console.print("Headline:  {describe(found.headline)}")
   Console.print(
@@ -21,4 +21,7 @@ fn main() {
   )
   Console.print("Paragraph: {describe(found.paragraph)}")
   Console.print("Scanned {bytes_scanned} bytes")
+  if is_given_up {
+    Console.print("The page was given up there, at a tag that can't be read safely")
+  }
 }
