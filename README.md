@@ -135,6 +135,7 @@ Random pages, many of them broken, are fed in random chunks up to the signal, an
 - Escapes, spaces and all three forms of a date are read rightly, and fields are chosen as described above, wherever the chunks are cut.
 - On a well-formed page, a text counts as the field around it, and a declared field stays declared, whatever boxes, paras and menus it holds. Those tests build the page as a tree, and don't use the model.
 - A block of spaces and invisible marks changes a teaser no more than an empty one does, and the limits don't affect which block is chosen.
+- `<x/>` leaves nothing open, for each kind of element.
 - The cut is also at a character's end in the whole text, so an accent, a flag or a joined emoji isn't split.
 - The signal isn't late: after a block ends without it, some rest of the page would still change the teaser. On a broken page, it has come by the next `>` if nothing more could be read.
 - A page is given up at just the broken tags that are described above, unless the signal came before them.

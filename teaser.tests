@@ -134,6 +134,11 @@ test "a headline that isn't closed ends with what's around it, and doesn't reach
   expect headline(start + opening) == "body: Gazette"
 }
 
+test "an empty element doesn't take in what follows it" {
+  expect scan(`<link to="/feed"/><aside/>` + story) == story_teaser
+  expect paragraph("<story/><para>Shown</para>") == "body: Shown"
+}
+
 test "a page's own date beats one in a link, and a dateline isn't a paragraph" {
   page = "<link><date>2020-02-02</date></link><para>On <date>Jan 8, 2027</date></para>"
   expect date(page) == "body: 2027-01-08" and paragraph(page) == "none"

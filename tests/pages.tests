@@ -61,6 +61,11 @@ const visible_pieces: List<Text> = [
   "lt;",
 ]
 
+const element_names: List<Text> = [
+  "head", "title", "headline", "summary", "date", "story", "aside", "box", "para", "menu", "link",
+  "br", "script", "style", "em",
+]
+
 // Pieces that open or close what's skipped, and the makings of broken tags.
 const hazards: List<Text> = [
   "<menu>",
@@ -133,6 +138,7 @@ pub fn visible_page(edit rng: Rng) -> List<Text> {
   var pieces: List<Text> = [pick(edit rng, ["", "<head>", "<story>"])]
   for _ in 0..rng.below(80) {
     pieces.push(pick(edit rng, visible_pieces))
+    if rng.below(20) == 0 { pieces.push("<{pick(edit rng, element_names)}/>") }
     if rng.below(20) == 0 { pieces.push("<date>{date_text(edit rng)}</date>") }
   }
 
