@@ -1,13 +1,7 @@
 # Notes
 
 ## Open questions about the spec
-- **What is the markup?** The spec only says that it's invented. README.md defines one, with tags in angle brackets. It isn't HTML.
-- **Is the byte limit for the whole teaser, or for each text?** The headline and the paragraph each have their own, so that a long headline can't crowd out the paragraph. Their sum limits the whole.
-- **What is a whole character?** One that a reader sees, so a letter keeps its accent, and a flag or a joined emoji is kept or dropped whole.
-- **May metadata come anywhere?** Only in the page's head. If it could come last, no page without it could ever be cut short. For the same reason, nothing after the page's story counts, not even a date when the story had none.
-- **What should a missing quote cost?** A value may hold `<` and `>`, so one that lacks a quote runs on, and can swallow the start of a script, a menu or a hidden block. Rule 2 is put first: the page ends at a tag that has a `<` or `>` in quotes and also looks broken, because it lacks its `>`, a value in quotes follows no `=`, or a name comes right after a closing quote or a slash that's in no value. The teaser comes from what was before it.
-- **What of a slip that spells other markup?** It's read as it's spelled, so text that its author meant to hide can be chosen. That's a misspelled name, a `<` or `>` that ends a tag before its `hidden`, and stray quotes that pair up, as in `<box a="b hidden c=d">` or `<link to="/a><script>say("> x")`. Forbidding `<` and `>` in values would close the last, but would refuse pages that README.md allows. A script that isn't closed, as by `<script src=a.js/>` or `</script >`, is another: it runs to the next `</script>`, and can swallow the start of a menu on the way.
-- **Should a menu outlast the hidden block around it?** It doesn't, so `<box hidden><menu></box>text</menu>` shows its text, and so does a hidden block whose menu closes first. If the inner one had to close too, one unclosed element in a menu would cost the whole teaser.
+None.
 
 ## Rules that must always hold
 1. Stopping at the signal gives the same teaser as reading the whole page.
@@ -17,18 +11,25 @@
 5. The signal comes with the tag that settles the teaser, and no later.
 6. It makes no difference where the download is cut into chunks.
 7. No page, however large or broken, crashes the scanner or makes it use more memory.
-8. A block that shows nothing is never chosen, and the limits never affect which block is.
+8. A block that shows nothing, having only spaces and the marks that README.md lists, is never chosen, and the limits never affect which block is.
 9. The scanner says that it gave up exactly when it did, wherever the chunks are cut.
 
 ## Other rules
+- The markup is the one that README.md defines. It isn't HTML.
+- The headline and the paragraph each have their own byte limit, and their sum limits the whole.
+- A whole character is one that a reader sees, so a letter keeps its accent, and a flag or a joined emoji is kept or dropped whole.
+- Metadata counts only in the page's head. Nothing after the page's story counts, not even a date when the story had none.
+- A lost quote ends the page, which is given up. That's at a tag that has a `<` or `>` in quotes and also looks broken, because it lacks its `>`, a value in quotes follows no `=`, or a name comes right after a closing quote or a slash that's in no value. The teaser comes from what was before it.
+- A page is given up at the first `<` or `>` from the point where its tag has both of those signs. If it ends before one comes, it has merely left a tag open.
+- A slip that spells other markup is read as it's spelled, and rule 2 is about the page as it's spelled. README.md lists the slips that show hidden text or lose a teaser.
 - Whitespace and control characters become single spaces, and none is left at either end of a text. Soft hyphens, zero-width spaces and byte-order marks are dropped.
 - Broken UTF-8, and an escape for a number that's no character, become U+FFFD. An unknown escape, or one of over 12 bytes before its semicolon, stays as it's written.
 - A shortened text gets no ellipsis, and may end inside a word, but never in a space, even one that Unicode joins to the sign before it. It's empty if its first character doesn't fit, and is only invisible marks if no more than those fit.
 - In a tag, a space is any byte up to 0x20, and a quote is only `"`.
 - `hidden` hides whatever its value. The text on either side of a hidden element, a script or a comment joins up, while a menu ends the block.
-- A menu or a hidden element ends only at the closing tag of its own name, which also ends all that's open inside it. If there's none, or its name is over 32 bytes, the rest of the page is skipped.
+- A menu or a hidden element ends only at the closing tag of its own name, which also ends all that's open inside it, even another menu or hidden element. If there's none, the rest of the page is skipped. If its name is over 32 bytes, the page is given up, unless it's empty or inside another.
 - A `<` is text unless a letter, `/` or `!` follows. Inside a tag, and outside quotes, it ends that tag and starts the next.
-- Only `/>` makes an element empty. A value without quotes runs up to a space or the end of the tag, so `<script src=/js/>` opens a script, and `<script src=/js/ />` doesn't. Likewise `<img hidden src=a.png/>` stays open.
+- Only `/>` makes an element empty. A value without quotes runs up to a space or the end of the tag, and a slash at its end belongs to it. So `<script src=/js/>` opens a script, and `<script src=/js/ />` doesn't. Likewise `<img hidden src=a.png/>` stays open.
 - The end of the page ends an open block or date, and drops an unfinished tag.
 - The head ends at `</head>`, at a tag of a story or an aside, or at that of a box, a para or a menu that's outside any field. A declared field that holds several blocks gives its first. Loose text in the head is ignored, and so is a date inside another field there.
 - A date ends at `</date>`, the next `<date>` or the end of its block. It has to be a real day. A time or a zone after it is ignored, and a month's name is English, and may be cut to three letters or more.

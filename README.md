@@ -98,6 +98,35 @@ A date's text starts with a form such as `2027-01-08`, `8 January 2027` or `Jan 
 
 Nothing counts after the end of the first story that has a paragraph. So the signal comes there at the latest, and sooner if each field is declared, or has full marks in the story. A page with neither a story nor all three declarations has to be read to its end, or to a broken tag that ends it.
 
+## Broken pages that aren't reported
+A slip that spells other markup is read as it's spelled. On all of these pages, `is_given_up` stays false.
+
+These show text that was meant to be hidden:
+
+| Slip | Example |
+|-|-|
+| A misspelled name | `<box hiden>secret</box>`, `<mneu>secret</mneu>` |
+| A `hidden` that's joined to a value without quotes | `<box class=ad/hidden>secret</box>` |
+| A `<` or `>` that ends a tag before its `hidden` | `<box when=a>b hidden><para>secret</box>` |
+| Stray quotes that pair up | `<box a="b hidden c=d">secret</box>`, `<box a="b><script>say(">secret")</script>` |
+| A script, style or comment that isn't closed, and swallows the start of a menu or a hidden block | `<script src=a.js/><menu><script></script>secret</menu>` |
+| A menu or a hidden block that's closed before one inside it | `<box hidden><menu></box>secret</menu>`, `<menu><box hidden></menu>secret</box>` |
+| A slash that closes a hidden element at once | `<box hidden/>secret</box>` |
+
+These lose their teaser, or part of it:
+
+| Slip | Example | What's lost |
+|-|-|-|
+| A menu or a hidden element that isn't closed. A slash that ends a value without quotes is the value's | `<menu>Home`, `<img hidden src=a.png/>` | The rest of the page |
+| A script, style or comment that isn't closed | `<script src=a.js/>`, `<style>a</style >`, `<!-- note -->` | All up to the next such ending, or the rest of the page |
+| A lost quote with no other after it | `<link to="/a>Home</link>` | The rest of the page |
+| Stray quotes that pair up | `<box a="><story><para>The story</para></story>">` | All that's between them |
+| A link that isn't closed | `<link to=/feed/>` | Each paragraph up to the next `</link>` |
+| An aside that isn't closed | `Welcome<aside>Ad<story><para>The story` | The story, to any text before the aside |
+| A story that's closed too soon | `<story>By Ann</story><para>The story</para></story>` | The rest of the story |
+| A space between an `=` and a value that has `hidden` in it | `<link to= /a/hidden/b>the report</link>` | The element's text |
+| A `<` in text, before a letter | `<para>If a<b then stop</para>` | The text up to the next `<` or `>` |
+
 ## What's proved
 **The signal**
 - Once it has come, `feed` changes nothing. No further text or tag would have changed the chosen fields, and nor does the end of the page.
@@ -131,7 +160,7 @@ Nothing counts after the end of the first story that has a paragraph. So the sig
 ## What's only tested
 Random pages, many of them broken, are fed in random chunks up to the signal, and compared with a plain model that reads the whole page (tests/model.tests). That and other tests check that:
 - src/markup.stet agrees with the markup as it's described above. In particular, a menu or a hidden block stays hidden after an inner one of the same name has closed.
-- A tag with a stray or missing quote doesn't reveal a script, a menu or a hidden block by swallowing its start. That test plants the secret text, and doesn't use the model. A slip that happens to spell other markup can still reveal one, as NOTES.md explains.
+- A tag with a stray or missing quote doesn't reveal a script, a menu or a hidden block by swallowing its start. That test plants the secret text, and doesn't use the model. A slip that happens to spell other markup can still reveal one, as listed above.
 - Escapes, spaces and all three forms of a date are read rightly, and fields are chosen as described above, wherever the chunks are cut.
 - On a well-formed page, a text counts as the field around it, and a declared field stays declared, whatever boxes, paras and menus it holds. Those tests build the page as a tree, and don't use the model.
 - A block of spaces and invisible marks changes a teaser no more than an empty one does, and the limits don't affect which block is chosen.
