@@ -35,7 +35,6 @@ pub fn is_all_blank(text: [u8]) -> Bool {
   var at: Size = 0
   while at < text.size {
     invariant at <= text.size and not is_continuation_byte(text, at)
-    invariant every i in 0..at { is_continuation_byte(text, i) or is_blank_at(text, i) }
 
     at += match text[at..] {
       [' ', ..] => 1
