@@ -137,7 +137,7 @@ These lose their teaser, or part of it:
 - src/markup.stet defines, a byte at a time, which text and tags a page shows. Up to the signal, the tokenizer gives exactly those, wherever the chunks are cut, and `feed` lets nothing else change the fields. Passing each one on through the decoder is only tested.
 - A block holds nothing but spaces and the decoded text that it's given, and a field's text can only be a block's.
 - By that definition, a script, a style or a comment shows nothing before its ending, and a menu or a hidden block shows no text before the first closing tag of its name (proved.stet). That holds whatever is inside, and however broken the opening tag is, so long as it stands outside any value, script, style or comment, has its name, has a `hidden` that hides by the rule above, and doesn't close itself with `/>`.
-- By that definition too, no other opening tag that ends in `>` hides anything. Unless the page is given up at it, what follows is read as if the page began there.
+- By that definition too, any other opening tag that's outside all of those and ends in `>` hides nothing. Unless the page is given up at it, the tag is shown, and the bytes after it show just what they would on their own.
 - For a menu or a hidden block inside another, only the outer one is covered. Its closing tag ends both, even if that comes too soon.
 
 **The texts**
@@ -147,7 +147,7 @@ These lose their teaser, or part of it:
 
 **The choice**
 - Of the candidates that a field is offered, it keeps the one with the best source and then the most marks, and the first of equals. So a declared value beats any guess.
-- A chosen text has something besides spaces and invisible marks, though that may lie past its limit. A block is taken for empty exactly if it has nothing else, whatever the limits are.
+- A chosen text has something besides spaces and invisible marks, though that may lie past its limit. Whether a block is blank is worked out exactly, from its whole text, whatever the limits are. That each other block is offered is only tested.
 - Each field is returned with the source of the candidate that was kept. Giving a candidate its source and marks, and offering every one, are only tested.
 
 **The vector code**

@@ -51,7 +51,7 @@ pub proof fn menu_or_hidden_block_shows_nothing(cover: Cover, bytes: [u8]) {
   }
 }
 
-// Unless the page is given up at the tag, which ends at `end`, it goes on as after any other text.
+// The tag ends at `end`. Unless it gives the page up, the rest shows what it would on its own.
 pub proof fn other_tag_hides_nothing(bytes: [u8], end: Int) {
   require bytes.first() is some(byte) and byte.is_letter()
   require 0 < end < bytes.size, bytes[end] == '>', is_in_first_tag(bytes, end)
