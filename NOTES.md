@@ -1,18 +1,20 @@
 # Notes
 
 ## Open questions about the spec
-None.
+- Does `<box a= class=ad>` have the class `ad`? For now it doesn't: spaces may follow an `=`, so `class=ad` is the value of `a`. But `<box a= hidden>` does hide.
 
 ## Rules that must always hold
-1. Stopping at the signal gives the same teaser as reading the whole page.
-2. Text from scripts, menus or hidden blocks is never chosen.
+1. With any site rules, stopping at the signal gives the same teaser as reading the whole page.
+2. Text from scripts, menus, or hidden or skipped elements is never chosen, whatever is pinned.
 3. A shortened teaser stays within its byte limit and ends on a whole character.
-4. What a page declares about itself beats any guess, and each field names its true source.
+4. What a page declares about itself beats any pin or guess, and each field names its true source.
 5. The signal comes with the tag that settles the teaser, and no later.
 6. It makes no difference where the download is cut into chunks.
 7. No page, however large or broken, crashes the scanner or makes it use more memory.
 8. A block that shows nothing, having only spaces and the marks that README.md lists, is never chosen, and the limits never affect which block is.
 9. The scanner says that it gave up exactly when it did, wherever the chunks are cut.
+10. Skipping a class gives the same teaser, and gives up the same pages, as writing `hidden` on each element that has it.
+11. With no site rules, or four empty lists, classes change no answer and cost no time.
 
 ## Other rules
 - The markup is the one that README.md defines. It isn't HTML.
@@ -36,3 +38,8 @@ None.
 - Links don't nest, and one can span blocks. A space counts as linked if the character after it is. A date counts as linked if it opens in a link, and not if it only holds one.
 - A block belongs to the nearest headline, title, summary or para around it, unless a story opens between them. One of those that isn't closed ends with the block element around it. Within one, the 32nd level of block tags starts afresh, as if it were in none.
 - A closing block tag with nothing to close ends the block and any open headline, title, summary or para, but no story or aside.
+- A class without quotes ends where any such value does, so `<box class=ad/>` has the class `ad/`, and `<box to=a= class=ad>` has `ad`. If it runs into a quote, it's no class. A closing tag's classes mean nothing.
+- Whether a pin is outside the head depends on where its tag opens. A box or a para that ends the head is outside it. So is a date before the head, though the head can still declare a better one.
+- A pinned element is closed by its own name, and otherwise ends as a headline or a para does, so its pin doesn't reach the 32nd level of block tags either. A story or an aside stops standing between a pin and a block once a block element around it has closed.
+- An element with a headline class and a paragraph class pins only the headline, so a para inside it is a guess.
+- Site rules with several faults are refused for the first class at fault, in the order skip, headline, date, paragraph. They're refused for their number only if no class is at fault.
