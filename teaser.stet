@@ -13,10 +13,16 @@ import ./src/markup { Mark, Reading, preceded }
 import ./src/picks { Picks, TextPick }
 import ./src/reader { Reader }
 import ./src/scoring
+import ./src/site
 import ./src/tokenizer { Token, Tokenizer }
 
 // The most bytes that each text may have. A scanner allocates buffers of these sizes at the start.
 pub data Limits { headline: Size = 120, paragraph: Size = 300 }
+
+// What one site's classes mean, as in `SiteRules(skip: ["ad"], paragraph: ["lead"])`. The other two
+// lists are `headline` and `date`. Making them fails with a RulesError if they aren't allowed.
+pub type SiteRules = site.SiteRules
+pub type RulesError = site.RulesError
 
 // Where a field was found. From the most trusted to the least, it's :metadata, which the page
 // declared, and then the guesses :story, :title, :body and :aside.
