@@ -63,14 +63,14 @@ spec fn Scanner.has_read(self, page: [u8]) -> Bool {
   @seen == reading.shown and @tokenizer.state() == reading.state and @bytes_scanned == page.size
 }
 
-pub fn Scanner.new(limits: Limits = Limits {}) -> Scanner {
+pub fn Scanner.new(limits: Limits = Limits {}, take rules: SiteRules = site.no_rules()) -> Scanner {
   claim result.limits == limits
   claim not result.is_given_up
   claim result.has_read([]) and not result.reader.is_settled()
 
   Scanner {
     limits,
-    tokenizer: Tokenizer(),
+    tokenizer: Tokenizer(rules),
     decoder: Decoder(),
     reader: Reader(limits.headline, limits.paragraph),
   }

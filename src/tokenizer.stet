@@ -1,12 +1,14 @@
 // Splits chunks of a page into text and tags. A chunk may end anywhere, and no byte is buffered.
 //
-// Comments, scripts, styles, hidden elements and the insides of menus give no tokens at all, so no
-// later stage can choose their text.
+// Comments, scripts, styles, hidden or skipped elements and the insides of menus give no tokens at
+// all, so no later stage can choose their text.
 part proofs/tokenizer
 
+import ./classes { ClassReader }
 import ./markup { Cover, Latest, Mark, OpenTag, Place, Reading, State, preceded, read_from }
 import ./names { Name, Tag }
 import ./raw_text { RawText }
+import ./site { SiteRules }
 import ./skim
 
 // :end gives the page up, and the rest of it gives no tokens.
@@ -35,6 +37,7 @@ type PartialTag {
 pub type Tokenizer {
   mode: Mode = :text,
   tag: PartialTag = PartialTag {},
+  classes: ClassReader,
   raw_text: RawText = RawText(:comment),
 
   // The menu or hidden element that's being skipped, and how many of that name are open. Counting
@@ -47,10 +50,10 @@ pub type Tokenizer {
     @tag.is_closing or @tag.name.size > 0
   }
 
-pub fn Tokenizer.new() -> Tokenizer {
+pub fn Tokenizer.new(take rules: SiteRules) -> Tokenizer {
   claim result.state() == State {}
 
-  Tokenizer {}
+  Tokenizer { classes: ClassReader(rules) }
 }
 
 // Reads on from `at` and moves it, until a token is complete or the chunk runs out.
@@ -110,9 +113,10 @@ pub fn Tokenizer.next(edit self, chunk: [u8], edit at: Size) -> Token? {
         return token
       }
       :quoted_value => {
-        spec start = at
+        start = at
         at += chunk[at..].find_in_or_end(quote_or_angle)
         proof reads_value(@state(), chunk, start, at)
+        @classes.read(chunk[start..min(at + 1, chunk.size)])
         if at == chunk.size { break }
         if chunk[at] == '"' { @mode = :attributes } else { @tag.has_angle_in_value = true }
         at += 1
@@ -231,6 +235,7 @@ inline fn Tokenizer.read_attributes(edit self, chunk: [u8], edit at: Size) -> Bo
     read_name(chunk, edit at, edit @tag.attribute)
     if at > start {
       proof reads_attribute(before, @cover(), chunk, start, at)
+      @classes.read(chunk[start..at])
       if @tag.latest is :quoted_value | :slash { @tag.looks_misquoted = true }
       @tag.latest = if @tag.latest is :equals | :bare_value { :bare_value } else { :other }
     }
@@ -254,6 +259,7 @@ inline fn Tokenizer.read_attributes(edit self, chunk: [u8], edit at: Size) -> Bo
 
     at += 1
     if byte == '>' { return true }
+    @classes.read(chunk[at - 1..at])
     if byte == '"' and @tag.latest is not :equals { @tag.looks_misquoted = true }
     @tag.latest = after_separator(@tag.latest, byte)
     if byte != '/' { @tag.is_after_equals = byte == '=' }
@@ -278,6 +284,8 @@ fn Tokenizer.end_tag(edit self) -> Token? {
   proved require @mode is :attributes
   claim Reading { shown: marks_of(result), state: @state() }
     == markup.end_tag((old @tag).as_markup(), (old self).cover())
+
+  roles = @classes.end_tag()
 
   // The value may have swallowed the start of a script, a menu or a hidden block. There's no
   // telling where that ends, so nothing more is safe to show.
@@ -306,7 +314,8 @@ fn Tokenizer.end_tag(edit self) -> Token? {
   }
 
   if @tag.is_closing { return :close(tag) }
-  if (@tag.is_hidden or tag is :menu) and not is_empty {
+  is_hidden = @tag.is_hidden or roles.skip
+  if (is_hidden or tag is :menu) and not is_empty {
     // No closing tag could match this name.
     if @tag.name.size > names.max_name_size { return @end_page() }
     @skipped_name = @tag.name
@@ -314,7 +323,7 @@ fn Tokenizer.end_tag(edit self) -> Token? {
   }
 
   // A menu takes up room on the page, so it still separates the text on either side.
-  if @tag.is_hidden { none } else if is_empty or tag is :menu { :empty(tag) } else { :open(tag) }
+  if is_hidden { none } else if is_empty or tag is :menu { :empty(tag) } else { :open(tag) }
 }
 
 fn Tokenizer.end_page(edit self) -> Token {

@@ -1,7 +1,8 @@
 import random
+import ./site
 
 fn tokens_of(page: Str, chunk_size: Int) -> Text {
-  var tokenizer = Tokenizer(), shown = ""
+  var tokenizer = Tokenizer(site.no_rules()), shown = ""
   for chunk in page.bytes.chunks(chunk_size) {
     var at: Size = 0
     while tokenizer.next(chunk, edit at) is some(token) {
