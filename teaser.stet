@@ -13,7 +13,7 @@ import ./src/markup { Mark, Reading, preceded }
 import ./src/picks { Picks, TextPick }
 import ./src/reader { Reader }
 import ./src/scoring
-import ./src/site
+import ./src/site { Roles }
 import ./src/tokenizer { Token, Tokenizer }
 
 // The most bytes that each text may have. A scanner allocates buffers of these sizes at the start.
@@ -25,7 +25,7 @@ pub type SiteRules = site.SiteRules
 pub type RulesError = site.RulesError
 
 // Where a field was found. From the most trusted to the least, it's :metadata, which the page
-// declared, and then the guesses :story, :title, :body and :aside.
+// declared, :site, which the site's rules pinned, and the guesses :story, :title, :body and :aside.
 pub type Source = scoring.Source
 
 pub data TextField { text: Text, source: Source, is_shortened: Bool = false }
@@ -70,9 +70,9 @@ pub fn Scanner.new(limits: Limits = Limits {}, take rules: SiteRules = site.no_r
 
   Scanner {
     limits,
-    tokenizer: Tokenizer(rules),
+    reader: Reader(limits.headline, limits.paragraph, rules),
     decoder: Decoder(),
-    reader: Reader(limits.headline, limits.paragraph),
+    tokenizer: Tokenizer(rules),
   }
 }
 
@@ -164,10 +164,10 @@ fn Scanner.read(edit self, token: Token) {
 
   match token {
     :text(bytes) => @decoder.decode(bytes, piece => @reader.add_text(piece))
-    :open(tag) => @reader.open(tag)
+    :open(tag, roles) => @reader.open(tag, roles)
     :close(tag) => @reader.close(tag)
     :empty(tag) => {
-      @reader.open(tag)
+      @reader.open(tag, Roles {})
       @reader.close(tag)
     }
     :end => {

@@ -8,19 +8,23 @@ const max_depth = 32
 
 // The open block tags, from the outermost field in. Those around it aren't kept, so there can be
 // any number of them.
-pub type Nest { tags: [Tag; max_depth] = [Tag.other; max_depth], depth: Size = 0 }
-  where depth <= max_depth
+pub type Nest {
+  tags: [Tag; max_depth] = [Tag.other; max_depth],
+  pins: [Block?; max_depth] = [none; max_depth],  // what the site's rules count each tag as
+  depth: Size = 0,
+} where depth <= max_depth
 
 pub fn Nest.new() -> Nest { Nest {} }
 
 pub fn Nest.is_empty(self) -> Bool { @depth == 0 }
 pub fn Nest.has(self, tag: Tag) -> Bool { @tags[..@depth].has(tag) }
 
-pub fn Nest.open(edit self, tag: Tag) {
+pub fn Nest.open(edit self, tag: Tag, pin: Block? = none) {
   // A page that never closes its paras gets this deep, and its next field still has to count.
   if @depth == max_depth { @depth = 0 }
-  if @depth == 0 and (block_opened_by(tag) else :loose) is :loose { return }
+  if @depth == 0 and pin is none and (block_opened_by(tag) else :loose) is :loose { return }
   @tags[@depth] = tag
+  @pins[@depth] = pin
   @depth += 1
 }
 
@@ -29,12 +33,23 @@ pub fn Nest.close(edit self, tag: Tag) { @depth = @tags[..@depth].find_last(tag)
 
 // In the head, a para declares nothing, and only lays out the field that it's in.
 pub fn Nest.block(self, is_in_head: Bool) -> Block {
-  for tag in reverse @tags[..@depth] {
+  for at, tag in reverse @tags[..@depth] {
+    if @pins[at] is some(block) { return block }
     if is_in_head and tag is :para { continue }
     if block_opened_by(tag) is some(block) { return block }
   }
 
   :loose
+}
+
+// Whether an element that's pinned to this field is open, with no story or aside open inside it.
+pub fn Nest.is_pinned_to(self, field: Block) -> Bool {
+  for at, tag in reverse @tags[..@depth] {
+    if tag is :story | :aside { return false }
+    if @pins[at] == field { return true }
+  }
+
+  false
 }
 
 // A story starts afresh, so that a site's unclosed headline can't take in the article.

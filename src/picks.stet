@@ -63,9 +63,9 @@ spec fn beats(rating: Rating, other: Rating?) -> Bool {
 
 pub data Picks { headline: TextPick, date: DatePick, paragraph: TextPick }
 
-// Whether each field would turn away a candidate with this score.
-pub fn Picks.all_reach(self, score: Int) -> Bool {
-  score_of(@headline.rating) >= score
-    and @date.score() >= score
-    and score_of(@paragraph.rating) >= score
+// Whether each field would turn away a candidate with the score that's given for it.
+pub fn Picks.all_reach(self, headline: Int, date: Int, paragraph: Int) -> Bool {
+  score_of(@headline.rating) >= headline
+    and @date.score() >= date
+    and score_of(@paragraph.rating) >= paragraph
 }

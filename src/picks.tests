@@ -26,6 +26,9 @@ test "a score is reached only when all three fields reach it" {
   }
 
   if missing != "paragraph" { picks.paragraph.offer_text("b", rating) }
-  expect picks.all_reach(rating.score()) == (missing == "nothing")
-  expect not picks.all_reach(rating.score() + 1)
+  score = rating.score()
+  expect picks.all_reach(score, score, score) == (missing == "nothing")
+  expect not picks.all_reach(score + 1, score, score)
+  expect not picks.all_reach(score, score + 1, score)
+  expect not picks.all_reach(score, score, score + 1)
 }

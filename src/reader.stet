@@ -2,9 +2,10 @@
 import ./dates
 import ./excerpt { Excerpt, without_spaces }
 import ./names { Tag }
-import ./nest { Nest }
+import ./nest { Block, Nest }
 import ./picks { DatePick, Picks, TextPick }
 import ./scoring { Measure, Rating, Source }
+import ./site { Roles, SiteRules }
 
 // A page only moves forward through these. It's over after its story, or at its end.
 type Stage = start | head | body | over
@@ -12,6 +13,7 @@ type Stage = start | head | body | over
 pub type Reader {
   pub readonly picks: Picks,
   stage: Stage = :start,
+  can_pin: Roles,  // the fields whose list has a class
 
   // The enclosing tags.
   nest: Nest = Nest(),
@@ -32,30 +34,38 @@ pub type Reader {
 }
   claim @text.limit() >= max(@picks.headline.excerpt.limit(), @picks.paragraph.excerpt.limit())
   claim @linked_size <= @text.size
-  claim if @open_date is some(rating) { rating.score() <= best_score_left(@stage) }
+  claim if @open_date is some(rating) { rating.score() <= best_score_left(@stage, @can_pin.date) }
   claim if @story_has_paragraph {
-    @picks.paragraph.rating is some(rating) and rating.source is :story | :metadata
+    @picks.paragraph.rating is some(rating) and rating.source is :story | :site | :metadata
   }
 
-pub fn Reader.new(headline_limit: Size, paragraph_limit: Size) -> Reader {
+pub fn Reader.new(headline_limit: Size, paragraph_limit: Size, rules: SiteRules) -> Reader {
   Reader {
     picks: Picks {
       headline: TextPick(headline_limit),
       date: DatePick(),
       paragraph: TextPick(paragraph_limit),
     },
+    can_pin: rules.roles_in_use(),
     text: Excerpt(max(headline_limit, paragraph_limit)),
     date_text: Excerpt(dates.max_size),
   }
 }
 
 // Whether the rest of the page, whatever it holds, would leave the picks as they are.
-pub fn Reader.is_settled(self) -> Bool { @picks.all_reach(best_score_left(@stage)) }
+pub fn Reader.is_settled(self) -> Bool {
+  @picks.all_reach(
+    headline: best_score_left(@stage, @can_pin.headline),
+    date: best_score_left(@stage, @can_pin.date),
+    paragraph: best_score_left(@stage, @can_pin.paragraph),
+  )
+}
 
-table best_score_left(stage: Stage) -> Int {
-  :start or :head => Rating { source: :metadata }.score()
-  :body           => Rating { source: :story }.score()
-  :over           => 0
+table best_score_left(stage: Stage, can_pin: Bool) -> Int {
+  :start or :head | _     => Rating { source: :metadata }.score()
+  :body           | true  => Rating { source: :site }.score()
+  :body           | false => Rating { source: :story }.score()
+  :over           | _     => 0
 }
 
 pub spec fn Reader.stays_settled(self, before: Reader) -> Bool {
@@ -85,7 +95,7 @@ pub fn Reader.add_text(edit self, piece: [u8]) {
   if @is_in_link or @open_date is not none { @linked_size += @text.size - size_before }
 }
 
-pub fn Reader.open(edit self, tag: Tag) {
+pub fn Reader.open(edit self, tag: Tag, roles: Roles) {
   claim @stays_settled(old self)
   claim @adds_no_text(old self)
 
@@ -97,15 +107,20 @@ pub fn Reader.open(edit self, tag: Tag) {
     }
     :title | :headline | :summary | :para | :story | :aside | :box | :menu => {
       @cross_block_tag(tag, is_in_field: not @nest.is_empty())
-      @nest.open(tag)
+      @nest.open(tag, pin: if @stage is :head { none } else { pin_of(tag, roles) })
       if tag is :story { @story_depth += 1 }
       if tag is :aside { @aside_depth += 1 }
     }
-    :date => @start_date()
+    :date => @start_date(is_pinned: roles.date)
     :link => @is_in_link = true
     :br => @add_text(" ")
     :script | :style | :other => {}
   }
+}
+
+fn pin_of(tag: Tag, roles: Roles) -> Block? {
+  if tag is not :box | :para | :summary | :headline | :title { return none }
+  if roles.headline { :headline } else if roles.paragraph { :paragraph } else { none }
 }
 
 pub fn Reader.close(edit self, tag: Tag) {
@@ -169,12 +184,12 @@ fn Reader.source(self) -> Source? {
   }
 }
 
-fn Reader.start_date(edit self) {
+fn Reader.start_date(edit self, is_pinned: Bool) {
   @end_date()
   source = @source() else return
   @date_text.clear()
   if source is not :metadata {
-    @open_date = Rating { source, marks: scoring.date_marks(@is_in_link) }
+    @open_date = rated(source, scoring.date_marks(@is_in_link), is_pinned)
   } else if @nest.is_empty() {  // A date that a summary only mentions isn't declared.
     @open_date = Rating { source }
   }
@@ -188,7 +203,7 @@ fn Reader.end_date(edit self) {
 fn Reader.end_block(edit self) {
   @end_date()
   if not @text.is_blank and @source() is some(source) {
-    if source is :metadata { @offer_declared() } else { @offer_guess(source) }
+    if source is :metadata { @offer_declared() } else { @offer_undeclared(source) }
   }
 
   @text.clear()
@@ -206,7 +221,7 @@ fn Reader.offer_declared(edit self) {
   }
 }
 
-fn Reader.offer_guess(edit self, source: Source) {
+fn Reader.offer_undeclared(edit self, source: Source) {
   proved require not @text.is_blank
 
   measure = Measure { size: @text.size, linked_size: @linked_size }
@@ -214,12 +229,19 @@ fn Reader.offer_guess(edit self, source: Source) {
   match block {
     :headline | :title => {
       marks = scoring.headline_marks(measure) else return
-      @picks.headline.offer(@text, Rating { source, marks })
+      is_pinned = @can_pin.headline and @nest.is_pinned_to(:headline)
+      @picks.headline.offer(@text, rated(source, marks, is_pinned))
     }
     :paragraph | :loose => {
       marks = scoring.paragraph_marks(measure, is_loose: block is :loose) else return
-      @picks.paragraph.offer(@text, Rating { source, marks })
+      is_pinned = @can_pin.paragraph and @nest.is_pinned_to(:paragraph)
+      @picks.paragraph.offer(@text, rated(source, marks, is_pinned))
       if source is :story { @story_has_paragraph = true }
     }
   }
+}
+
+// Every pinned candidate has full marks, so the first one stays.
+fn rated(source: Source, marks: scoring.Marks, is_pinned: Bool) -> Rating {
+  if is_pinned { Rating { source: :site } } else { Rating { source, marks } }
 }

@@ -6,10 +6,11 @@ pub table Source | rank: Rank {
   body           | 1
   title          | 2
   story          | 3
-  metadata       | 4
+  site           | 4
+  metadata       | 5
 }
 
-type Rank = Int where 0 <= it <= 4
+type Rank = Int where 0 <= it <= 5
 
 pub const full_marks = 100
 

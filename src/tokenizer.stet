@@ -8,11 +8,11 @@ import ./classes { ClassReader }
 import ./markup { Cover, Latest, Mark, OpenTag, Place, Reading, State, preceded, read_from }
 import ./names { Name, Tag }
 import ./raw_text { RawText }
-import ./site { SiteRules }
+import ./site { Roles, SiteRules }
 import ./skim
 
 // :end gives the page up, and the rest of it gives no tokens.
-pub type Token = text([u8]) | open(Tag) | close(Tag) | empty(Tag) | end
+pub type Token = text([u8]) | open(Tag, Roles) | close(Tag) | empty(Tag) | end
 
 // What the next byte belongs to.
 type Mode = text | after_angle | tag_name | attributes | quoted_value | raw_text | ended
@@ -142,7 +142,7 @@ pub spec fn marks_of(token: Token?) -> List<Mark> {
   match token {
     none => []
     some(:text(bytes)) => bytes.map(byte => Mark.byte(byte))
-    some(:open(tag)) => [:open(tag)]
+    some(:open(tag, _)) => [:open(tag)]
     some(:close(tag)) => [:close(tag)]
     some(:empty(tag)) => [:empty(tag)]
     some(:end) => [:end]
@@ -323,7 +323,7 @@ fn Tokenizer.end_tag(edit self) -> Token? {
   }
 
   // A menu takes up room on the page, so it still separates the text on either side.
-  if is_hidden { none } else if is_empty or tag is :menu { :empty(tag) } else { :open(tag) }
+  if is_hidden { none } else if is_empty or tag is :menu { :empty(tag) } else { :open(tag, roles) }
 }
 
 fn Tokenizer.end_page(edit self) -> Token {

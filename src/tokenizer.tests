@@ -8,7 +8,7 @@ fn tokens_of(page: Str, chunk_size: Int) -> Text {
     while tokenizer.next(chunk, edit at) is some(token) {
       shown.add(match token {
         :text(bytes) => bytes.utf8_lossy()
-        :open(tag) => "[{tag.name}]"
+        :open(tag, _) => "[{tag.name}]"
         :close(tag) => "[/{tag.name}]"
         :empty(tag) => "[{tag.name}/]"
         :end => "[end]"
