@@ -1,5 +1,6 @@
 // Finds the classes among a tag's attributes, and what the site's rules make of them. It keeps one
 // word at a time, so a tag can have any number of classes, of any length.
+import hint
 import ./site { Roles, SiteRules, max_class_size }
 
 // What the latest byte was part of. A value is bare if it has no quotes.
@@ -16,14 +17,18 @@ pub type ClassReader {
 
 pub fn ClassReader.new(take rules: SiteRules) -> ClassReader { ClassReader { rules } }
 
-// Takes the next of the bytes between a tag's name and its end.
+// Takes the next of the bytes between a tag's name and its end. The hints here and below keep the
+// calls from slowing a scan that has no rules.
 pub inline fn ClassReader.read(edit self, bytes: [u8]) {
-  if not @rules.is_empty() { @read_each(bytes) }
+  if @rules.is_empty() { return }
+  hint.cold_path()
+  @read_each(bytes)
 }
 
 // Returns the roles of the tag's classes, and gets ready for the next tag.
 pub inline fn ClassReader.end_tag(edit self) -> Roles {
   if @rules.is_empty() { return Roles {} }
+  hint.cold_path()
   @read_each(" ")
   @part = :gap
   @is_class = false

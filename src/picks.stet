@@ -4,6 +4,7 @@ import time { Date }
 import ./blanks
 import ./excerpt { Excerpt }
 import ./scoring { Rating }
+import ./site { Roles }
 
 pub type TextPick { pub readonly excerpt: Excerpt, pub readonly rating: Rating? = none }
   claim @rating is none or not blanks.is_blank(@excerpt.whole)
@@ -63,9 +64,17 @@ spec fn beats(rating: Rating, other: Rating?) -> Bool {
 
 pub data Picks { headline: TextPick, date: DatePick, paragraph: TextPick }
 
-// Whether each field would turn away a candidate with the score that's given for it.
-pub fn Picks.all_reach(self, headline: Int, date: Int, paragraph: Int) -> Bool {
-  score_of(@headline.rating) >= headline
-    and @date.score() >= date
-    and score_of(@paragraph.rating) >= paragraph
+// Whether each field would turn away a candidate with this score.
+pub fn Picks.all_reach(self, score: Int) -> Bool {
+  score_of(@headline.rating) >= score
+    and @date.score() >= score
+    and score_of(@paragraph.rating) >= score
+}
+
+// Whether a pin could still win one of these fields.
+pub fn Picks.awaits_pin(self, fields: Roles) -> Bool {
+  pinned = Rating { source: :site }.score()
+  (fields.headline and score_of(@headline.rating) < pinned)
+    or (fields.date and @date.score() < pinned)
+    or (fields.paragraph and score_of(@paragraph.rating) < pinned)
 }

@@ -1,3 +1,5 @@
+import ./scoring { Source }
+
 fn TextPick.offer_text(edit self, text: Str, rating: Rating) {
   var excerpt = Excerpt(50)
   excerpt.add(text)
@@ -26,9 +28,15 @@ test "a score is reached only when all three fields reach it" {
   }
 
   if missing != "paragraph" { picks.paragraph.offer_text("b", rating) }
-  score = rating.score()
-  expect picks.all_reach(score, score, score) == (missing == "nothing")
-  expect not picks.all_reach(score + 1, score, score)
-  expect not picks.all_reach(score, score + 1, score)
-  expect not picks.all_reach(score, score, score + 1)
+  expect picks.all_reach(rating.score()) == (missing == "nothing")
+  expect not picks.all_reach(rating.score() + 1)
+}
+
+test "a field awaits a pin only if it's asked about, and is neither pinned nor declared" {
+  var picks = Picks { headline: TextPick(9), date: DatePick(), paragraph: TextPick(9) }
+  source = each(Source.all)
+  picks.headline.offer_text("a", Rating { source })
+  expect picks.awaits_pin(Roles { headline: true }) == (source is not :site | :metadata)
+  expect picks.awaits_pin(Roles { date: true }) and picks.awaits_pin(Roles { paragraph: true })
+  expect not picks.awaits_pin(Roles { skip: true })
 }

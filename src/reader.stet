@@ -34,7 +34,10 @@ pub type Reader {
 }
   claim @text.limit() >= max(@picks.headline.excerpt.limit(), @picks.paragraph.excerpt.limit())
   claim @linked_size <= @text.size
-  claim if @open_date is some(rating) { rating.score() <= best_score_left(@stage, @can_pin.date) }
+  claim if @open_date is some(rating) {
+    rating.score() <= best_score_left(@stage)
+      or (rating.source is :site and @can_pin.date and @stage is not :over)
+  }
   claim if @story_has_paragraph {
     @picks.paragraph.rating is some(rating) and rating.source is :story | :site | :metadata
   }
@@ -54,18 +57,14 @@ pub fn Reader.new(headline_limit: Size, paragraph_limit: Size, rules: SiteRules)
 
 // Whether the rest of the page, whatever it holds, would leave the picks as they are.
 pub fn Reader.is_settled(self) -> Bool {
-  @picks.all_reach(
-    headline: best_score_left(@stage, @can_pin.headline),
-    date: best_score_left(@stage, @can_pin.date),
-    paragraph: best_score_left(@stage, @can_pin.paragraph),
-  )
+  @picks.all_reach(best_score_left(@stage)) and (@stage is :over or not @picks.awaits_pin(@can_pin))
 }
 
-table best_score_left(stage: Stage, can_pin: Bool) -> Int {
-  :start or :head | _     => Rating { source: :metadata }.score()
-  :body           | true  => Rating { source: :site }.score()
-  :body           | false => Rating { source: :story }.score()
-  :over           | _     => 0
+// This leaves out pins.
+table best_score_left(stage: Stage) -> Int {
+  :start or :head => Rating { source: :metadata }.score()
+  :body           => Rating { source: :story }.score()
+  :over           => 0
 }
 
 pub spec fn Reader.stays_settled(self, before: Reader) -> Bool {

@@ -57,7 +57,7 @@ pub fn Tokenizer.new(take rules: SiteRules) -> Tokenizer {
 }
 
 // Reads on from `at` and moves it, until a token is complete or the chunk runs out.
-pub fn Tokenizer.next(edit self, chunk: [u8], edit at: Size) -> Token? {
+pub inline fn Tokenizer.next(edit self, chunk: [u8], edit at: Size) -> Token? {
   require at <= chunk.size
   claim old at <= at <= chunk.size
   claim if result is not none {
@@ -103,14 +103,16 @@ pub fn Tokenizer.next(edit self, chunk: [u8], edit at: Size) -> Token? {
           if @skipped_depth == 0 { return :text("<") }
         }
       }
-      :tag_name => {
-        spec (start, before) = (at, @tag.as_markup())
-        read_name(chunk, edit at, edit @tag.name)
-        proof reads_name(before, @cover(), chunk, start, at)
-        if at < chunk.size { @mode = :attributes }
-      }
-      :attributes => if @read_attributes(chunk, edit at) and @end_tag() is some(token) {
-        return token
+      :tag_name | :attributes => {  // One arm saves each tag a trip around the loop.
+        if @mode is :tag_name {
+          spec (start, before) = (at, @tag.as_markup())
+          read_name(chunk, edit at, edit @tag.name)
+          proof reads_name(before, @cover(), chunk, start, at)
+          if at == chunk.size { break }
+          @mode = :attributes
+        }
+
+        if @read_attributes(chunk, edit at) and @end_tag() is some(token) { return token }
       }
       :quoted_value => {
         start = at
