@@ -1,7 +1,9 @@
 import random
 import teaser { Limits, Scanner }
-import ./model { given_up_at, whole_page_teaser }
-import ./pages { date_text, download, messy_page }
+import ./model { Lists, given_up_at, whole_page_teaser }
+import ./pages {
+  classed_page, date_text, download, messy_page, pinning_classes, site_lists, spoiled,
+}
 
 test "stopping at the signal gives the teaser of the whole page, for any chunks" (seed: u32) {
   var rng = random.new(seed)
@@ -10,6 +12,18 @@ test "stopping at the signal gives the teaser of the whole page, for any chunks"
     limits = Limits { headline: rng.below(30), paragraph: rng.below(100) }
     (found, _) = download(page, limits, edit rng)
     expect found == whole_page_teaser(page, limits)
+  }
+}
+
+test "with any site rules, stopping at the signal gives the teaser of the whole page" (seed: u32) {
+  var rng = random.new(seed)
+  for _ in 0..5 {
+    pieces = classed_page(edit rng, pinning_classes + pinning_classes + ["ad"])
+    lists = site_lists(edit rng)
+    limits = Limits { headline: rng.below(30), paragraph: rng.below(100) }
+    for page in [copy pieces.join("").bytes, spoiled(pieces, edit rng)] {
+      expect download(page, limits, edit rng, lists).0 == whole_page_teaser(page, limits, lists)
+    }
   }
 }
 
@@ -46,6 +60,22 @@ test "every short run of attributes hides just what the model hides" {
       for ending in ["hidden>", "Hidden/b>", "hidden<em>", "\thidden>", ">"] {
         page = "{start}{third}{fourth}{ending}B"
         expect download(page, Limits {}, edit rng).0 == whole_page_teaser(page, Limits {})
+      }
+    }
+  }
+}
+
+test "every short run of attributes has just the classes that the model finds" {
+  var rng = random.new(1)
+  lists = Lists { skip: ["ad"] }
+  pieces: List<Text> = ["class", "ad", "=", "/", " ", `"`]
+  start = "<para>A<em{each(" ", " class", " class=", " a=")}{pieces[each(0..6)]}"
+  for second in pieces {
+    for third in pieces {
+      for ending in [">", "ad>", "ad<em>", `ad">`, "=ad>", "class=ad>", `class="ad">`] {
+        page = "{start}{second}{third}{ending}B"
+        expect download(page, Limits {}, edit rng, lists).0
+          == whole_page_teaser(page, Limits {}, lists)
       }
     }
   }

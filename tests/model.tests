@@ -4,14 +4,22 @@ import teaser { DateField, Limits, Source, Teaser, TextField }
 import time { Date }
 import unicode
 
-pub fn whole_page_teaser(page: [u8], limits: Limits) -> Teaser {
-  var walk = Walk {}
-  for item in visible(items_of(page)) {
+// The four lists of a site's rules.
+pub data Lists {
+  skip: List<Text> = [],
+  headline: List<Text> = [],
+  date: List<Text> = [],
+  paragraph: List<Text> = [],
+}
+
+pub fn whole_page_teaser(page: [u8], limits: Limits, lists: Lists = Lists {}) -> Teaser {
+  var walk = Walk { lists }
+  for item in visible(items_of(page), lists.skip) {
     match item {
       :text(raw) => walk.add(decoded(raw))
       :tag(tag) => {
-        if not tag.is_closing { walk.cross(tag.name, is_opening: true) }
-        if tag.is_closing or tag.is_empty { walk.cross(tag.name, is_opening: false) }
+        if not tag.is_closing { walk.cross(tag, is_opening: true) }
+        if tag.is_closing or tag.is_empty { walk.cross(tag, is_opening: false) }
       }
       :given_up(_) => {}
     }
@@ -30,7 +38,7 @@ pub fn whole_page_teaser(page: [u8], limits: Limits) -> Teaser {
 
 // Where the tag starts at which a scan that never stopped early would give the page up.
 pub fn given_up_at(page: [u8]) -> Int? {
-  if visible(items_of(page)).last() is some(:given_up(start)) { start } else { none }
+  if visible(items_of(page), skip: []).last() is some(:given_up(start)) { start } else { none }
 }
 
 data Tag {
@@ -40,6 +48,11 @@ data Tag {
   is_closing: Bool,
   is_empty: Bool,
   is_hidden: Bool,
+  classes: List<List<u8>>,
+}
+
+fn Tag.has_class_in(self, list: [Text]) -> Bool {
+  list.any(class => @classes.any(word => word == class.bytes))
 }
 
 type Item = text(List<u8>) | tag(Tag) | given_up(Int)
@@ -97,7 +110,9 @@ fn first_tag(bytes: [u8], start: Int) -> (Item, Int)? {
       name = words[0].percent_encode(ascii_set_where(it => it != '%'))
       is_empty = not is_closing and ((byte == '>' and ends_in_free_slash(unquoted)) or name == "br")
       is_hidden = not is_closing and says_hidden(unquoted[words[0].size..])
-      tag = Tag { start, name, has_long_name: words[0].size > 32, is_closing, is_empty, is_hidden }
+      classes = if is_closing { [] } else { classes_in(bytes[1 + words[0].size..at]) }
+      has_long_name = words[0].size > 32
+      tag = Tag { start, name, has_long_name, is_closing, is_empty, is_hidden, classes }
       return (:tag(tag), at + Int(byte == '>'))
     }
 
@@ -112,6 +127,37 @@ fn says_hidden(attributes: [u8]) -> Bool {
   runs = attributes.lower_ascii().split_where(it => it <= ' ' or it == '"')
   runs.any(run => run.cut('=').0.split('/').any(word => word == "hidden"))
 }
+
+// Takes the attributes off one at a time. Their quotes are paired, since the tag has ended.
+fn classes_in(attributes: [u8]) -> List<List<u8>> {
+  var classes = List<List<u8>>(), rest = attributes
+  while not rest.is_empty() {
+    name = rest[..rest.find_where(it => it <= ' ' or it is '/' | '=' | '"') else rest.size]
+    rest = after_spaces(rest[name.size..])
+    has_value = rest.starts_with("=")
+    if has_value { rest = after_spaces(rest[1..]) }
+
+    var value = rest[..0]
+    if rest.starts_with(`"`) {
+      value = rest[1..].cut('"').0
+      rest = rest[value.size + 2..]
+    } else if has_value {
+      value = rest[..rest.find_where(it => it <= ' ' or it == '"') else rest.size]
+      rest = rest[value.size..]
+      if rest.starts_with(`"`) { continue }
+    } else if rest.starts_with("/") {
+      rest = rest[1..]
+    }
+
+    if has_value and name.lower_ascii() == "class" {
+      for word in value.split_where(it => it <= ' ') { classes.push(copy word) }
+    }
+  }
+
+  classes
+}
+
+fn after_spaces(bytes: [u8]) -> [u8] { bytes[(bytes.find_where(it => it > ' ') else bytes.size)..] }
 
 // Each quoted value is one quote here, which should follow an =. No name should come right after
 // one, or after a slash that's in no value.
@@ -134,8 +180,8 @@ fn ends_in_free_slash(tag: [u8]) -> Bool {
   value[start..].any(it => it <= ' ' or it == '"')
 }
 
-// Drops hidden elements, empties menus, and joins the text that's then side by side.
-fn visible(items: [Item]) -> List<Item> {
+// Drops hidden and skipped elements, empties menus, and joins the text that's then side by side.
+fn visible(items: [Item], skip: [Text]) -> List<Item> {
   var shown = List<Item>(), skipped = List<Text>()
   for item in items {
     match item {
@@ -152,13 +198,12 @@ fn visible(items: [Item]) -> List<Item> {
       }
       :tag(tag) => {
         has_inside = not tag.is_closing and not tag.is_empty
-        if has_inside and tag.is_hidden and tag.has_long_name {
-          return shown + [:given_up(tag.start)]
-        }
+        is_hidden = tag.is_hidden or tag.has_class_in(skip)
+        if has_inside and is_hidden and tag.has_long_name { return shown + [:given_up(tag.start)] }
 
-        if has_inside and (tag.is_hidden or tag.name == "menu") { skipped.push(tag.name) }
+        if has_inside and (is_hidden or tag.name == "menu") { skipped.push(tag.name) }
         is_emptied = has_inside and tag.name == "menu"
-        if not tag.is_hidden {
+        if not is_hidden {
           shown.push(:tag(Tag { ..tag, is_empty: tag.is_empty or is_emptied }))
         }
       }
@@ -204,16 +249,21 @@ pub fn is_invisible_mark(char: Char) -> Bool {
 data Candidate { text: Text, source: Source, marks: Int }
 data Letter { char: Char, is_linked: Bool }
 
+// A pinned element counts as a headline or a para, whatever its own name is.
+data Element { name: Text, counts_as: Text, is_pinned: Bool }
+
 type Walk {
+  lists: Lists,
   headlines: List<Candidate> = [],
   dates: List<Candidate> = [],
   paragraphs: List<Candidate> = [],
   has_seen_block_tag: Bool = false,
   is_in_head: Bool = false,
   is_in_link: Bool = false,
+  has_story_paragraph: Bool = false,
   is_over: Bool = false,
   open: List<Text> = [],
-  in_field: List<Text> = [],  // the open elements, from the outermost field in
+  in_field: List<Element> = [],  // the open elements, from the outermost field in
   letters: List<Letter> = [],
   date: Candidate? = none,
 }
@@ -233,30 +283,50 @@ fn Walk.source(self) -> Source {
   if @open.has("aside") { :aside } else if @open.has("story") { :story } else { :body }
 }
 
-fn Walk.cross(edit self, name: Text, is_opening: Bool) {
+fn Walk.element(self, tag: Tag) -> Element {
+  name = tag.name
+  if not @is_in_head and name is "box" | "para" | "summary" | "headline" | "title" {
+    for (list, counts_as) in [(@lists.headline, "headline"), (@lists.paragraph, "para")] {
+      if tag.has_class_in(list) { return Element { name, counts_as, is_pinned: true } }
+    }
+  }
+
+  Element { name, counts_as: name, is_pinned: false }
+}
+
+fn Walk.cross(edit self, tag: Tag, is_opening: Bool) {
+  name = tag.name
   if name == "link" { @is_in_link = is_opening }
   if name == "br" and is_opening { @add([' ']) }
   if name == "date" {
     @end_date()
     if is_opening and not (@is_in_head and not @in_field.is_empty()) {
       marks = if @is_in_link and not @is_in_head { 50 } else { 100 }
-      @date = Candidate { text: "", source: @source(), marks }
+      is_pinned = not @is_in_head and tag.has_class_in(@lists.date)
+      @date = Candidate { text: "", source: if is_pinned { :site } else { @source() }, marks }
     }
   }
 
   if name != "head" and not field_names.has(name) and not layout_names.has(name) { return }
   @end_block()
-  is_in_field = if is_opening { not @in_field.is_empty() } else { @in_field.has(name) }
-  starts_body = name is "story" | "aside" or (layout_names.has(name) and not is_in_field)
-  if not is_opening {
-    while @in_field.pop() is some(closed) and closed != name {}
+  is_in_field = if is_opening {
+    not @in_field.is_empty()
   } else {
-    if @in_field.size == 32 { @in_field = [] }
-    if not @in_field.is_empty() or field_names.has(name) or name == "para" { @in_field.push(name) }
+    @in_field.any(it => it.name == name)
   }
 
+  starts_body = name is "story" | "aside" or (layout_names.has(name) and not is_in_field)
   if name == "head" and is_opening and not @has_seen_block_tag { @is_in_head = true }
   if starts_body or (name == "head" and not is_opening) { @is_in_head = false }
+  if not is_opening {
+    while @in_field.pop() is some(closed) and closed.name != name {}
+  } else {
+    if @in_field.size == 32 { @in_field = [] }
+    element = @element(tag)
+    is_field = field_names.has(element.counts_as) or element.counts_as == "para"
+    if is_field or not @in_field.is_empty() { @in_field.push(element) }
+  }
+
   @has_seen_block_tag = true
   if is_opening {
     @open.push(name)
@@ -264,7 +334,7 @@ fn Walk.cross(edit self, name: Text, is_opening: Bool) {
     _ = @open.remove(at)
   }
 
-  @is_over = not @open.has("story") and @paragraphs.any(it => it.source is :story)
+  @is_over = not @open.has("story") and @has_story_paragraph
 }
 
 fn Walk.end_date(edit self) {
@@ -290,20 +360,25 @@ fn Walk.end_block(edit self) {
   @letters = []
   if text.char_list().all(char => char == ' ' or is_invisible_mark(char)) { return }
   deciding = if @is_in_head { field_names } else { field_names + ["para", "story"] }
-  block_name = @in_field.last_where(it => deciding.has(it)) else ""
+  block_name = @in_field.last_where(it => deciding.has(it.counts_as))?.counts_as else ""
   is_headline = block_name is "headline" | "title"
   is_paragraph = block_name is "summary" | "para"
   var marks = min(100, (100 * text.size).ceil_div(if is_headline { 16 } else { 60 }))
   if linked * 3 > text.size { marks = marks.ceil_div(2) }
   if not is_headline and not is_paragraph { marks = marks.ceil_div(2) }
+  in_reach = @in_field.split_where(it => it.name is "story" | "aside").last() else never
+  field = if is_headline { "headline" } else { "para" }
+  is_pinned = in_reach.any(it => it.is_pinned and it.counts_as == field)
+  candidate = Candidate { text, source: if is_pinned { :site } else { @source() }, marks }
   if @is_in_head {
     source: Source = if block_name == "title" { :title } else { :metadata }
     if is_headline { @headlines.push(Candidate { text, source, marks: 100 }) }
     if is_paragraph { @paragraphs.push(Candidate { text, source, marks: 100 }) }
   } else if is_headline {
-    @headlines.push(Candidate { text, source: @source(), marks })
+    @headlines.push(candidate)
   } else if linked * 3 <= text.size * 2 {
-    @paragraphs.push(Candidate { text, source: @source(), marks })
+    @paragraphs.push(candidate)
+    if @source() is :story { @has_story_paragraph = true }
   }
 }
 
@@ -351,8 +426,12 @@ fn spellings(year: Int, month: Int, day: Int) -> List<Text> {
 }
 
 fn best(candidates: [Candidate]) -> Candidate? {
-  order: List<Source> = [:metadata, :story, :title, :body, :aside]
-  copy candidates.sorted_by(it => (order.find(it.source) else never, -it.marks)).first()
+  order: List<Source> = [:metadata, :site, :story, :title, :body, :aside]
+  ranked = candidates.sorted_by(it => {
+    (order.find(it.source) else never, if it.source is :site { 0 } else { -it.marks })
+  })
+
+  copy ranked.first()
 }
 
 fn shortened(candidate: Candidate, limit: Int) -> TextField {

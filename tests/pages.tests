@@ -1,7 +1,7 @@
 // Makes random pages, and feeds them to a scanner.
 import random { Rng }
-import teaser { Limits, Scanner, Teaser }
-import ./model { month_names }
+import teaser { Limits, Scanner, SiteRules, Teaser }
+import ./model { Lists, month_names }
 
 const visible_pieces: List<Text> = [
   "<head>",
@@ -145,10 +145,54 @@ pub fn visible_page(edit rng: Rng) -> List<Text> {
   pieces
 }
 
-pub fn messy_page(edit rng: Rng) -> List<u8> {
+// Each list is empty about half of the time.
+pub fn site_lists(edit rng: Rng) -> Lists {
+  var lists = Lists {}
+  if rng.below(2) == 0 { lists.skip = ["ad", "promo"] }
+  if rng.below(2) == 0 { lists.headline = ["top"] }
+  if rng.below(2) == 0 { lists.date = ["pub"] }
+  if rng.below(2) == 0 { lists.paragraph = ["lead"] }
+  lists
+}
+
+pub fn rules_of(lists: Lists) -> SiteRules {
+  SiteRules(lists.skip, lists.headline, lists.date, lists.paragraph)
+}
+
+pub const pinning_classes: List<Text> = ["top", "pub", "lead"]
+
+// An attribute that gives an element this class, and maybe some that are in no list.
+pub fn class_attribute(edit rng: Rng, class: Str) -> Text {
+  name = pick(edit rng, [" class=", " CLASS=", "\nclass = ", ` id="a" class=`, " to=/a?b= class="])
+  name + pick(edit rng, ["{class} ", "\"{class}\"", "\"Ad {class}\tleader\""])
+}
+
+// Adds the attributes to the tag that the piece starts with, if that's an opening one.
+pub fn with_attributes(piece: Str, attributes: Str) -> Text {
+  if piece.get(0) != '<' or piece.get(1) == '/' { return piece }
+  end = piece.bytes.find_where(byte => byte is ' ' | '/' | '>') else return piece
+  "{piece[..end]}{attributes}{piece[end..]}"
+}
+
+// A visible page in which some elements have some of these classes.
+pub fn classed_page(edit rng: Rng, classes: [Text]) -> List<Text> {
+  var pieces = visible_page(edit rng)
+  odds = 2 + rng.below(4)
+  for edit piece in pieces {
+    while rng.below(odds) == 0 {
+      piece = with_attributes(piece, class_attribute(edit rng, pick(edit rng, classes)))
+    }
+  }
+
+  pieces
+}
+
+pub fn messy_page(edit rng: Rng) -> List<u8> { spoiled(visible_page(edit rng), edit rng) }
+
+pub fn spoiled(pieces: [Text], edit rng: Rng) -> List<u8> {
   var page = List<u8>()
   hazard_odds = 2 + rng.below(20)
-  for piece in visible_page(edit rng) {
+  for piece in pieces {
     page.extend(piece)
     while rng.below(hazard_odds) == 0 { page.extend(pick(edit rng, hazards)) }
     if rng.below(40) == 0 { page.push(u8(rng.below(256))) }
@@ -158,8 +202,13 @@ pub fn messy_page(edit rng: Rng) -> List<u8> {
 }
 
 // Feeds the page in chunks of random sizes, and stops at the signal. Also returns how much it took.
-pub fn download(page: [u8], limits: Limits, edit rng: Rng) -> (Teaser, Size) {
-  var scanner = Scanner(limits), rest = page
+pub fn download(
+  page: [u8],
+  limits: Limits,
+  edit rng: Rng,
+  lists: Lists = Lists {},
+) -> (Teaser, Size) {
+  var scanner = Scanner(limits, rules_of(lists)), rest = page
   max_chunk_size = [1, 7, 200, 5000][rng.below(4)]
   while not rest.is_empty() {
     chunk = rest.first_items(rng.below(max_chunk_size + 1))
