@@ -2,11 +2,14 @@
 import random { Rng }
 import teaser { Limits, Scanner, Teaser }
 import unicode
-import ./model { whole_page_teaser }
-import ./pages { download, messy_page, pick, visible_page }
+import ./model { Lists, whole_page_teaser }
+import ./pages {
+  class_attribute, classed_page, download, messy_page, pick, pinning_classes, rules_of, site_lists,
+  spoiled, visible_page, with_attributes,
+}
 
-fn teaser_of(page: [u8], limits: Limits = Limits {}) -> Teaser {
-  var scanner = Scanner(limits)
+fn teaser_of(page: [u8], limits: Limits = Limits {}, lists: Lists = Lists {}) -> Teaser {
+  var scanner = Scanner(limits, rules_of(lists))
   _ = scanner.feed(page)
   scanner.finish()
 }
@@ -14,6 +17,13 @@ fn teaser_of(page: [u8], limits: Limits = Limits {}) -> Teaser {
 // No random page has these texts or this date, and each would get full marks.
 const tempting_fields = "<headline>Tempting, and long enough</headline><date>1066-10-14</date>"
   + "<summary>A tempting paragraph, which is long enough to get full marks as well.</summary>"
+
+fn with_pins(markup: Str) -> Text {
+  markup
+    .replace("<headline>", "<headline class=top>")
+    .replace("<date>", "<date class=pub>")
+    .replace("<summary>", "<summary class=lead>")
+}
 
 // Well-formed markup that's full of tempting text, and of tags that only look like its end.
 fn bait(edit rng: Rng, depth: Int) -> Text {
@@ -61,6 +71,77 @@ test "what's in a menu, a script or a hidden block makes no difference" (seed: u
   }
 
   expect download(filled, Limits {}, edit rng).0 == teaser_of(empty)
+}
+
+test "no pin brings out what's in a menu, a script, or a hidden or skipped element" (seed: u32) {
+  var rng = random.new(seed), empty = "", filled = ""
+  lists = Lists { skip: ["ad"], headline: ["top"], date: ["pub"], paragraph: ["lead"] }
+  for piece in classed_page(edit rng, pinning_classes) {
+    if rng.below(8) == 0 {
+      start = pick(edit rng, ["menu", "script", "box hidden", "box class=ad", "story class=ad"])
+      name = start.cut(' ').0
+      open = "<{start}{class_attribute(edit rng, pick(edit rng, pinning_classes))}>"
+      var inside = with_pins(bait(edit rng, 3))
+      if name == "script" { inside = inside.replace("</script>", "</scripts>") }
+      empty.add("{open}</{name}>")
+      filled.add("{open}{inside}</{name}>")
+    }
+
+    empty.add(piece)
+    filled.add(piece)
+  }
+
+  expect download(filled, Limits {}, edit rng, lists).0 == teaser_of(empty, lists: lists)
+}
+
+test "no pin changes what a page declares" (seed: u32) {
+  var rng = random.new(seed)
+  lists = Lists { headline: ["top"], date: ["pub"], paragraph: ["lead"] }
+  for _ in 0..10 {
+    pieces = classed_page(edit rng, pinning_classes)
+    page = pick(edit rng, ["", "<head>", "<date class=pub>1 May 2027<head>"]) + pieces.join("")
+    found = download(page, Limits {}, edit rng, lists).0
+    expect declared_in(found) == declared_in(teaser_of(page))
+  }
+}
+
+fn declared_in(found: Teaser) -> Teaser {
+  Teaser {
+    headline: if found.headline?.source == :metadata { found.headline } else { none },
+    date: if found.date?.source == :metadata { found.date } else { none },
+    paragraph: if found.paragraph?.source == :metadata { found.paragraph } else { none },
+  }
+}
+
+// The teaser, and whether the page was given up.
+fn outcome_of(page: [u8], lists: Lists) -> (Teaser, Bool) {
+  var scanner = Scanner(rules: rules_of(lists))
+  _ = scanner.feed(page)
+  is_given_up = scanner.is_given_up
+  (scanner.finish(), is_given_up)
+}
+
+test "skipping a class is the same as writing hidden on each element that has it" (seed: u32) {
+  var rng = random.new(seed)
+  others: List<Text> = ["<menu>", "<script>", "<em/>", "<box ", "<{"x".repeat(33)}>"]
+  for _ in 0..5 {
+    var skipped = List<Text>(), hidden = List<Text>()
+    for usual in classed_page(edit rng, pinning_classes) {
+      piece = if rng.below(40) == 0 { pick(edit rng, others) } else { usual }
+      class = if rng.below(6) == 0 { class_attribute(edit rng, "ad") } else { "" }
+      skipped.push(with_attributes(piece, class))
+      hidden.push(with_attributes(piece, if class == "" { "" } else { " hidden{class}" }))
+    }
+
+    lists = site_lists(edit rng)
+    (with_skip, without_skip) = (Lists { ..lists, skip: ["ad"] }, Lists { ..lists, skip: [] })
+    expect outcome_of(skipped.join(""), with_skip) == outcome_of(hidden.join(""), without_skip)
+
+    // Both pages are broken in the same places.
+    var twin = copy rng
+    expect outcome_of(spoiled(skipped, edit rng), with_skip)
+      == outcome_of(spoiled(hidden, edit twin), without_skip)
+  }
 }
 
 test "no value drops words from a sentence, with or without its quotes" (seed: u32) {
@@ -154,19 +235,29 @@ test "a shortened text is within its limit, and is whole characters of the full 
 test "after each block, the signal has come exactly if no ending would change the teaser" (
   seed: u32,
 ) {
-  var rng = random.new(seed), scanner = Scanner(), page = ""
+  var rng = random.new(seed)
+  expect_timely_signal(visible_page(edit rng), Lists {})
+}
+
+test "with any pins, the signal has come exactly if no ending would change the teaser" (seed: u32) {
+  var rng = random.new(seed)
+  pieces = classed_page(edit rng, pinning_classes)
+  expect_timely_signal(pieces, site_lists(edit rng))
+}
+
+fn expect_timely_signal(pieces: [Text], lists: Lists) {
+  var scanner = Scanner(rules: rules_of(lists)), page = ""
   way_out = "</link>" + "</aside>".repeat(80)
-  for piece in visible_page(edit rng) {
+  endings = ["<head>", "{way_out}<story>"].map(start => with_pins("{start}{tempting_fields}"))
+  for piece in pieces {
     page.add(piece)
     progress = scanner.feed(piece)
     if not ["</para>", "</headline>", "</story>", "</head>"].any(tag => piece.ends_with(tag)) {
       continue
     }
 
-    so_far = teaser_of(page)
-    could_change = ["<head>", "{way_out}<story>"].any(
-      start => teaser_of("{page}{start}{tempting_fields}") != so_far
-    )
+    so_far = teaser_of(page, lists: lists)
+    could_change = endings.any(ending => teaser_of("{page}{ending}", lists: lists) != so_far)
     expect could_change == (progress is :needs_more)
   }
 }

@@ -1,8 +1,12 @@
 // Sizes that the random pages never reach.
-import teaser { Limits, Scanner, TextField }
+import teaser { Limits, Scanner, SiteRules, TextField }
 
-fn paragraph_of(parts: [Text], limits: Limits = Limits {}) -> TextField? {
-  var scanner = Scanner(limits)
+fn paragraph_of(
+  parts: [Text],
+  limits: Limits = Limits {},
+  rules: SiteRules = SiteRules(),
+) -> TextField? {
+  var scanner = Scanner(limits, rules)
   for part in parts { _ = scanner.feed(part) }
   scanner.finish().paragraph
 }
@@ -32,6 +36,21 @@ test "a name, a value or a script can be of any size" {
   long = "x".repeat(1 << 20)
   markup = each("<{long} {long}>", "<box a=\"{long}\">", "<script>{long}</script>")
   expect paragraph_of([markup, "shown"]) == TextField { text: "shown", source: :body }
+}
+
+test "an element can have any number of classes, of any length" {
+  long = "x".repeat(64)
+  rules = SiteRules(skip: [long], paragraph: ["lead"])
+  others = each("a ".repeat(70_000), long.repeat(1 << 12), `" class="`.repeat(10_000))
+  parts = ["<box class=\"{others} {long}\">secret</box>", "<box class=\"{others} lead\">shown"]
+  expect paragraph_of(parts, rules: rules) == TextField { text: "shown", source: :site }
+}
+
+test "a pin reaches through 31 blocks inside it" {
+  depth = each(31, 32)
+  parts = ["<box>".repeat(70_000), "<box class=lead>", "<box>".repeat(depth), "Text"]
+  source = paragraph_of(parts, rules: SiteRules(paragraph: ["lead"]))?.source
+  expect source == if depth == 31 { :site } else { :body }
 }
 
 test "links far past the buffer's end still count against a paragraph" {
