@@ -1,13 +1,14 @@
 // Finds the classes among a tag's attributes, and what the site's rules make of them. It keeps one
 // word at a time, so a tag can have any number of classes, of any length.
 import hint
+import ./attributes
 import ./site { Roles, SiteRules, max_class_size }
 
 // What the latest byte was part of. A value is bare if it has no quotes.
-pub type Part = gap | name | after_name | before_value | bare_value | quoted_value
+type Part = gap | name | after_name | before_value | bare_value | quoted_value
 
-pub type ClassReader {
-  pub readonly rules: SiteRules,
+// How far a tag's attributes have been read.
+type Progress {
   part: Part = :gap,
   is_class: Bool = false,  // the latest attribute's name
   word: [u8; max_class_size] = [0; max_class_size],
@@ -15,42 +16,90 @@ pub type ClassReader {
   found: Roles = Roles {},
 }
 
+pub type ClassReader {
+  pub readonly rules: SiteRules,
+  progress: Progress = Progress {},
+  pub readonly given: ProofOnly<List<u8>> = proof_only([]),  // since the last tag ended
+}
+  claim @rules.is_empty() or @progress.is_at(attributes.read(@given), @rules)
+
+spec fn Progress.is_at(self, state: attributes.State, rules: SiteRules) -> Bool {
+  @found == rules.roles_of(state.classes) and match state.place {
+    :gap => @part is :gap and not @is_class and @holds([])
+    :name(name) => @part is :name and @holds(name)
+    :after_name(is_class) => @part is :after_name and @is_class == is_class and @holds([])
+    :before_value(is_class) => @part is :before_value and @is_class == is_class and @holds([])
+    :bare_value(is_class, word) => @part is :bare_value and @is_class == is_class and @holds(word)
+    :quoted_value(is_class, word) =>
+      @part is :quoted_value and @is_class == is_class and @holds(word)
+  }
+}
+
+spec fn Progress.holds(self, word: [u8]) -> Bool {
+  @word_size == word.size
+    and every at in 0..min(word.size, max_class_size) { @word[at] == word[at] }
+}
+
 pub fn ClassReader.new(take rules: SiteRules) -> ClassReader { ClassReader { rules } }
 
 // Takes the next of the bytes between a tag's name and its end. The hints here and below keep the
 // calls from slowing a scan that has no rules.
 pub inline fn ClassReader.read(edit self, bytes: [u8]) {
-  if @rules.is_empty() { return }
-  hint.cold_path()
-  @read_each(bytes)
+  claim @given == old @given + bytes and identical(@rules, old @rules)
+
+  if not @rules.is_empty() {
+    hint.cold_path()
+    @progress.read(bytes, @rules, @given)
+  }
+
+  @given = proof_only(@given + bytes)
 }
 
 // Returns the roles of the tag's classes, and gets ready for the next tag.
 pub inline fn ClassReader.end_tag(edit self) -> Roles {
-  if @rules.is_empty() { return Roles {} }
-  hint.cold_path()
-  @read_each(" ")
-  @part = :gap
-  @is_class = false
-  replace(edit @found, Roles {})
+  claim result == attributes.roles_in(@rules, old @given)
+  claim @given == [] and identical(@rules, old @rules)
+
+  var found = Roles {}
+  if not @rules.is_empty() {
+    hint.cold_path()
+    @progress.read(" ", @rules, @given)
+    found = replace(edit @progress, Progress {}).found
+  }
+
+  @given = proof_only([])
+  found
 }
 
-fn ClassReader.read_each(edit self, bytes: [u8]) {
-  for byte in bytes {
-    next = part_after(@part, byte)
-    if next is :name | :bare_value or (@part is :quoted_value and byte > ' ' and byte != '"') {
-      if @word_size < max_class_size { @word[@word_size] = byte }
-      @word_size += 1
-    } else {
-      @end_word(byte)
-      if next is :gap or (byte == '"' and @part is not :before_value) { @is_class = false }
-    }
+fn Progress.read(edit self, bytes: [u8], rules: SiteRules, before: ProofOnly<List<u8>>) {
+  proved require @is_at(attributes.read(before), rules)
+  claim @is_at(attributes.read(before + bytes), rules)
 
-    @part = next
+  for at, byte in bytes {
+    invariant @is_at(attributes.read(before + bytes[..at]), rules)
+
+    @step(byte, rules, proof_only(attributes.read(before + bytes[..at])))
+    prove (before + bytes[..at + 1])[..before.size + at] == before + bytes[..at]
   }
 }
 
-fn ClassReader.end_word(edit self, next_byte: u8) {
+inline fn Progress.step(edit self, byte: u8, rules: SiteRules, state: ProofOnly<attributes.State>) {
+  proved require @is_at(state, rules)
+  claim @is_at(attributes.step(state, byte), rules)
+
+  next = part_after(@part, byte)
+  if next is :name | :bare_value or (@part is :quoted_value and byte > ' ' and byte != '"') {
+    if @word_size < max_class_size { @word[@word_size] = byte }
+    @word_size += 1
+  } else {
+    @end_word(byte, rules)
+    if next is :gap or (byte == '"' and @part is not :before_value) { @is_class = false }
+  }
+
+  @part = next
+}
+
+fn Progress.end_word(edit self, next_byte: u8, rules: SiteRules) {
   size = replace(edit @word_size, 0)
   if @part is :name {
     @is_class = size == 5 and @word[..5].equals_no_case_ascii("class")
@@ -59,7 +108,7 @@ fn ClassReader.end_word(edit self, next_byte: u8) {
 
   // A bare value that runs into a quote hasn't ended, so this isn't its whole word.
   if @part is :bare_value and next_byte == '"' { return }
-  if @is_class and 0 < size <= max_class_size and @rules.role_of(@word[..size]) is some(role) {
+  if @is_class and 0 < size <= max_class_size and rules.role_of(@word[..size]) is some(role) {
     @found.add(role)
   }
 }

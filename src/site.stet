@@ -44,6 +44,23 @@ pub RulesError is Shown {
 
 // The classes are shared, so giving them to a scanner copies none of them.
 pub type SiteRules { classes: Frozen<Map<List<u8>, Role>>? = none, roles: Roles = Roles {} }
+  claim if @classes is some(classes) {
+    every class, _ in classes.value { 0 < class.size <= max_class_size }
+  }
+
+// Whether the word was given in this role's list.
+internal spec fn SiteRules.lists(self, word: [u8], role: Role) -> Bool {
+  @classes is some(classes) and classes.value.get(word) == role
+}
+
+internal spec fn SiteRules.roles_of(self, words: [List<u8>]) -> Roles {
+  Roles {
+    skip: words.any(word => @lists(word, :skip)),
+    headline: words.any(word => @lists(word, :headline)),
+    date: words.any(word => @lists(word, :date)),
+    paragraph: words.any(word => @lists(word, :paragraph)),
+  }
+}
 
 pub fn no_rules() -> SiteRules { SiteRules {} }
 
@@ -53,6 +70,15 @@ pub fn SiteRules.new(
   date: [Text] = [],
   paragraph: [Text] = [],
 ) -> SiteRules fails RulesError {
+  claim if succeeds {
+    every word: List<u8> {
+      result.lists(word, :skip) == is_given(word, skip)
+        and result.lists(word, :headline) == is_given(word, headline)
+        and result.lists(word, :date) == is_given(word, date)
+        and result.lists(word, :paragraph) == is_given(word, paragraph)
+    }
+  }
+
   var classes = Map<List<u8>, Role>()
   add_classes(edit classes, skip, :skip)
   add_classes(edit classes, headline, :headline)
@@ -72,12 +98,35 @@ pub fn SiteRules.new(
 }
 
 fn add_classes(edit classes: Map<List<u8>, Role>, list: [Text], role: Role) fails RulesError {
-  for class in list {
+  proved require every class, _ in classes { 0 < class.size <= max_class_size }
+  claim every class, _ in classes { 0 < class.size <= max_class_size }
+  claim if succeeds { is_added(old classes, classes, list, role) }
+
+  for at, class in list {
+    invariant is_added(old classes, classes, list[..at], role)
+
     if class.is_empty() { fail :empty_class }
     if not class.bytes.all(is_in_class) { fail :bad_character(class) }
     if class.size > max_class_size { fail :too_long(class) }
     if classes.has(class.bytes) { fail :given_twice(class) }
     classes[class.bytes] = role
+  }
+}
+
+spec fn is_given(word: [u8], list: [Text]) -> Bool { list.any(class => class.bytes == word) }
+
+spec fn is_added(
+  before: Map<List<u8>, Role>,
+  after: Map<List<u8>, Role>,
+  list: [Text],
+  role: Role,
+) -> Bool {
+  every word: List<u8> {
+    if is_given(word, list) {
+      not before.has(word) and after.get(word) == role
+    } else {
+      after.get(word) == before.get(word)
+    }
   }
 }
 
