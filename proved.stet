@@ -1,18 +1,20 @@
-// The harm that src/markup.stet mustn't allow: showing what's in a script, a menu or a hidden
-// block, or hiding what's in any other element.
+// The harm that src/markup.stet mustn't allow: showing what's in a script, a menu, or a hidden
+// or skipped block, or hiding what's in any other element. The laws hold for any site's rules.
 //
 // Each law starts just after a < that begins a tag. It holds for any bytes from there on, so for
 // broken tags too, and describes them without reference to the markup's steps.
 part src/proofs/leaks
 
+import ./src/attributes
 import ./src/markup {
   Cover, OpenTag, State, has_odd_quotes, is_angle, is_in_name, name_at, read_from, step,
 }
 import ./src/names { tag_named }
 import ./src/raw_text { Kind }
+import ./src/site { Roles, SiteRules }
 
 // This holds inside a menu or a hidden block too.
-pub proof fn code_shows_nothing(kind: Kind, cover: Cover, bytes: [u8]) {
+pub proof fn code_shows_nothing(rules: SiteRules, kind: Kind, cover: Cover, bytes: [u8]) {
   require match kind {
     :comment => bytes.first() == '!'
     :script => name_at(bytes, 0) == "script" and not closes_itself(bytes)
@@ -20,30 +22,43 @@ pub proof fn code_shows_nothing(kind: Kind, cover: Cover, bytes: [u8]) {
   }
 
   require not has_ending(bytes, kind)
-  claim shows_nothing(State { place: :after_angle, cover }, bytes, 0)
+  claim shows_nothing(rules, State { place: :after_angle, cover }, bytes, 0)
 
   if kind is :comment {
-    code_is_silent(kind, 0, cover, bytes, 1)
+    code_is_silent(rules, kind, 0, cover, bytes, 1)
   } else {
-    (_, end) = first_tag(cover, bytes)
-    markup.nothing_follows_the_end(State { place: :ended, cover }, bytes, min(end + 1, bytes.size))
-    code_is_silent(kind, Int(bytes.get(end) == '<'), cover, bytes, min(end + 1, bytes.size))
+    (_, end) = first_tag(rules, cover, bytes)
+    markup.nothing_follows_the_end(
+      rules,
+      State { place: :ended, cover },
+      bytes,
+      min(end + 1, bytes.size),
+    )
+    code_is_silent(rules, kind, Int(bytes.get(end) == '<'), cover, bytes, min(end + 1, bytes.size))
   }
 }
 
-// A br has no inside, and the law above covers a script or a style.
-pub proof fn menu_or_hidden_block_shows_nothing(cover: Cover, bytes: [u8]) {
+// A skipped block counts as a hidden one. A br has no inside, and the law above covers a script
+// or a style.
+pub proof fn menu_or_hidden_block_shows_nothing(rules: SiteRules, cover: Cover, bytes: [u8]) {
   require cover.depth == 0, bytes.first() is some(byte) and byte.is_letter()
   require name_at(bytes, 0) == "menu"
-    or (says_hidden(bytes) and tag_named(name_at(bytes, 0)) is not :br | :script | :style)
+    or ((says_hidden(bytes) or is_skipped(rules, bytes))
+      and tag_named(name_at(bytes, 0)) is not :br | :script | :style)
   require not closes_itself(bytes), not has_closing_tag(bytes, name_at(bytes, 0))
-  claim shows_nothing(State { place: :after_angle, cover }, bytes, 0)
+  claim shows_nothing(rules, State { place: :after_angle, cover }, bytes, 0)
 
-  (tag, end) = first_tag(cover, bytes)
-  markup.nothing_follows_the_end(State { place: :ended, cover }, bytes, min(end + 1, bytes.size))
+  (tag, end) = first_tag(rules, cover, bytes)
+  markup.nothing_follows_the_end(
+    rules,
+    State { place: :ended, cover },
+    bytes,
+    min(end + 1, bytes.size),
+  )
   if end < bytes.size {
     inside = Cover { name: tag.name, depth: 1 }
     cover_is_silent(
+      rules,
       State { place: if bytes[end] == '<' { :after_angle } else { :text }, cover: inside },
       bytes,
       end + 1,
@@ -52,26 +67,41 @@ pub proof fn menu_or_hidden_block_shows_nothing(cover: Cover, bytes: [u8]) {
 }
 
 // The tag ends at `end`. Unless it gives the page up, the rest shows what it would on its own.
-pub proof fn other_tag_hides_nothing(bytes: [u8], end: Int) {
+pub proof fn other_tag_hides_nothing(rules: SiteRules, bytes: [u8], end: Int) {
   require bytes.first() is some(byte) and byte.is_letter()
   require 0 < end < bytes.size, bytes[end] == '>', is_in_first_tag(bytes, end)
   require tag_named(name_at(bytes, 0)) is not :menu | :script | :style, not says_hidden(bytes)
+  require not roles_of_tag(rules, bytes, end).skip
 
-  spec shown = read_from(State { place: :after_angle }, bytes, 0).shown
+  spec shown = read_from(rules, State { place: :after_angle }, bytes, 0).shown
   spec tag = tag_named(name_at(bytes, 0))
-  spec rest = read_from(State {}, bytes, end + 1).shown
+  spec rest = read_from(rules, State {}, bytes, end + 1).shown
 
-  claim shown == [:end] or shown == [:open(tag)] + rest or shown == [:empty(tag)] + rest
+  claim shown == [:end]
+    or shown == [:open(tag, roles_of_tag(rules, bytes, end))] + rest
+    or shown == [:empty(tag)] + rest
 
-  (_, found_end) = first_tag(Cover {}, bytes)
-  markup.nothing_follows_the_end(State { place: :ended }, bytes, min(found_end + 1, bytes.size))
+  (_, found_end) = first_tag(rules, Cover {}, bytes)
+  markup.nothing_follows_the_end(
+    rules,
+    State { place: :ended },
+    bytes,
+    min(found_end + 1, bytes.size),
+  )
+}
+
+// A tag with a skip class ends just as it would with `hidden`, under these rules or any others.
+pub proof fn skipping_is_hiding(rules: SiteRules, others: SiteRules, tag: OpenTag, cover: Cover) {
+  require attributes.roles_in(rules, tag.after_name).skip
+  claim markup.end_tag(rules, tag, cover)
+    == markup.end_tag(others, OpenTag { ..tag, is_hidden: true }, cover)
 }
 
 // There's no text and no tag, but for the gap that a menu leaves, or the end of the page.
-pub spec fn shows_nothing(state: State, bytes: [u8], at: Int) -> Bool {
+pub spec fn shows_nothing(rules: SiteRules, state: State, bytes: [u8], at: Int) -> Bool {
   require 0 <= at <= bytes.size
 
-  every mark in read_from(state, bytes, at).shown { mark is :empty(:menu) | :end }
+  every mark in read_from(rules, state, bytes, at).shown { mark is :empty(:menu) | :end }
 }
 
 // The byte at `at` is outside quotes, and no < or > outside quotes comes before it.
@@ -111,6 +141,19 @@ pub spec fn follows_equals(bytes: [u8], at: Int) -> Bool {
 
 pub spec fn says_hidden(bytes: [u8]) -> Bool {
   any at in 1..bytes.size { is_hidden_at(bytes, at) }
+}
+
+pub spec fn is_skipped(rules: SiteRules, bytes: [u8]) -> Bool {
+  any end in 0..bytes.size {
+    is_angle(bytes[end]) and is_in_first_tag(bytes, end) and roles_of_tag(rules, bytes, end).skip
+  }
+}
+
+// The roles of the classes in the first tag, if that ends at `end`.
+pub spec fn roles_of_tag(rules: SiteRules, bytes: [u8], end: Int) -> Roles {
+  require 0 <= end <= bytes.size
+
+  attributes.roles_in(rules, bytes[min(name_at(bytes, 0).size, end)..end])
 }
 
 pub spec fn is_hidden_at(bytes: [u8], at: Int) -> Bool {

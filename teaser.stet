@@ -57,14 +57,14 @@ pub type Scanner {
 // The fields come from what this page shows, and nothing else. Until they're settled, that's all of
 // what it shows. It's given up exactly if the part that was read has a tag that ends it.
 spec fn Scanner.has_read(self, page: [u8]) -> Bool {
-  reading = markup.read(page)
+  reading = markup.read(@tokenizer.rules(), page)
   if @is_given_up != @seen.has(:end) { return false }
   if @reader.is_settled() { return @seen.is_prefix_of(reading.shown) }
   @seen == reading.shown and @tokenizer.state() == reading.state and @bytes_scanned == page.size
 }
 
 pub fn Scanner.new(limits: Limits = Limits {}, take rules: SiteRules = site.no_rules()) -> Scanner {
-  claim result.limits == limits
+  claim result.limits == limits and identical(result.tokenizer.rules(), rules)
   claim not result.is_given_up
   claim result.has_read([]) and not result.reader.is_settled()
 
@@ -80,7 +80,7 @@ pub fn Scanner.new(limits: Limits = Limits {}, take rules: SiteRules = site.no_r
 // harm.
 pub fn Scanner.feed(edit self, chunk: [u8]) -> Progress {
   claim (result is :can_stop) == @reader.is_settled()
-  claim @limits == old @limits
+  claim @limits == old @limits and identical(@tokenizer.rules(), (old self).tokenizer.rules())
   claim never allocates
   claim terminates
   claim if (old self).reader.is_settled() { identical(self, old self) }
@@ -89,7 +89,7 @@ pub fn Scanner.feed(edit self, chunk: [u8]) -> Progress {
   claim every page: List<u8> {
     if (old self).has_read(page) { @has_read(page + chunk) }
   } by {
-    markup.reads_in_parts(markup.State {}, page, chunk, 0)
+    markup.reads_in_parts(@tokenizer.rules(), markup.State {}, page, chunk, 0)
   }
 
   // So a tag that comes after the signal can't give the page up.
@@ -105,6 +105,7 @@ pub fn Scanner.feed(edit self, chunk: [u8]) -> Progress {
   var at: Size = 0
   while not @reader.is_settled() and @tokenizer.next(chunk, edit at) is some(token) {
     invariant at <= chunk.size and preceded(@seen, @tokenizer.reading_of(chunk, at)) == reading
+    invariant identical(@tokenizer.rules(), (old self).tokenizer.rules())
     invariant @seen.size > (old @seen).size or (at == 0 and identical(self, old self))
     invariant if (old self).reader.is_settled() { at == 0 and identical(self, old self) }
     invariant if old @is_given_up == (old @seen).has(:end) { @is_given_up == @seen.has(:end) }

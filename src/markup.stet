@@ -1,9 +1,12 @@
-// What a page shows, defined a byte at a time. This is only for claims, and is never built.
+// What a page shows under a site's rules, defined a byte at a time. This is only for claims, and is
+// never built.
+import ./attributes
 import ./names { Tag, tag_named }
 import ./raw_text { Kind }
+import ./site { Roles, SiteRules }
 
 // One thing that's shown. After :end, nothing else is.
-pub spec type Mark = byte(u8) | open(Tag) | close(Tag) | empty(Tag) | end
+pub spec type Mark = byte(u8) | open(Tag, Roles) | close(Tag) | empty(Tag) | end
 
 // What a tag's latest byte was part of. A value is bare if it has no quotes.
 pub type Latest = other | equals | bare_value | quoted_value | slash
@@ -11,6 +14,7 @@ pub type Latest = other | equals | bare_value | quoted_value | slash
 pub spec data OpenTag {
   name: List<u8>,
   is_closing: Bool,
+  after_name: List<u8> = [],  // every byte since, but for the one that ends the tag
   attribute: List<u8> = [],
   is_hidden: Bool = false,
   latest: Latest = :other,
@@ -29,7 +33,8 @@ pub spec type Place =
   | code(Kind, Int)
   | ended
 
-// The outermost menu or hidden element, and how many of its name are open. That's 0 outside one.
+// The outermost menu, hidden or skipped element, and how many of its name are open. That's 0
+// outside one.
 pub spec data Cover { name: List<u8> = [], depth: Int = 0 }
 
 pub spec data State { place: Place = :text, cover: Cover = Cover {} }
@@ -37,23 +42,23 @@ pub spec data State { place: Place = :text, cover: Cover = Cover {} }
 // What some bytes show, and where they leave off.
 pub spec data Reading { shown: List<Mark>, state: State }
 
-pub spec fn read(page: [u8]) -> Reading { read_from(State {}, page, 0) }
+pub spec fn read(rules: SiteRules, page: [u8]) -> Reading { read_from(rules, State {}, page, 0) }
 
 // Reads the bytes from `at` on.
-pub spec fn read_from(state: State, bytes: [u8], at: Int) -> Reading {
+pub spec fn read_from(rules: SiteRules, state: State, bytes: [u8], at: Int) -> Reading {
   require 0 <= at <= bytes.size
   decreases bytes.size - at
 
   if at == bytes.size { return Reading { shown: [], state } }
-  first = step(state, bytes[at])
-  preceded(first.shown, read_from(first.state, bytes, at + 1))
+  first = step(rules, state, bytes[at])
+  preceded(first.shown, read_from(rules, first.state, bytes, at + 1))
 }
 
 pub spec fn preceded(marks: [Mark], rest: Reading) -> Reading {
   Reading { shown: marks + rest.shown, state: rest.state }
 }
 
-pub spec fn step(state: State, byte: u8) -> Reading {
+pub spec fn step(rules: SiteRules, state: State, byte: u8) -> Reading {
   cover = state.cover
   match state.place {
     :text => step_in_text(cover, byte)
@@ -61,16 +66,20 @@ pub spec fn step(state: State, byte: u8) -> Reading {
     :name(tag) => if is_in_name(byte) {
       silently(:name(OpenTag { ..tag, name: tag.name + [byte.lower_ascii()] }), cover)
     } else {
-      step_in_attributes(tag, cover, byte)
+      step_in_attributes(rules, tag, cover, byte)
     }
-    :attributes(tag) => step_in_attributes(tag, cover, byte)
+    :attributes(tag) => step_in_attributes(rules, tag, cover, byte)
     :value(tag) => if byte == '"' {
-      silently(:attributes(tag), cover)
+      silently(:attributes(OpenTag { ..tag, after_name: tag.after_name + [byte] }), cover)
     } else if is_angle(byte) and tag.looks_misquoted {
       showing([:end], :ended, cover)
     } else {
       silently(
-        :value(OpenTag { ..tag, has_angle_in_value: tag.has_angle_in_value or is_angle(byte) }),
+        :value(OpenTag {
+          ..tag,
+          after_name: tag.after_name + [byte],
+          has_angle_in_value: tag.has_angle_in_value or is_angle(byte),
+        }),
         cover,
       )
     }
@@ -110,11 +119,11 @@ spec fn step_after_angle(cover: Cover, byte: u8) -> Reading {
   preceded([:byte('<')], step_in_text(cover, byte))
 }
 
-spec fn step_in_attributes(tag: OpenTag, cover: Cover, byte: u8) -> Reading {
+spec fn step_in_attributes(rules: SiteRules, tag: OpenTag, cover: Cover, byte: u8) -> Reading {
   next = tag_after(tag, byte)
   if byte == '"' { return silently(:value(next), cover) }
   if not is_angle(byte) { return silently(:attributes(next), cover) }
-  ended = end_tag(next, cover)
+  ended = end_tag(rules, next, cover)
   if byte == '>' { return ended }
 
   // A < also belongs to what follows the tag.
@@ -133,6 +142,7 @@ pub spec fn tag_after(tag: OpenTag, byte: u8) -> OpenTag {
   if is_in_name(byte) {
     return OpenTag {
       ..tag,
+      after_name: tag.after_name + [byte],
       attribute: tag.attribute + [byte.lower_ascii()],
       latest: if is_in_value { :bare_value } else { :other },
       looks_misquoted: tag.looks_misquoted or tag.latest is :quoted_value | :slash,
@@ -141,6 +151,7 @@ pub spec fn tag_after(tag: OpenTag, byte: u8) -> OpenTag {
 
   OpenTag {
     ..tag,
+    after_name: if is_angle(byte) { tag.after_name } else { tag.after_name + [byte] },
     attribute: [],
     is_hidden: tag.is_hidden or (tag.attribute == "hidden" and not tag.is_after_equals),
     is_after_equals: byte == '=' or (tag.is_after_equals and byte > ' ' and byte != '"'),
@@ -158,7 +169,7 @@ pub spec fn tag_after(tag: OpenTag, byte: u8) -> OpenTag {
   }
 }
 
-pub spec fn end_tag(tag: OpenTag, cover: Cover) -> Reading {
+pub spec fn end_tag(rules: SiteRules, tag: OpenTag, cover: Cover) -> Reading {
   if tag.has_angle_in_value and tag.looks_misquoted { return showing([:end], :ended, cover) }
   known = tag_named(tag.name)
   has_inside = not tag.is_closing and tag.latest is not :slash and known is not :br
@@ -173,12 +184,14 @@ pub spec fn end_tag(tag: OpenTag, cover: Cover) -> Reading {
   }
 
   if tag.is_closing { return showing([:close(known)], :text, cover) }
-  is_covering = has_inside and (tag.is_hidden or known is :menu)
+  roles = attributes.roles_in(rules, tag.after_name)
+  is_hidden = tag.is_hidden or roles.skip
+  is_covering = has_inside and (is_hidden or known is :menu)
   if is_covering and tag.name.size > 32 { return showing([:end], :ended, cover) }
   inside = if is_covering { Cover { name: tag.name, depth: 1 } } else { cover }
-  if tag.is_hidden { return silently(:text, inside) }
+  if is_hidden { return silently(:text, inside) }
   showing(
-    [if has_inside and not is_covering { :open(known) } else { :empty(known) }],
+    [if has_inside and not is_covering { :open(known, roles) } else { :empty(known) }],
     :text,
     inside,
   )
@@ -205,35 +218,36 @@ pub spec fn name_at(chunk: [u8], at: Int) -> List<u8> {
 }
 
 // It makes no difference where a page is cut in two.
-pub proof fn reads_in_parts(state: State, start: [u8], rest: [u8], at: Int) {
+pub proof fn reads_in_parts(rules: SiteRules, state: State, start: [u8], rest: [u8], at: Int) {
   require 0 <= at <= start.size
   decreases start.size - at
 
-  spec first = read_from(state, start, at)
+  spec first = read_from(rules, state, start, at)
 
-  claim read_from(state, start + rest, at) == preceded(first.shown, read_from(first.state, rest, 0))
+  claim read_from(rules, state, start + rest, at)
+    == preceded(first.shown, read_from(rules, first.state, rest, 0))
 
   if at < start.size {
-    reads_in_parts(step(state, start[at]).state, start, rest, at + 1)
+    reads_in_parts(rules, step(rules, state, start[at]).state, start, rest, at + 1)
   } else {
-    never_looks_back(state, start, rest, 0)
+    never_looks_back(rules, state, start, rest, 0)
   }
 }
 
-proof fn never_looks_back(state: State, start: [u8], rest: [u8], at: Int) {
+proof fn never_looks_back(rules: SiteRules, state: State, start: [u8], rest: [u8], at: Int) {
   require 0 <= at <= rest.size
   decreases rest.size - at
-  claim read_from(state, start + rest, start.size + at) == read_from(state, rest, at)
+  claim read_from(rules, state, start + rest, start.size + at) == read_from(rules, state, rest, at)
 
   if at < rest.size {
-    never_looks_back(step(state, rest[at]).state, start, rest, at + 1)
+    never_looks_back(rules, step(rules, state, rest[at]).state, start, rest, at + 1)
   }
 }
 
-pub proof fn nothing_follows_the_end(state: State, chunk: [u8], at: Int) {
+pub proof fn nothing_follows_the_end(rules: SiteRules, state: State, chunk: [u8], at: Int) {
   require state.place is :ended, 0 <= at <= chunk.size
   decreases chunk.size - at
-  claim read_from(state, chunk, at) == Reading { shown: [], state }
+  claim read_from(rules, state, chunk, at) == Reading { shown: [], state }
 
-  if at < chunk.size { nothing_follows_the_end(state, chunk, at + 1) }
+  if at < chunk.size { nothing_follows_the_end(rules, state, chunk, at + 1) }
 }

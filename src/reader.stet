@@ -110,7 +110,7 @@ pub fn Reader.open(edit self, tag: Tag, roles: Roles) {
       if tag is :story { @story_depth += 1 }
       if tag is :aside { @aside_depth += 1 }
     }
-    :date => @start_date(is_pinned: roles.date)
+    :date => @start_date(is_pinned: @can_pin.date and roles.date)
     :link => @is_in_link = true
     :br => @add_text(" ")
     :script | :style | :other => {}
@@ -184,6 +184,8 @@ fn Reader.source(self) -> Source? {
 }
 
 fn Reader.start_date(edit self, is_pinned: Bool) {
+  proved require @can_pin.date or not is_pinned
+
   @end_date()
   source = @source() else return
   @date_text.clear()

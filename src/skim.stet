@@ -8,13 +8,19 @@ part proofs/skim
 import masks
 import ./markup { Cover, State, has_odd_quotes, name_at, read_from }
 import ./names { Name }
+import ./site { SiteRules }
 
 // A window's last < needs this many more bytes, as in "</me".
 const lookahead = 3
 
 // There must be no tag open at `from`. Returns `from` or the place of a later < or > that's outside
 // any value, with no tag that matters in between.
-pub simd fn skip_other_tags(chunk: [u8], from: Size, name: Name) -> Size {
+pub simd fn skip_other_tags(
+  chunk: [u8],
+  from: Size,
+  name: Name,
+  rules: ProofOnly<SiteRules>,
+) -> Size {
   require from <= chunk.size
   proved require name.size > 0
   claim from <= result <= chunk.size
@@ -22,7 +28,8 @@ pub simd fn skip_other_tags(chunk: [u8], from: Size, name: Name) -> Size {
   // The jump makes no difference to what the page shows, or to where the element ends.
   claim every depth: Size {
     if depth > 0 {
-      read_from(inside(name, depth), chunk, result) == read_from(inside(name, depth), chunk, from)
+      read_from(rules, inside(name, depth), chunk, result)
+        == read_from(rules, inside(name, depth), chunk, from)
     }
   }
 
@@ -53,10 +60,11 @@ pub simd fn skip_other_tags(chunk: [u8], from: Size, name: Name) -> Size {
 
   prove every depth: Size {
     if depth > 0 and safe != from {
-      read_from(inside(name, depth), chunk, safe) == read_from(inside(name, depth), chunk, from)
+      read_from(rules, inside(name, depth), chunk, safe)
+        == read_from(rules, inside(name, depth), chunk, from)
     }
   } by {
-    passes_unchanged(inside(name, depth), chunk, from, from, safe)
+    passes_unchanged(rules, inside(name, depth), chunk, from, from, safe)
   }
 
   safe

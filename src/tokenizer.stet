@@ -49,9 +49,10 @@ pub type Tokenizer {
   claim if @mode is :tag_name | :attributes | :quoted_value {
     @tag.is_closing or @tag.name.size > 0
   }
+  claim if @mode is :text | :after_angle | :tag_name | :raw_text { @classes.given == [] }
 
 pub fn Tokenizer.new(take rules: SiteRules) -> Tokenizer {
-  claim result.state() == State {}
+  claim result.state() == State {} and identical(result.rules(), rules)
 
   Tokenizer { classes: ClassReader(rules) }
 }
@@ -60,6 +61,7 @@ pub fn Tokenizer.new(take rules: SiteRules) -> Tokenizer {
 pub inline fn Tokenizer.next(edit self, chunk: [u8], edit at: Size) -> Token? {
   require at <= chunk.size
   claim old at <= at <= chunk.size
+  claim identical(@rules(), (old self).rules())
   claim if result is not none {
     @steps_left(chunk.size - at) < (old self).steps_left(chunk.size - old at)
   }
@@ -71,17 +73,20 @@ pub inline fn Tokenizer.next(edit self, chunk: [u8], edit at: Size) -> Token? {
   claim if marks_of(result) == [] { result is none and at == chunk.size }
 
   while at < chunk.size {
-    invariant @reading_of(chunk, at) == reading
+    invariant @reading_of(chunk, at) == reading and identical(@rules(), (old self).rules())
     invariant @steps_left(chunk.size - at) <= (old self).steps_left(chunk.size - old at)
     decreases @steps_left(chunk.size - at)
 
     match @mode {
       :text => {
-        if @skipped_depth > 0 { at = skim.skip_other_tags(chunk, at, @skipped_name) }
+        if @skipped_depth > 0 {
+          at = skim.skip_other_tags(chunk, at, @skipped_name, proof_only(@rules()))
+        }
+
         prove @reading_of(chunk, at) == reading
         start = at
         at += chunk[at..].find_or_end('<')
-        proof reads_text(@cover(), chunk, start, at)
+        proof reads_text(@rules(), @cover(), chunk, start, at)
         if at > start and @skipped_depth == 0 { return :text(chunk[start..at]) }
         if at == chunk.size { break }
         at += 1
@@ -105,9 +110,9 @@ pub inline fn Tokenizer.next(edit self, chunk: [u8], edit at: Size) -> Token? {
       }
       :tag_name | :attributes => {  // One arm saves each tag a trip around the loop.
         if @mode is :tag_name {
-          spec (start, before) = (at, @tag.as_markup())
+          spec (start, before) = (at, @open_tag())
           read_name(chunk, edit at, edit @tag.name)
-          proof reads_name(before, @cover(), chunk, start, at)
+          proof reads_name(@rules(), before, @cover(), chunk, start, at)
           if at == chunk.size { break }
           @mode = :attributes
         }
@@ -117,7 +122,7 @@ pub inline fn Tokenizer.next(edit self, chunk: [u8], edit at: Size) -> Token? {
       :quoted_value => {
         start = at
         at += chunk[at..].find_in_or_end(quote_or_angle)
-        proof reads_value(@state(), chunk, start, at)
+        proof reads_value(@rules(), @open_tag(), @cover(), chunk, start, at)
         @classes.read(chunk[start..min(at + 1, chunk.size)])
         if at == chunk.size { break }
         if chunk[at] == '"' { @mode = :attributes } else { @tag.has_angle_in_value = true }
@@ -127,11 +132,11 @@ pub inline fn Tokenizer.next(edit self, chunk: [u8], edit at: Size) -> Token? {
         if @mode is :quoted_value and @tag.looks_misquoted { return @end_page() }
       }
       :raw_text => {
-        proof reads_code(@raw_text.kind, @raw_text.matched, @cover(), chunk, at)
+        proof reads_code(@rules(), @raw_text.kind, @raw_text.matched, @cover(), chunk, at)
         if @raw_text.skip(chunk, edit at) { @mode = :text }
       }
       :ended => {
-        proof markup.nothing_follows_the_end(@state(), chunk, at)
+        proof markup.nothing_follows_the_end(@rules(), @state(), chunk, at)
         at = chunk.size
       }
     }
@@ -144,7 +149,7 @@ pub spec fn marks_of(token: Token?) -> List<Mark> {
   match token {
     none => []
     some(:text(bytes)) => bytes.map(byte => Mark.byte(byte))
-    some(:open(tag, _)) => [:open(tag)]
+    some(:open(tag, roles)) => [:open(tag, roles)]
     some(:close(tag)) => [:close(tag)]
     some(:empty(tag)) => [:empty(tag)]
     some(:end) => [:end]
@@ -154,16 +159,16 @@ pub spec fn marks_of(token: Token?) -> List<Mark> {
 pub spec fn Tokenizer.reading_of(self, chunk: [u8], at: Int) -> Reading {
   require 0 <= at <= chunk.size
 
-  read_from(@state(), chunk, at)
+  read_from(@rules(), @state(), chunk, at)
 }
 
 pub spec fn Tokenizer.state(self) -> State {
   place: Place = match @mode {
     :text => :text
     :after_angle => :after_angle
-    :tag_name => :name(@tag.as_markup())
-    :attributes => :attributes(@tag.as_markup())
-    :quoted_value => :value(@tag.as_markup())
+    :tag_name => :name(@open_tag())
+    :attributes => :attributes(@open_tag())
+    :quoted_value => :value(@open_tag())
     :raw_text => :code(@raw_text.kind, @raw_text.matched)
     :ended => :ended
   }
@@ -175,16 +180,19 @@ spec fn Tokenizer.cover(self) -> Cover {
   Cover { name: @skipped_name.spelling, depth: @skipped_depth }
 }
 
-spec fn PartialTag.as_markup(self) -> OpenTag {
+pub spec fn Tokenizer.rules(self) -> SiteRules { @classes.rules }
+
+spec fn Tokenizer.open_tag(self) -> OpenTag {
   OpenTag {
-    name: @name.spelling,
-    is_closing: @is_closing,
-    attribute: @attribute.spelling,
-    is_hidden: @is_hidden,
-    latest: @latest,
-    is_after_equals: @is_after_equals,
-    has_angle_in_value: @has_angle_in_value,
-    looks_misquoted: @looks_misquoted,
+    name: @tag.name.spelling,
+    is_closing: @tag.is_closing,
+    after_name: @classes.given,
+    attribute: @tag.attribute.spelling,
+    is_hidden: @tag.is_hidden,
+    latest: @tag.latest,
+    is_after_equals: @tag.is_after_equals,
+    has_angle_in_value: @tag.has_angle_in_value,
+    looks_misquoted: @tag.looks_misquoted,
   }
 }
 
@@ -220,23 +228,25 @@ inline fn Tokenizer.read_attributes(edit self, chunk: [u8], edit at: Size) -> Bo
   proved require @mode is :attributes
   claim old at <= at <= chunk.size
   claim result or at > old at or at == chunk.size
+  claim identical(@rules(), (old self).rules())
 
   spec reading = (old self).reading_of(chunk, old at)
 
   claim if result {
-    @mode is :attributes and reading == after_tag(@tag.as_markup(), @cover(), chunk, at)
+    @mode is :attributes and reading == after_tag(@rules(), @open_tag(), @cover(), chunk, at)
   } else {
     reading == @reading_of(chunk, at)
   }
 
   loop {
     invariant at <= chunk.size and @mode is :attributes and @reading_of(chunk, at) == reading
+    invariant identical(@rules(), (old self).rules())
 
     start = at
-    spec before = @tag.as_markup()
+    spec before = @open_tag()
     read_name(chunk, edit at, edit @tag.attribute)
     if at > start {
-      proof reads_attribute(before, @cover(), chunk, start, at)
+      proof reads_attribute(@rules(), before, @cover(), chunk, start, at)
       @classes.read(chunk[start..at])
       if @tag.latest is :quoted_value | :slash { @tag.looks_misquoted = true }
       @tag.latest = if @tag.latest is :equals | :bare_value { :bare_value } else { :other }
@@ -284,8 +294,9 @@ table after_separator(latest: Latest, separator: u8) -> Latest {
 
 fn Tokenizer.end_tag(edit self) -> Token? {
   proved require @mode is :attributes
+  claim identical(@rules(), (old self).rules())
   claim Reading { shown: marks_of(result), state: @state() }
-    == markup.end_tag((old @tag).as_markup(), (old self).cover())
+    == markup.end_tag(@rules(), (old self).open_tag(), (old self).cover())
 
   roles = @classes.end_tag()
 

@@ -2,34 +2,41 @@
 part of proved
 
 // The first tag, and the place of the < or > that ends it, or the size of the bytes if none does.
-spec fn first_tag(cover: Cover, bytes: [u8]) -> (OpenTag, Int) {
+spec fn first_tag(rules: SiteRules, cover: Cover, bytes: [u8]) -> (OpenTag, Int) {
   require bytes.first() is some(byte) and byte.is_letter()
-  claim is_first_tag(State { place: :after_angle, cover }, bytes, 0, result.0, result.1)
+  claim is_first_tag(rules, State { place: :after_angle, cover }, bytes, 0, result.0, result.1)
 
-  rest_of_tag(step(State { place: :after_angle, cover }, bytes[0]).state, bytes, 1)
+  rest_of_tag(rules, step(rules, State { place: :after_angle, cover }, bytes[0]).state, bytes, 1)
 }
 
-spec fn rest_of_tag(state: State, bytes: [u8], at: Int) -> (OpenTag, Int) {
+spec fn rest_of_tag(rules: SiteRules, state: State, bytes: [u8], at: Int) -> (OpenTag, Int) {
   require 0 < at <= bytes.size, is_reading_first_tag(state, bytes, at)
   decreases bytes.size - at
-  claim is_first_tag(state, bytes, at, result.0, result.1)
+  claim is_first_tag(rules, state, bytes, at, result.0, result.1)
 
   if at == bytes.size or (state.place is not :value(_) and is_angle(bytes[at])) {
     return (tag_in(state), at)
   }
 
-  if ends_page(state, bytes[at]) {
-    proof markup.nothing_follows_the_end(step(state, bytes[at]).state, bytes, at + 1)
+  if ends_page(rules, state, bytes[at]) {
+    proof markup.nothing_follows_the_end(rules, step(rules, state, bytes[at]).state, bytes, at + 1)
     return (tag_in(state), bytes.size)
   }
 
-  proof keeps_reading_tag(state, bytes, at)
-  rest_of_tag(step(state, bytes[at]).state, bytes, at + 1)
+  proof keeps_reading_tag(rules, state, bytes, at)
+  rest_of_tag(rules, step(rules, state, bytes[at]).state, bytes, at + 1)
 }
 
-spec fn is_first_tag(state: State, bytes: [u8], at: Int, tag: OpenTag, end: Int) -> Bool {
+spec fn is_first_tag(
+  rules: SiteRules,
+  state: State,
+  bytes: [u8],
+  at: Int,
+  tag: OpenTag,
+  end: Int,
+) -> Bool {
   if not (0 <= at <= end <= bytes.size) { return false }
-  shown = read_from(state, bytes, at).shown
+  shown = read_from(rules, state, bytes, at).shown
   if end == bytes.size {
     return shown == [:end]
       or (shown == []
@@ -37,16 +44,20 @@ spec fn is_first_tag(state: State, bytes: [u8], at: Int, tag: OpenTag, end: Int)
   }
 
   last = markup.tag_after(tag, bytes[end])
-  shown == read_from(State { place: :attributes(tag), cover: state.cover }, bytes, end).shown
+  shown == read_from(rules, State { place: :attributes(tag), cover: state.cover }, bytes, end).shown
     and is_angle(bytes[end])
     and is_in_first_tag(bytes, end)
     and tag.name == name_at(bytes, 0)
+    and tag.name.size <= end
+    and tag.after_name == bytes[tag.name.size..end]
     and not tag.is_closing
     and (last.latest is not :slash or closes_itself(bytes))
     and last.is_hidden == says_hidden(bytes)
 }
 
-spec fn ends_page(state: State, byte: u8) -> Bool { step(state, byte).state.place is :ended }
+spec fn ends_page(rules: SiteRules, state: State, byte: u8) -> Bool {
+  step(rules, state, byte).state.place is :ended
+}
 
 spec fn tag_in(state: State) -> OpenTag {
   match state.place {
@@ -63,6 +74,8 @@ spec fn is_reading_first_tag(state: State, bytes: [u8], at: Int) -> Bool {
   not tag.is_closing
     and name_at(bytes, 0) == (if is_naming { tag.name + name_at(bytes, at) } else { tag.name })
     and (not is_naming or is_in_name(bytes[at - 1]))
+    and (if is_naming { tag.name.size == at } else { tag.name.size <= at })
+    and tag.after_name == bytes[tag.name.size..at]
     and (state.place is :value(_)) == has_odd_quotes(bytes, 0, at)
     and (every i in 0..at { not is_angle(bytes[i]) or has_odd_quotes(bytes, 0, i) })
     and (tag.latest is not :slash or (state.place is :attributes(_) and bytes[at - 1] == '/'))
@@ -83,24 +96,32 @@ spec fn is_reading_hidden(tag: OpenTag, bytes: [u8], at: Int) -> Bool {
   tag.attribute != [] and tag.attribute + name_at(bytes, at) == "hidden" and not tag.is_after_equals
 }
 
-proof fn keeps_reading_tag(state: State, bytes: [u8], at: Int) {
+proof fn keeps_reading_tag(rules: SiteRules, state: State, bytes: [u8], at: Int) {
   require 0 < at < bytes.size, is_reading_first_tag(state, bytes, at)
-  require state.place is :value(_) or not is_angle(bytes[at]), not ends_page(state, bytes[at])
+  require state.place is :value(_) or not is_angle(bytes[at]),
+    not ends_page(rules, state, bytes[at])
 
-  spec next = step(state, bytes[at])
+  spec next = step(rules, state, bytes[at])
 
   claim next.shown == [] and next.state.cover == state.cover
   claim is_reading_first_tag(next.state, bytes, at + 1)
 }
 
-proof fn code_is_silent(kind: Kind, matched: Int, cover: Cover, bytes: [u8], at: Int) {
+proof fn code_is_silent(
+  rules: SiteRules,
+  kind: Kind,
+  matched: Int,
+  cover: Cover,
+  bytes: [u8],
+  at: Int,
+) {
   require follows_ending(bytes, at, kind, matched), not has_ending(bytes, kind)
   decreases bytes.size - at
-  claim read_from(State { place: :code(kind, matched), cover }, bytes, at).shown == []
+  claim read_from(rules, State { place: :code(kind, matched), cover }, bytes, at).shown == []
 
   if at < bytes.size {
     now = raw_text.matched_after(kind, matched, bytes[at])
-    code_is_silent(kind, now, cover, bytes, at + 1)
+    code_is_silent(rules, kind, now, cover, bytes, at + 1)
   }
 }
 
@@ -116,15 +137,15 @@ spec fn is_covered(state: State, bytes: [u8], at: Int) -> Bool {
   }
 }
 
-proof fn cover_is_silent(state: State, bytes: [u8], at: Int) {
+proof fn cover_is_silent(rules: SiteRules, state: State, bytes: [u8], at: Int) {
   require 0 < at <= bytes.size, is_covered(state, bytes, at)
   require not has_closing_tag(bytes, state.cover.name)
   decreases bytes.size - at
-  claim shows_nothing(state, bytes, at)
+  claim shows_nothing(rules, state, bytes, at)
 
   if at < bytes.size {
-    next = step(state, bytes[at])
+    next = step(rules, state, bytes[at])
     prove next.state.cover.name == state.cover.name and every mark in next.shown { mark is :end }
-    cover_is_silent(next.state, bytes, at + 1)
+    cover_is_silent(rules, next.state, bytes, at + 1)
   }
 }

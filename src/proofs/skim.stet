@@ -48,25 +48,33 @@ spec fn is_idle(state: State, chunk: [u8], from: Int, at: Int) -> Bool {
   }
 }
 
-proof fn stays_idle(state: State, chunk: [u8], from: Int, at: Int) {
+proof fn stays_idle(rules: SiteRules, state: State, chunk: [u8], from: Int, at: Int) {
   require 0 <= from <= at < chunk.size, state.cover.depth > 0
   require is_idle(state, chunk, from, at), is_passable(chunk, from, at, state.cover.name)
 
-  spec next = markup.step(state, chunk[at])
+  spec next = markup.step(rules, state, chunk[at])
 
   claim next.shown == [] and next.state.cover == state.cover
   claim is_idle(next.state, chunk, from, at + 1)
 }
 
-proof fn passes_unchanged(state: State, chunk: [u8], from: Int, at: Int, to: Int) {
+proof fn passes_unchanged(
+  rules: SiteRules,
+  state: State,
+  chunk: [u8],
+  from: Int,
+  at: Int,
+  to: Int,
+) {
   require can_land(chunk, from, to), from <= at <= to, state.cover.depth > 0
   require is_idle(state, chunk, from, at)
   require every i in from..to { is_passable(chunk, from, i, state.cover.name) }
   decreases to - at
-  claim read_from(state, chunk, at) == read_from(State { cover: state.cover }, chunk, to)
+  claim read_from(rules, state, chunk, at)
+    == read_from(rules, State { cover: state.cover }, chunk, to)
 
   if at < to {
-    stays_idle(state, chunk, from, at)
-    passes_unchanged(markup.step(state, chunk[at]).state, chunk, from, at + 1, to)
+    stays_idle(rules, state, chunk, from, at)
+    passes_unchanged(rules, markup.step(rules, state, chunk[at]).state, chunk, from, at + 1, to)
   }
 }
