@@ -14,7 +14,7 @@
 8. A block that shows nothing, having only spaces and the marks that README.md lists, is never chosen, and the limits never affect which block is.
 9. The scanner says that it gave up exactly when it did, wherever the chunks are cut.
 10. Skipping a class gives the same teaser, and gives up the same pages, as writing `hidden` on each element that has it.
-11. With no site rules, or four empty lists, classes change no answer and cost no time.
+11. With no site rules, or four empty lists, classes change no answer, and don't slow the scan.
 
 ## Other rules
 - The markup is the one that README.md defines. It isn't HTML.

@@ -31,7 +31,7 @@ fn main() {
 
 | Call | What it does |
 |-|-|
-| `Scanner(limits)` | Allocates the buffers, which are about as large as the limits. Those are in bytes, and are 120 and 300 by default. A huge one doesn't mean no limit, and runs out of memory |
+| `Scanner(limits, rules)` | Allocates the buffers, which are about as large as the limits. Those are in bytes, and are 120 and 300 by default. A huge one doesn't mean no limit, and runs out of memory. The [site rules](#site-rules) can be left out |
 | `feed(chunk)` | Scans any number of bytes, and returns `:needs_more` or `:can_stop`. It accepts any page, however broken |
 | `finish()` | Returns the `Teaser`. Each field is none or has a `source`, and a text has `is_shortened` |
 | `bytes_scanned` | How far it has read |
@@ -70,7 +70,7 @@ Pages are UTF-8, in an invented markup. It isn't HTML.
 | any other | Formatting inside a line, which is ignored |
 
 - Names ignore case. Every element but `br` is closed, as `<x>…</x>` or `<x/>`.
-- An attribute is `name` or `name="value"`. Only `hidden` means anything: it hides the element and all that's in it. A hidden element whose name is over 32 bytes ends the page, which is then given up.
+- An attribute is `name` or `name="value"`. `class` means something only to site rules, and of the rest only `hidden` means anything: it hides the element and all that's in it. A hidden element whose name is over 32 bytes ends the page, which is then given up.
 - `hidden` hides nothing where an `=` comes before it in its tag, with no space or quote between them. So `<link to=/a/hidden/b>` and `<para class=hidden>` are shown, as `<para class="hidden">` is. Any other `hidden` outside quotes hides, as in `<box a= hidden>`, `<box a="b"hidden>` and `<box hidden=hidden>`.
 - A value may hold `<` and `>`. If one does and its tag also looks broken, a quote is taken to be missing, and the page is given up there, since the value may have swallowed the start of a script. NOTES.md has the rules for broken tags.
 - A comment is `<! … !>`.
@@ -82,6 +82,7 @@ A block is the text between two block tags, which are all the named ones but `da
 | Source | Where it stands |
 |-|-|
 | `:metadata` | Declared in the head. The first valid one wins |
+| `:site` | Pinned by the site's rules. The first one wins |
 | `:story` | In a story, and in no aside |
 | `:title` | The head's title, as a headline |
 | `:body` | In no story or aside |
@@ -96,7 +97,55 @@ Guesses from the same source are ranked by marks out of 100, which are rounded u
 
 A date's text starts with a form such as `2027-01-08`, `8 January 2027` or `Jan 8, 2027`.
 
-Nothing counts after the end of the first story that has a paragraph. So the signal comes there at the latest, and sooner if each field is declared, or has full marks in the story. A page with neither a story nor all three declarations has to be read to its end, or to a broken tag that ends it.
+Nothing counts after the end of the first story that has a paragraph. So the signal comes there at the latest, and sooner if each field is declared, or has full marks in the story. With no site rules, a page with neither a story nor all three declarations has to be read to its end, or to a broken tag that ends it.
+
+## Site rules
+A site's pages share a layout, so a wrong guess is wrong on all of them. Site rules say what the site's classes mean. Make them once, and give them to any number of scanners.
+
+```stet
+import news/teaser { Limits, Scanner, SiteRules }
+
+fn main() {
+  rules = SiteRules(skip: ["ad"], headline: ["top"], date: ["pub"], paragraph: ["lead"]) catch e {
+    Log.line("the rules are refused: {e}")
+    return
+  }
+
+  page = `<story class="ad"><para>Subscribe now</para></story>`
+    + `<box class="big top">Bridge reopens</box><aside><date class=pub>8 Jan 2027</date></aside>`
+    + `<story><para>By Ann Lee, at the harbor</para><para class="lead">It is open.</para></story>`
+
+  var scanner = Scanner(Limits {}, rules)
+  _ = scanner.feed(page)
+
+  found = scanner.finish()
+  if found.headline is some(headline) { Console.print(headline.text) }  // Bridge reopens
+  if found.date is some(date) { Console.print("{date.day}, {date.source.name}") }  // 2027-01-08, site
+  if found.paragraph is some(paragraph) { Console.print(paragraph.text) }  // It is open.
+}
+```
+
+Any of the four lists can be empty or left out. With all of them empty, a scan is the same as with no rules. Making rules fails with a `RulesError`, which prints as a sentence:
+
+| Refusal | When |
+|-|-|
+| `:empty_class` | A class is empty |
+| `:bad_character(class)` | A class has anything but ASCII letters, digits, `-` and `_` |
+| `:too_long(class)` | A class has over 64 characters |
+| `:given_twice(class)` | A class is given twice, in one list or in two. `ad` and `Ad` are different |
+| `:too_many_classes` | There are over 64 classes in all |
+
+**An element's classes** are the words, split at spaces, in the value of each of its `class` attributes, with or without quotes. The attribute's name ignores case, and spaces may stand around its `=`. A `class` inside another value isn't an attribute. A word has to match whole and in the same case, and escapes in it aren't decoded. A page may have any number of classes, of any length.
+
+**Skipping.** An element with a skip class is treated in every way as if it had `hidden`, whatever its other classes, and in the head too. So what this page says of hidden elements goes for skipped ones.
+
+**Pinning.** The other three lists pin a field, and work only outside the head. Their source is `:site`. A field's first `:site` candidate beats later ones, whatever their lengths or links, and a field with none is chosen as usual.
+- A `box`, `para`, `summary`, `headline` or `title` with a headline class counts as a headline, and one with a paragraph class as a para. With both, it's a headline. On other tags these classes mean nothing.
+- A block still belongs to the nearest field around it. It's from `:site` if it's inside an element that's pinned to that field, and no story or aside opens between them. The pinned element may itself be in an aside.
+- An empty block is still no candidate, and a paragraph that's over two thirds links is still ruled out.
+- A `date` with a date class is from `:site` if it's valid, even in a link or an aside. On other tags a date class means nothing.
+
+**The signal.** Nothing counts after the end of the first story that has a paragraph, pinned or not. A pinned paragraph gives its story one wherever a guess would. Before that end, a field whose list has a class is settled only by `:metadata` or `:site`, and the signal comes as soon as all three fields are settled. So if a page neither declares nor pins such a field, it's read to the end of its story.
 
 ## Broken pages that aren't reported
 A slip that spells other markup is read as it's spelled. On all of these pages, `is_given_up` stays false.
@@ -112,6 +161,7 @@ These show text that was meant to be hidden:
 | A script, style or comment that isn't closed, and swallows the start of a menu or a hidden block | `<script src=a.js/><menu><script></script>secret</menu>` |
 | A menu or a hidden block that's closed before one inside it | `<box hidden><menu></box>secret</menu>`, `<menu><box hidden></menu>secret</box>` |
 | A slash that closes a hidden element at once | `<box hidden/>secret</box>` |
+| A skip class that's joined to a slash, or taken for the value of an empty attribute | `<box class=ad/>secret</box>`, `<box a= class=ad>secret</box>` |
 
 These lose their teaser, or part of it:
 
@@ -128,17 +178,25 @@ These lose their teaser, or part of it:
 | A `<` in text, before a letter | `<para>If a<b then stop</para>` | The text up to the next `<` or `>` |
 
 ## What's proved
+All of this holds with any site rules.
+
 **The signal**
 - Once it has come, `feed` changes nothing. No further text or tag would have changed the chosen fields, and nor does the end of the page.
 - When `feed` returns `:needs_more`, it has read the whole chunk.
 - `is_given_up` is true exactly if the scan has read a tag at which src/markup.stet gives the page up, wherever the chunks are cut. It starts false, and only becomes true with the signal. No tag is read after the signal, so it never changes again.
 
 **Scripts, menus and hidden blocks**
-- src/markup.stet defines, a byte at a time, which text and tags a page shows. Up to the signal, the tokenizer gives exactly those, wherever the chunks are cut, and `feed` lets nothing else change the fields. Passing each one on through the decoder is only tested.
+- src/markup.stet defines, a byte at a time, which text and tags a page shows under a site's rules. Up to the signal, the tokenizer gives exactly those, wherever the chunks are cut, and `feed` lets nothing else change the fields. Passing each one on through the decoder is only tested.
 - A block holds nothing but spaces and the decoded text that it's given, and a field's text can only be a block's.
-- By that definition, a script, a style or a comment shows nothing before its ending, and a menu or a hidden block shows no text before the first closing tag of its name (proved.stet). That holds whatever is inside, and however broken the opening tag is, so long as it stands outside any value, script, style or comment, has its name, has a `hidden` that hides by the rule above, and doesn't close itself with `/>`.
+- By that definition, a script, a style or a comment shows nothing before its ending, and a menu or a hidden block shows no text before the first closing tag of its name (proved.stet). That holds whatever is inside, and however broken the opening tag is, so long as it stands outside any value, script, style or comment, has its name, has a `hidden` that hides by the rule above or else a skip class, and doesn't close itself with `/>`.
 - By that definition too, any other opening tag that's outside all of those and ends in `>` hides nothing. Unless the page is given up at it, the tag is shown, and the bytes after it show just what they would on their own.
 - For a menu or a hidden block inside another, only the outer one is covered. Its closing tag ends both, even if that comes too soon.
+
+**Site rules**
+- Rules that were accepted have just the classes that were given, each in its own list. Which rules are refused, and why, is only tested.
+- src/attributes.stet defines, a byte at a time, which classes a tag has. The scanner finds exactly which of the four lists have one of those, wherever the chunks are cut, and however many or long the classes are.
+- By the markup's definition, a tag with a skip class has just the effect that it would have with `hidden`, which includes giving the page up. That's about one tag. Comparing whole pages is only tested.
+- Which blocks and dates count as pinned is only tested.
 
 **The texts**
 - The headline and the paragraph are never over their byte limits, and are always valid UTF-8.
@@ -146,7 +204,7 @@ These lose their teaser, or part of it:
 - A shortened one ends on a whole code point. But for a final space, it's cut just where the `unicode` library finds the start of the first character that doesn't fit, when it's shown the text to just past the limit.
 
 **The choice**
-- Of the candidates that a field is offered, it keeps the one with the best source and then the most marks, and the first of equals. So a declared value beats any guess.
+- Of the candidates that a field is offered, it keeps the one with the best source and then the most marks, and the first of equals. So a declared value beats any pin or guess.
 - A chosen text has something besides spaces and invisible marks, though that may lie past its limit. Whether a block is blank is worked out exactly, from its whole text, whatever the limits are. That each other block is offered is only tested.
 - Each field is returned with the source of the candidate that was kept. Giving a candidate its source and marks, and offering every one, are only tested.
 
@@ -159,19 +217,20 @@ These lose their teaser, or part of it:
 
 ## What's only tested
 Random pages, many of them broken, are fed in random chunks up to the signal, and compared with a plain model that reads the whole page (tests/model.tests). That and other tests check that:
-- src/markup.stet agrees with the markup as it's described above. In particular, a menu or a hidden block stays hidden after an inner one of the same name has closed.
+- src/markup.stet and src/attributes.stet agree with the markup and the classes as they're described above. In particular, a menu or a hidden block stays hidden after an inner one of the same name has closed.
 - A tag with a stray or missing quote doesn't reveal a script, a menu or a hidden block by swallowing its start. That test plants the secret text, and doesn't use the model. A slip that happens to spell other markup can still reveal one, as listed above.
 - Escapes, spaces and all three forms of a date are read rightly, and fields are chosen as described above, wherever the chunks are cut.
 - On a well-formed page, a text counts as the field around it, and a declared field stays declared, whatever boxes, paras and menus it holds. Those tests build the page as a tree, and don't use the model.
 - A block of spaces and invisible marks changes a teaser no more than an empty one does, and the limits don't affect which block is chosen.
+- Skipping a class gives the same teaser, and gives up the same pages, as writing `hidden` on each element that has it. No pin changes a declared field, or brings out what's in a script, a menu, or a hidden or skipped element. Those tests don't use the model.
 - `<x/>` leaves nothing open, for each kind of element.
 - The cut is also at a character's end in the whole text, so an accent, a flag or a joined emoji isn't split.
-- The signal isn't late: after a block ends without it, some rest of the page would still change the teaser. On a broken page, it has come by the next `>` if nothing more could be read.
+- The signal isn't late, with or without pins: after a block ends without it, some rest of the page would still change the teaser. On a broken page, it has come by the next `>` if nothing more could be read.
 - A page is given up at just the broken tags that are described above, unless the signal came before them.
 - The vector code does pass over ordinary input, and doesn't leave it all to the slow path.
 
 ## Speed
-bench/main.stet scans 5,000 made-up pages of 100 KB, from memory, in chunks of 16 KB. On one x86-64 core that takes about 10 ms, and the signal saves two thirds of the bytes. Scripts go by at about 50 GB/s, menus at 15 GB/s, and visible text at 1 GB/s. The slowest page that was tried, all stray `<`, goes at 40 MB/s.
+bench/main.stet scans 5,000 made-up pages of 100 KB, from memory, in chunks of 16 KB. On one x86-64 core that takes about 10 ms, and the signal saves two thirds of the bytes. Scripts go by at about 50 GB/s, menus at 15 GB/s, and visible text at 1 GB/s. The slowest page that was tried, all stray `<`, goes at 40 MB/s. Site rules add a pass over each tag's attributes, which a scanner with no rules doesn't make.
 
     stet build bench/main.stet -o tmp/bench
     tmp/bench

@@ -1,8 +1,8 @@
 // The examples in README.md of broken pages that go wrong with no report.
-import teaser { Scanner }
+import teaser { Scanner, SiteRules }
 
-fn unreported_paragraph(page: Str) -> Text? {
-  var scanner = Scanner()
+fn unreported_paragraph(page: Str, rules: SiteRules = SiteRules()) -> Text? {
+  var scanner = Scanner(rules: rules)
   _ = scanner.feed(page)
   expect not scanner.is_given_up
   scanner.finish().paragraph?.text
@@ -23,6 +23,11 @@ test "these slips show text that was meant to be hidden" {
   )
 
   expect (unreported_paragraph(page) else "").starts_with("secret")
+}
+
+test "these slips show text that was meant to be skipped" {
+  page = each(`<box class=ad/>secret</box>`, `<box a= class=ad>secret</box>`)
+  expect unreported_paragraph(page, SiteRules(skip: ["ad"])) == "secret"
 }
 
 test "these slips lose the story that follows" {

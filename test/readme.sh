@@ -1,0 +1,18 @@
+#!/bin/sh
+# Runs each example in README.md, and checks that it prints what its comments say.
+set -e
+folder=tmp/readme
+rm -rf $folder
+mkdir -p $folder
+
+awk -v folder=$folder '
+  /^```stet/ { file = folder "/example" (++count) ".stet"; next }
+  /^```/ { file = "" }
+  file { sub("news/teaser", "teaser"); print > file }
+' README.md
+
+for example in $folder/*.stet; do
+  sed -n 's|.*Console.print.*  // ||p' $example > $folder/expected
+  stet run $example > $folder/printed
+  diff $folder/expected $folder/printed
+done
