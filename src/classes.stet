@@ -76,10 +76,7 @@ fn Progress.read(edit self, bytes: [u8], rules: SiteRules, before: ProofOnly<Lis
   claim @is_at(attributes.read(before + bytes), rules)
 
   for at, byte in bytes {
-    invariant @is_at(attributes.read(before + bytes[..at]), rules)
-
     @step(byte, rules, proof_only(attributes.read(before + bytes[..at])))
-    prove (before + bytes[..at + 1])[..before.size + at] == before + bytes[..at]
   }
 }
 

@@ -102,9 +102,7 @@ fn add_classes(edit classes: Map<List<u8>, Role>, list: [Text], role: Role) fail
   claim every class, _ in classes { 0 < class.size <= max_class_size }
   claim if succeeds { is_added(old classes, classes, list, role) }
 
-  for at, class in list {
-    invariant is_added(old classes, classes, list[..at], role)
-
+  for class in list {
     if class.is_empty() { fail :empty_class }
     if not class.bytes.all(is_in_class) { fail :bad_character(class) }
     if class.size > max_class_size { fail :too_long(class) }

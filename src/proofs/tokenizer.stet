@@ -73,10 +73,7 @@ proof fn reads_value(rules: SiteRules, tag: OpenTag, cover: Cover, chunk: [u8], 
   claim read_from(rules, State { place: :value(tag), cover }, chunk, at)
     == read_from(rules, State { place: :value(longer), cover }, chunk, to)
 
-  if at < to {
-    reads_value(rules, tag, cover, chunk, at, to - 1)
-    prove longer.after_name == tag.after_name + chunk[at..to - 1] + [chunk[to - 1]]
-  }
+  if at < to { reads_value(rules, tag, cover, chunk, at, to - 1) }
 }
 
 proof fn reads_code(
