@@ -1,6 +1,5 @@
 // Finds the classes among a tag's attributes, and what the site's rules make of them. It keeps one
 // word at a time, so a tag can have any number of classes, of any length.
-import hint
 import ./attributes
 import ./site { Roles, SiteRules, max_class_size }
 
@@ -42,16 +41,11 @@ spec fn Progress.holds(self, word: [u8]) -> Bool {
 
 pub fn ClassReader.new(take rules: SiteRules) -> ClassReader { ClassReader { rules } }
 
-// Takes the next of the bytes between a tag's name and its end. The hints here and below keep the
-// calls from slowing a scan that has no rules.
+// Takes the next of the bytes between a tag's name and its end.
 pub inline fn ClassReader.read(edit self, bytes: [u8]) {
   claim @given == old @given + bytes and identical(@rules, old @rules)
 
-  if not @rules.is_empty() {
-    hint.cold_path()
-    @progress.read(bytes, @rules, @given)
-  }
-
+  if not @rules.is_empty() { @progress.read(bytes, @rules, @given) }
   @given = proof_only(@given + bytes)
 }
 
@@ -62,7 +56,6 @@ pub inline fn ClassReader.end_tag(edit self) -> Roles {
 
   var found = Roles {}
   if not @rules.is_empty() {
-    hint.cold_path()
     @progress.read(" ", @rules, @given)
     found = replace(edit @progress, Progress {}).found
   }

@@ -216,7 +216,8 @@ inline fn read_name(chunk: [u8], edit at: Size, edit name: Name) {
   claim at == chunk.size or not markup.is_in_name(chunk[at])
   claim name.spelling == (old name).spelling + lowered(chunk[old at..at])
 
-  while at < chunk.size and not name_ends.has(chunk[at]) {
+  // The first test is the quicker, and lets every letter through.
+  while at < chunk.size and (chunk[at] > '>' or not name_ends.has(chunk[at])) {
     name.push(chunk[at])
     at += 1
   }
