@@ -1,12 +1,12 @@
 # Notes
 
 ## Open questions about the spec
-- Does `<box a= class=ad>` have the class `ad`? For now it doesn't: spaces may follow an `=`, so `class=ad` is the value of `a`. But `<box a= hidden>` does hide.
+- Is a shortened text "left empty" if only invisible marks are left of it? For now it isn't, so it gets the ellipsis, which is then all that a reader sees.
 
 ## Rules that must always hold
 1. With any site rules, stopping at the signal gives the same teaser as reading the whole page.
 2. Text from scripts, menus, or hidden or skipped elements is never chosen, whatever is pinned.
-3. A shortened teaser stays within its byte limit and ends on a whole character.
+3. A shortened teaser stays within its byte limit, counting any ellipsis, and ends on a whole character.
 4. What a page declares about itself beats any pin or guess, and each field names its true source.
 5. The signal comes with the tag that settles the teaser, and no later.
 6. It makes no difference where the download is cut into chunks.
@@ -15,6 +15,8 @@
 9. The scanner says that it gave up exactly when it did, wherever the chunks are cut.
 10. Skipping a class gives the same teaser, and gives up the same pages, as writing `hidden` on each element that has it.
 11. With no site rules, or four empty lists, classes change no answer, and don't slow the scan.
+12. The ellipsis setting never changes which blocks are chosen, their sources, the date, or where the signal comes.
+13. But for its ellipsis, a text is always the start of the chosen block.
 
 ## Other rules
 - The markup is the one that README.md defines. It isn't HTML.
@@ -26,7 +28,9 @@
 - A slip that spells other markup is read as it's spelled, and rule 2 is about the page as it's spelled. README.md lists the slips that show hidden text or lose a teaser.
 - Whitespace and control characters become single spaces, and none is left at either end of a text. Soft hyphens, zero-width spaces and byte-order marks are dropped.
 - Broken UTF-8, and an escape for a number that's no character, become U+FFFD. An unknown escape, or one of over 12 bytes before its semicolon, stays as it's written.
-- A shortened text gets no ellipsis, and may end inside a word, but never in a space, even one that Unicode joins to the sign before it. It's empty if its first character doesn't fit, and is only invisible marks if no more than those fit.
+- What's kept of a shortened text never ends in a space, even one that Unicode joins to the sign before it. It's empty if its first character doesn't fit, and is only invisible marks if no more than those fit.
+- With the ellipsis on, a text that's over its limit is cut 3 bytes short of it, and ends in "…" unless it's left empty. The part of a word at the cut is dropped, unless it starts the text or is over 40 bytes.
+- Every space ends a word, even one that Unicode joins to a sign or an accent beside it. A word's own "…" is punctuation, so a text that's cut after one ends in two.
 - In a tag, a space is any byte up to 0x20, and a quote is only `"`.
 - `hidden` hides whatever its value. The text on either side of a hidden element, a script or a comment joins up, while a menu ends the block.
 - A menu or a hidden element ends only at the closing tag of its own name, which also ends all that's open inside it, even another menu or hidden element. If there's none, the rest of the page is skipped. If its name is over 32 bytes, the page is given up, unless it's empty or inside another.
@@ -38,6 +42,7 @@
 - Links don't nest, and one can span blocks. A space counts as linked if the character after it is. A date counts as linked if it opens in a link, and not if it only holds one.
 - A block belongs to the nearest headline, title, summary or para around it, unless a story opens between them. One of those that isn't closed ends with the block element around it. Within one, the 32nd level of block tags starts afresh, as if it were in none.
 - A closing block tag with nothing to close ends the block and any open headline, title, summary or para, but no story or aside.
+- `<box a= class=ad>` has no class: spaces may follow an `=`, so `class=ad` is the value of `a`. But `<box a= hidden>` does hide.
 - A class without quotes ends where any such value does, so `<box class=ad/>` has the class `ad/`, and `<box to=a= class=ad>` has `ad`. If it runs into a quote, it's no class. A closing tag's classes mean nothing.
 - Whether a pin is outside the head depends on where its tag opens. A box or a para that ends the head is outside it. So is a date before the head, though the head can still declare a better one.
 - A pinned element is closed by its own name, and otherwise ends as a headline or a para does, so its pin doesn't reach the 32nd level of block tags either. A story or an aside stops standing between a pin and a block once a block element around it has closed.
