@@ -60,6 +60,11 @@ test "what only looks like the class skips nothing" {
   expect with_byline(attributes).paragraph == TextField { text: byline, source: :story }
 }
 
+test "what follows an attribute's = and a space is its value, and gives no class" {
+  found = scan("<box a= class=ad>Shown</box>", SiteRules(skip: ["ad"])).found
+  expect found.paragraph == TextField { text: "Shown", source: :body }
+}
+
 test "a skipped story doesn't end the page" {
   needed = `<story class="promo"><para>Subscribe now</para></story><story>` + top + para
   expect scan("{needed}</story>", SiteRules(skip: ["promo"]))
