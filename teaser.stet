@@ -40,6 +40,7 @@ pub type Progress = needs_more | can_stop
 // Scans one page.
 pub type Scanner {
   pub readonly limits: Limits,
+  ellipsis: Bool,  // Only `finish` looks at this, so it can't affect the scan.
   tokenizer: Tokenizer,
   decoder: Decoder,
   reader: Reader,
@@ -63,13 +64,19 @@ spec fn Scanner.has_read(self, page: [u8]) -> Bool {
   @seen == reading.shown and @tokenizer.state() == reading.state and @bytes_scanned == page.size
 }
 
-pub fn Scanner.new(limits: Limits = Limits {}, take rules: SiteRules = site.no_rules()) -> Scanner {
+// With `ellipsis: true`, a shortened text ends at a word and then in "…", all within its limit.
+pub fn Scanner.new(
+  limits: Limits = Limits {},
+  take rules: SiteRules = site.no_rules(),
+  ellipsis: Bool = false,
+) -> Scanner {
   claim result.limits == limits and identical(result.tokenizer.rules(), rules)
   claim not result.is_given_up
   claim result.has_read([]) and not result.reader.is_settled()
 
   Scanner {
     limits,
+    ellipsis,
     reader: Reader(limits.headline, limits.paragraph, rules),
     decoder: Decoder(),
     tokenizer: Tokenizer(rules),
@@ -123,13 +130,14 @@ pub fn Scanner.feed(edit self, chunk: [u8]) -> Progress {
 pub fn Scanner.finish(take self) -> Teaser {
   claim if result.headline is some(field) { field.text.size <= old @limits.headline }
   claim if result.paragraph is some(field) { field.text.size <= old @limits.paragraph }
-  claim if (old self).reader.is_settled() { result == teaser_of(old @reader.picks) }
+  claim if (old self).reader.is_settled() { result == teaser_of(old @reader.picks, old @ellipsis) }
   claim shows(result.headline, (old self).final_picks().headline, old @limits.headline)
   claim shows(result.paragraph, (old self).final_picks().paragraph, old @limits.paragraph)
   claim result.date.map(field => (field.day, field.source))
     == (old self).final_picks().date.best.map(((day, rating)) => (day, rating.source))
 
-  teaser_of(@final_picks())
+  ellipsis = @ellipsis
+  teaser_of(@final_picks(), ellipsis)
 }
 
 // The chosen text isn't blank. The field has as much of it as fits, and says truly whether that's
@@ -180,18 +188,18 @@ fn Scanner.read(edit self, token: Token) {
 
 fn Scanner.end_text(edit self) { @decoder.flush(piece => @reader.add_text(piece)) }
 
-fn teaser_of(picks: Picks) -> Teaser {
+fn teaser_of(picks: Picks, ellipsis: Bool) -> Teaser {
   Teaser {
-    headline: text_field(picks.headline),
+    headline: text_field(picks.headline, ellipsis),
     date: picks.date.best.map(((day, rating)) => DateField { day, source: rating.source }),
-    paragraph: text_field(picks.paragraph),
+    paragraph: text_field(picks.paragraph, ellipsis),
   }
 }
 
-fn text_field(pick: TextPick) -> TextField? {
+fn text_field(pick: TextPick, ellipsis: Bool) -> TextField? {
   rating = try pick.rating
   TextField {
-    text: pick.excerpt.text(),
+    text: if ellipsis { pick.excerpt.text_with_ellipsis() } else { pick.excerpt.text() },
     source: rating.source,
     is_shortened: pick.excerpt.is_shortened(),
   }

@@ -1,6 +1,7 @@
 // The start of a text of any length, in a buffer that never grows.
 import unicode
 import ./blanks
+import ./word_cut
 
 // Whether a character ends at the limit depends on the code point that follows, so keep that too.
 const lookahead = 4
@@ -110,9 +111,19 @@ pub fn Excerpt.text(self) -> Str {
   claim is_cut_from(result.bytes, @whole, @limit())
   claim never panics
 
-  kept = @whole_code_points().utf8() else panic("only UTF-8 is added to an excerpt")
+  kept = @known_text()
   if not @is_shortened() { return kept }
   kept[..unicode.grapheme_start(kept, @limit())].trim_end()
+}
+
+// The whole text if it fits in the limit, and otherwise its first words and an ellipsis.
+pub fn Excerpt.text_with_ellipsis(self) -> Text {
+  if not @is_shortened() { return @text() }
+  word_cut.shortened(@known_text(), @limit())
+}
+
+fn Excerpt.known_text(self) -> Str {
+  @whole_code_points().utf8() else panic("only UTF-8 is added to an excerpt")
 }
 
 // The text up to the end of the first code point that's over the limit, if there is one.

@@ -1,0 +1,103 @@
+// Texts that are shortened with the ellipsis on.
+import teaser { DateField, Limits, Scanner, SiteRules, Teaser, TextField }
+import time { Date }
+
+const opening = "The harbor bridge opened at dawn on Friday, after two years of repairs and delays."
+
+data Outcome { found: Teaser, signal_at: Size?, is_given_up: Bool }
+
+fn scan_in_chunks(take scanner: Scanner, page: [u8], chunk_size: Int) -> Outcome {
+  var signal_at: Size? = none
+  for chunk in page.chunks(chunk_size) {
+    if scanner.feed(chunk) is :can_stop { signal_at = scanner.bytes_scanned }
+  }
+
+  is_given_up = scanner.is_given_up
+  Outcome { found: scanner.finish(), signal_at, is_given_up }
+}
+
+// The outcome has to be the same whether the page is fed whole or a byte at a time.
+fn scan(scanner: Scanner, page: [u8]) -> Outcome {
+  whole = scan_in_chunks(scanner, page, page.size + 1)
+  expect scan_in_chunks(scanner, page, 1) == whole
+  whole
+}
+
+fn paragraph(text: Str, limit: Size, ellipsis: Bool = true) -> TextField? {
+  scanner = Scanner(Limits { paragraph: limit }, ellipsis: ellipsis)
+  scan(scanner, "<para>{text}</para>").found.paragraph
+}
+
+fn shortened(text: Str) -> TextField { TextField { text, source: :body, is_shortened: true } }
+
+test "the part of a word at the cut gives way to the ellipsis, only if that's turned on" {
+  expect paragraph(opening, 22) == shortened("The harbor bridge…")
+  expect paragraph(opening, 22, ellipsis: false) == shortened("The harbor bridge open")
+
+  by_default = scan(Scanner(Limits { paragraph: 22 }), "<para>{opening}</para>")
+  expect by_default.found.paragraph == shortened("The harbor bridge open")
+}
+
+test "a word is kept if it just fits with the ellipsis" {
+  expect paragraph(opening, 19) == shortened("The harbor…")
+  expect paragraph(opening, each(20, 21)) == shortened("The harbor bridge…")
+}
+
+test "punctuation stays with its word" {
+  expect paragraph(opening, 47) == shortened("The harbor bridge opened at dawn on Friday,…")
+  expect paragraph(opening, 45) == shortened("The harbor bridge opened at dawn on…")
+  expect paragraph("Wait… for it", 10) == shortened("Wait……")
+}
+
+test "a text that fits is left as it is" {
+  text = each(opening, "Wait for it…")
+  limit = each(Limits {}.paragraph, text.size)
+  expect paragraph(text, limit) == TextField { text, source: :body }
+}
+
+test "a declared headline gets the ellipsis, and the signal comes where it did" {
+  page = "<head><headline>Harbor bridge reopens</headline><date>2027-01-08</date>"
+    + "<summary>It is open.</summary></head>"
+  limits = Limits { headline: 18 }
+  outcome = scan(Scanner(limits, ellipsis: true), page)
+  expect outcome.found == Teaser {
+    headline: TextField { text: "Harbor bridge…", source: :metadata, is_shortened: true },
+    date: DateField { day: Date { year: 2027, month: 1, day: 8 }, source: :metadata },
+    paragraph: TextField { text: "It is open.", source: :metadata },
+  }
+
+  expect outcome.signal_at == 101
+  expect scan(Scanner(limits), page).signal_at == 101
+}
+
+test "words are split at the spaces that are shown, in a pinned text too" {
+  scanner = Scanner(Limits { paragraph: 20 }, SiteRules(paragraph: ["lead"]), ellipsis: true)
+  expect scan(scanner, `<para class="lead">Мост&nbsp;в<br>гавани открыт</para>`).found.paragraph
+    == TextField { text: "Мост в…", source: :site, is_shortened: true }
+}
+
+test "the part of a word stays if it starts the text" {
+  expect paragraph("🦀".repeat(20), 11) == shortened("🦀🦀…")
+}
+
+test "the part of a word stays if it's over 40 bytes" {
+  expect paragraph("Go {"🦀".repeat(20)}", 46) == shortened("Go…")
+  expect paragraph("Go {"🦀".repeat(20)}", 50) == shortened("Go {"🦀".repeat(11)}…")
+  expect paragraph("Go {"x".repeat(80)}", 46) == shortened("Go…")
+  expect paragraph("Go {"x".repeat(80)}", 47) == shortened("Go {"x".repeat(41)}…")
+}
+
+test "a text that's left empty gets no ellipsis" {
+  expect paragraph("🇳🇿 wins", 7) == shortened("")
+  expect paragraph(opening, each(0..=3)) == shortened("")
+  expect paragraph(opening, 4) == shortened("T…")
+}
+
+test "an invisible mark that's left alone gets the ellipsis" {
+  expect paragraph("\u{200E}Harbor", 6) == shortened("\u{200E}…")
+}
+
+test "a space ends a word, even if Unicode joins it to a sign or an accent" {
+  expect paragraph("a b\u{600} cdefgh", each(8..=10)) == shortened("a b\u{600}…")
+  expect paragraph("a b \u{301}cdefgh", each(6..=10)) == shortened("a b…")
+}
