@@ -2,7 +2,7 @@ import random
 import teaser { Limits, Scanner }
 import ./model { Lists, given_up_at, whole_page_teaser }
 import ./pages {
-  classed_page, date_text, download, messy_page, pinning_classes, site_lists, spoiled,
+  classed_page, date_text, download, messy_page, pinning_classes, site_lists, spoiled, worded_text,
 }
 
 test "stopping at the signal gives the teaser of the whole page, for any chunks" (seed: u32) {
@@ -24,6 +24,28 @@ test "with any site rules, stopping at the signal gives the teaser of the whole 
     for page in [copy pieces.join("").bytes, spoiled(pieces, edit rng)] {
       expect download(page, limits, edit rng, lists).0 == whole_page_teaser(page, limits, lists)
     }
+  }
+}
+
+test "with the ellipsis on, stopping at the signal gives the teaser of the whole page" (seed: u32) {
+  var rng = random.new(seed)
+  pieces = classed_page(edit rng, pinning_classes + ["ad"])
+  lists = site_lists(edit rng)
+  limits = Limits { headline: rng.below(30), paragraph: rng.below(100) }
+  for page in [copy pieces.join("").bytes, spoiled(pieces, edit rng)] {
+    expect download(page, limits, edit rng, lists, ellipsis: true).0
+      == whole_page_teaser(page, limits, lists, ellipsis: true)
+  }
+}
+
+test "at every limit, the ellipsis comes where the model puts it" (seed: u32) {
+  var rng = random.new(seed)
+  text = worded_text(edit rng)
+  page = "<para>{text}"
+  for limit in 0..=text.size {
+    limits = Limits { headline: 0, paragraph: limit }
+    expect download(page, limits, edit rng, ellipsis: true).0
+      == whole_page_teaser(page, limits, ellipsis: true)
   }
 }
 

@@ -12,7 +12,12 @@ pub data Lists {
   paragraph: List<Text> = [],
 }
 
-pub fn whole_page_teaser(page: [u8], limits: Limits, lists: Lists = Lists {}) -> Teaser {
+pub fn whole_page_teaser(
+  page: [u8],
+  limits: Limits,
+  lists: Lists = Lists {},
+  ellipsis: Bool = false,
+) -> Teaser {
   var walk = Walk { lists }
   for item in visible(items_of(page), lists.skip) {
     match item {
@@ -29,10 +34,10 @@ pub fn whole_page_teaser(page: [u8], limits: Limits, lists: Lists = Lists {}) ->
 
   walk.end_block()
   Teaser {
-    headline: best(walk.headlines).map(it => shortened(it, limits.headline)),
+    headline: best(walk.headlines).map(it => shortened(it, limits.headline, ellipsis)),
     date: best(walk.dates)
       .map(it => DateField { day: date_in(it.text) else never, source: it.source }),
-    paragraph: best(walk.paragraphs).map(it => shortened(it, limits.paragraph)),
+    paragraph: best(walk.paragraphs).map(it => shortened(it, limits.paragraph, ellipsis)),
   }
 }
 
@@ -434,16 +439,40 @@ fn best(candidates: [Candidate]) -> Candidate? {
   copy ranked.first()
 }
 
-fn shortened(candidate: Candidate, limit: Int) -> TextField {
+fn shortened(candidate: Candidate, limit: Int, ellipsis: Bool) -> TextField {
+  is_shortened = candidate.text.size > limit
+  text: Text = if ellipsis and is_shortened {
+    with_ellipsis(candidate.text, limit)
+  } else {
+    first_characters(candidate.text, limit).trim()
+  }
+
+  TextField { text, source: candidate.source, is_shortened }
+}
+
+fn first_characters(whole: Str, limit: Int) -> Text {
   var text = ""
-  for character in unicode.graphemes(candidate.text) {
+  for character in unicode.graphemes(whole) {
     if text.size + character.size > limit { break }
     text.add(character)
   }
 
-  TextField {
-    text: text.trim(),
-    source: candidate.source,
-    is_shortened: candidate.text.size > limit,
+  text
+}
+
+// Takes a word at a time, until one doesn't fit with the ellipsis.
+fn with_ellipsis(whole: Str, limit: Int) -> Text {
+  var kept = List<Text>()
+  for word in whole.split(' ') {
+    if "{(kept + ["{word}"]).join(" ")}…".size > limit { break }
+    kept.push(word)
   }
+
+  up_to_cut = first_characters(whole, limit - "…".size)
+  if up_to_cut.split(' ').get(kept.size) is some(part) and (kept.is_empty() or part.size > 40) {
+    kept.push(part)
+  }
+
+  text = kept.join(" ")
+  if text == "" { "" } else { "{text}…" }
 }

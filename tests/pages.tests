@@ -133,6 +133,19 @@ pub fn date_text(edit rng: Rng) -> Text {
     + pick(edit rng, ["", "", "T09:30:00Z", ", at 12", "語語語語語", "1"])
 }
 
+// Words of any length, as they're shown. Many of their code points join what's beside them, and
+// some even join a space.
+pub fn worded_text(edit rng: Rng) -> Text {
+  chars = "aaaa,…é語🦀\u{301}\u{200D}\u{200E}👩🏽🇳🇿\u{1100}\u{1161}क\u{94D}\u{600}".char_list()
+  var words = List<Text>()
+  for _ in 0..1 + rng.below(5) {
+    count = 1 + rng.below([3, 25][rng.below(2)])
+    words.push(List.filled_by(count, _ => "{chars[rng.below(chars.size)]}").join(""))
+  }
+
+  words.join(" ")
+}
+
 // Whole tags and bits of text in any order, with nothing to skip.
 pub fn visible_page(edit rng: Rng) -> List<Text> {
   var pieces: List<Text> = [pick(edit rng, ["", "<head>", "<story>"])]
@@ -207,8 +220,9 @@ pub fn download(
   limits: Limits,
   edit rng: Rng,
   lists: Lists = Lists {},
+  ellipsis: Bool = false,
 ) -> (Teaser, Size) {
-  var scanner = Scanner(limits, rules_of(lists)), rest = page
+  var scanner = Scanner(limits, rules_of(lists), ellipsis), rest = page
   max_chunk_size = [1, 7, 200, 5000][rng.below(4)]
   while not rest.is_empty() {
     chunk = rest.first_items(rng.below(max_chunk_size + 1))
