@@ -1,6 +1,9 @@
 // Texts that are shortened with the ellipsis on.
+import random
 import teaser { DateField, Limits, Scanner, SiteRules, Teaser, TextField }
 import time { Date }
+import unicode
+import ./pages { classed_page, pinning_classes, rules_of, site_lists, spoiled, worded_text }
 
 const opening = "The harbor bridge opened at dawn on Friday, after two years of repairs and delays."
 
@@ -100,4 +103,46 @@ test "an invisible mark that's left alone gets the ellipsis" {
 test "a space ends a word, even if Unicode joins it to a sign or an accent" {
   expect paragraph("a b\u{600} cdefgh", each(8..=10)) == shortened("a b\u{600}…")
   expect paragraph("a b \u{301}cdefgh", each(6..=10)) == shortened("a b…")
+}
+
+test "the setting changes nothing but the shortened texts" (seed: u32) {
+  var rng = random.new(seed)
+  pieces = classed_page(edit rng, pinning_classes + ["ad"])
+  rules = rules_of(site_lists(edit rng))
+  limits = Limits { headline: rng.below(30), paragraph: rng.below(100) }
+  for page in [copy pieces.join("").bytes, spoiled(pieces, edit rng)] {
+    off = scan(Scanner(limits, rules), page)
+    on = scan(Scanner(limits, rules, ellipsis: true), page)
+    expect on.signal_at == off.signal_at and on.is_given_up == off.is_given_up
+    expect on.found.date == off.found.date
+    expect_same_block(on.found.headline, off.found.headline)
+    expect_same_block(on.found.paragraph, off.found.paragraph)
+  }
+}
+
+fn expect_same_block(on: TextField?, off: TextField?) {
+  if on is some(field) and off is some(plain) and plain.is_shortened {
+    expect field.is_shortened and field.source == plain.source
+    expect plain.text.starts_with(field.text.trim_suffix("…"))
+  } else {
+    expect on == off
+  }
+}
+
+test "a text fits with its ellipsis, and the rest is whole characters from the block's start" (
+  seed: u32,
+) {
+  var rng = random.new(seed)
+  whole = "{worded_text(edit rng)} end"
+  for limit in 0..whole.size {
+    text = paragraph(whole, limit)?.text else never
+    expect text.size <= limit
+    if text == "" { continue }
+
+    kept = text.trim_suffix("…")
+    expect text == "{kept}…" and kept != "" and not kept.ends_with(" ")
+    expect whole.starts_with(kept)
+    expect whole[kept.size] == ' '
+      or unicode.graphemes(whole).list().starts_with(unicode.graphemes(kept).list())
+  }
 }
