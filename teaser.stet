@@ -15,6 +15,7 @@ import ./src/reader { Reader }
 import ./src/scoring
 import ./src/site { Roles }
 import ./src/tokenizer { Token, Tokenizer }
+import ./src/word_cut
 
 // The most bytes that each text may have. A scanner allocates buffers of these sizes at the start.
 pub data Limits { headline: Size = 120, paragraph: Size = 300 }
@@ -71,6 +72,7 @@ pub fn Scanner.new(
   ellipsis: Bool = false,
 ) -> Scanner {
   claim result.limits == limits and identical(result.tokenizer.rules(), rules)
+  claim result.ellipsis == ellipsis
   claim not result.is_given_up
   claim result.has_read([]) and not result.reader.is_settled()
 
@@ -88,6 +90,7 @@ pub fn Scanner.new(
 pub fn Scanner.feed(edit self, chunk: [u8]) -> Progress {
   claim (result is :can_stop) == @reader.is_settled()
   claim @limits == old @limits and identical(@tokenizer.rules(), (old self).tokenizer.rules())
+  claim @ellipsis == old @ellipsis
   claim never allocates
   claim terminates
   claim if (old self).reader.is_settled() { identical(self, old self) }
@@ -131,8 +134,18 @@ pub fn Scanner.finish(take self) -> Teaser {
   claim if result.headline is some(field) { field.text.size <= old @limits.headline }
   claim if result.paragraph is some(field) { field.text.size <= old @limits.paragraph }
   claim if (old self).reader.is_settled() { result == teaser_of(old @reader.picks, old @ellipsis) }
-  claim shows(result.headline, (old self).final_picks().headline, old @limits.headline)
-  claim shows(result.paragraph, (old self).final_picks().paragraph, old @limits.paragraph)
+  claim shows(
+    result.headline,
+    (old self).final_picks().headline,
+    old @limits.headline,
+    old @ellipsis,
+  )
+  claim shows(
+    result.paragraph,
+    (old self).final_picks().paragraph,
+    old @limits.paragraph,
+    old @ellipsis,
+  )
   claim result.date.map(field => (field.day, field.source))
     == (old self).final_picks().date.best.map(((day, rating)) => (day, rating.source))
 
@@ -142,13 +155,18 @@ pub fn Scanner.finish(take self) -> Teaser {
 
 // The chosen text isn't blank. The field has as much of it as fits, and says truly whether that's
 // all of it.
-spec fn shows(field: TextField?, pick: TextPick, limit: Size) -> Bool {
+spec fn shows(field: TextField?, pick: TextPick, limit: Size, ellipsis: Bool) -> Bool {
   rating = pick.rating else return field is none
   field is some(shown)
     and not blanks.is_blank(pick.excerpt.whole)
-    and excerpt.is_cut_from(shown.text.bytes, pick.excerpt.whole, limit)
+    and is_text_of(shown.text.bytes, pick.excerpt.whole, limit, ellipsis)
     and shown.is_shortened == (pick.excerpt.whole.size > limit)
     and shown.source == rating.source
+}
+
+spec fn is_text_of(text: [u8], whole: [u8], limit: Size, ellipsis: Bool) -> Bool {
+  if ellipsis and whole.size > limit { return word_cut.is_shortened_from(text, whole, limit) }
+  excerpt.is_cut_from(text, whole, limit)
 }
 
 fn Scanner.final_picks(take self) -> Picks {

@@ -118,6 +118,13 @@ pub fn Excerpt.text(self) -> Str {
 
 // The whole text if it fits in the limit, and otherwise its first words and an ellipsis.
 pub fn Excerpt.text_with_ellipsis(self) -> Text {
+  claim result.size <= @limit()
+  claim if @whole.size > @limit() {
+    word_cut.is_shortened_from(result.bytes, @whole, @limit())
+  } else {
+    result.bytes == @whole
+  }
+
   if not @is_shortened() { return @text() }
   word_cut.shortened(@known_text(), @limit())
 }

@@ -9,6 +9,8 @@ const max_dropped_size = 40
 // Takes the start of a text, which has to reach past the limit. The ellipsis counts toward that.
 pub fn shortened(start: Str, limit: Size) -> Text {
   require start.size > limit
+  claim result.size <= limit
+  claim if has_single_spaces(start) { is_shortened_from(result.bytes, start, limit) }
 
   room = Size.of(limit - ellipsis.size) else return ""
   words = first_words(start, room)
@@ -23,4 +25,26 @@ fn first_words(start: Str, room: Size) -> Str {
   // A space just past the room ends a word that fills it.
   space = start.bytes[..=room].find_last(' ') else return start[..cut]
   if cut - (space + 1) > max_dropped_size { start[..cut] } else { start[..space] }
+}
+
+pub spec fn has_single_spaces(text: [u8]) -> Bool {
+  every at in 1..text.size { text[at - 1] != ' ' or text[at] != ' ' }
+}
+
+// The text is the first words of the whole and an ellipsis, or else nothing at all.
+pub spec fn is_shortened_from(text: [u8], whole: [u8], limit: Size) -> Bool {
+  if text == [] { return are_first_words([], whole, limit - 3) }
+  text.size > 3
+    and text[text.size - 3..] == [0xE2, 0x80, 0xA6]
+    and are_first_words(text[..text.size - 3], whole, limit - 3)
+}
+
+// No later word ends within the room. If they end inside one, it starts the text, or they have over
+// 40 bytes of it.
+spec fn are_first_words(words: [u8], whole: [u8], room: Int) -> Bool {
+  words.is_prefix_of(whole)
+    and words.last() != ' '
+    and not is_continuation_byte(whole, words.size)
+    and every at in words.size + 1..=room { whole.get(at) != ' ' }
+    and (whole.get(words.size) == ' ' or not words[max(0, words.size - 41)..].has(' '))
 }
