@@ -31,7 +31,7 @@ fn main() {
 
 | Call | What it does |
 |-|-|
-| `Scanner(limits, rules)` | Allocates the buffers, which are about as large as the limits. Those are in bytes, and are 120 and 300 by default. A huge one doesn't mean no limit, and runs out of memory. The [site rules](#site-rules) can be left out |
+| `Scanner(limits, rules, ellipsis)` | Allocates the buffers, which are about as large as the limits. Those are in bytes, and are 120 and 300 by default. A huge one doesn't mean no limit, and runs out of memory. The [site rules](#site-rules) can be left out, and the [ellipsis](#ending-at-a-word) is off by default |
 | `feed(chunk)` | Scans any number of bytes, and returns `:needs_more` or `:can_stop`. It accepts any page, however broken |
 | `finish()` | Returns the `Teaser`. Each field is none or has a `source`, and a text has `is_shortened` |
 | `bytes_scanned` | How far it has read |
@@ -41,6 +41,29 @@ demo/main.stet prints the teaser of a page on its standard input, and says if th
 
     stet build demo/main.stet -o tmp/demo
     tmp/demo < demo/bridge.page
+
+## Ending at a word
+A text that's over its limit is shortened, and by default may end inside a word. Make the scanner with `ellipsis: true` to end it at a word, and then in "…" (U+2026). That covers the headline and the paragraph, from any source.
+
+```stet
+import news/teaser { Limits, Scanner }
+
+fn main() {
+  var scanner = Scanner(Limits { paragraph: 22 }, ellipsis: true)
+  _ = scanner.feed("<headline>Bridge reopens</headline><para>The harbor bridge opened.</para>")
+
+  found = scanner.finish()
+  if found.headline is some(headline) { Console.print(headline.text) }  // Bridge reopens
+  if found.paragraph is some(paragraph) { Console.print(paragraph.text) }  // The harbor bridge…
+}
+```
+
+- The ellipsis takes 3 of the limit's bytes, and has no space before it. The text keeps as many whole words as fit in the rest.
+- Words are split at the spaces in the text as it's shown, which include `&nbsp;` and `<br>`. Punctuation stays with its word.
+- The part of a word that's left at the cut is dropped. It stays, up to its last whole character, if it starts the text or is itself over 40 bytes. So a language with few spaces keeps its teaser.
+- A text that's left empty gets no ellipsis.
+- The same texts count as shortened with the setting on or off, and the others are left as they are. A page's own text may end in "…", so go by `is_shortened`.
+- The setting never changes which blocks are chosen, their sources, the date, or where the signal comes.
 
 ## The markup
 Pages are UTF-8, in an invented markup. It isn't HTML.
@@ -178,7 +201,7 @@ These lose their teaser, or part of it:
 | A `<` in text, before a letter | `<para>If a<b then stop</para>` | The text up to the next `<` or `>` |
 
 ## What's proved
-All of this holds with any site rules.
+All of this holds with any site rules, and with the ellipsis on or off unless it says which.
 
 **The signal**
 - Once it has come, `feed` changes nothing. No further text or tag would have changed the chosen fields, and nor does the end of the page.
@@ -199,9 +222,10 @@ All of this holds with any site rules.
 - Which blocks and dates count as pinned is only tested.
 
 **The texts**
-- The headline and the paragraph are never over their byte limits, and are always valid UTF-8.
-- Each is the start of the chosen text, and all of it if that fits. `is_shortened` says which.
-- A shortened one ends on a whole code point. But for a final space, it's cut just where the `unicode` library finds the start of the first character that doesn't fit, when it's shown the text to just past the limit.
+- The headline and the paragraph are never over their byte limits, counting any ellipsis, and are always valid UTF-8.
+- But for its ellipsis, each is the start of the chosen text, and all of it if that fits. `is_shortened` says which.
+- A shortened one is cut after a whole code point. With the ellipsis off, and but for a final space, it's cut just where the `unicode` library finds the start of the first character that doesn't fit, when it's shown the text to just past the limit.
+- With the ellipsis on, a shortened one is either empty, or some text and then "…" with no space between. It has every whole word that fits with the ellipsis. If it has part of another, that part starts the text or is over 40 bytes. That such a part does stay, and how much of it, is only tested.
 
 **The choice**
 - Of the candidates that a field is offered, it keeps the one with the best source and then the most marks, and the first of equals. So a declared value beats any pin or guess.
@@ -224,7 +248,8 @@ Random pages, many of them broken, are fed in random chunks up to the signal, an
 - A block of spaces and invisible marks changes a teaser no more than an empty one does, and the limits don't affect which block is chosen.
 - Skipping a class gives the same teaser, and gives up the same pages, as writing `hidden` on each element that has it. No pin changes a declared field, or brings out what's in a script, a menu, or a hidden or skipped element. Those tests don't use the model.
 - `<x/>` leaves nothing open, for each kind of element.
-- The cut is also at a character's end in the whole text, so an accent, a flag or a joined emoji isn't split.
+- The cut is also at a character's end in the whole text, or just before a space, so an accent, a flag or a joined emoji isn't split.
+- Turning the ellipsis on changes nothing but the shortened texts. That test compares two scans of each page, signal included, and doesn't use the model.
 - The signal isn't late, with or without pins: after a block ends without it, some rest of the page would still change the teaser. On a broken page, it has come by the next `>` if nothing more could be read.
 - A page is given up at just the broken tags that are described above, unless the signal came before them.
 - The vector code does pass over ordinary input, and doesn't leave it all to the slow path.
