@@ -201,36 +201,41 @@ These lose their teaser, or part of it:
 | A `<` in text, before a letter | `<para>If a<b then stop</para>` | The text up to the next `<` or `>` |
 
 ## What's proved
-All of this holds with any site rules, and with the ellipsis on or off unless it says which.
+All of this holds with any site rules, and with the ellipsis on or off unless it says which. Two gaps run through it:
+- The proofs take what a page shows, and where it's given up, from src/markup.stet, and a tag's classes from src/attributes.stet. Beyond the rules below, it's only tested that those two files say what this page does.
+- The step from what a page shows to its candidates is only tested. That step decodes the text, places its spaces, reads the dates, and gives each block and date its source and marks, pinned or not. That it misses nothing, and adds nothing of its own, is only tested too.
 
 **The signal**
-- Once it has come, `feed` changes nothing. No further text or tag would have changed the chosen fields, and nor does the end of the page.
+- Stopping at the signal loses nothing. No further text or tag would have changed the teaser, and nor does the end of the page. Feeding more changes nothing.
 - When `feed` returns `:needs_more`, it has read the whole chunk.
-- `is_given_up` is true exactly if the scan has read a tag at which src/markup.stet gives the page up, wherever the chunks are cut. It starts false, and only becomes true with the signal. No tag is read after the signal, so it never changes again.
+- `is_given_up` is true exactly if the scan has read a tag that gives the page up, wherever the chunks are cut. It starts false, only becomes true with the signal, and never changes after that.
 
 **Scripts, menus and hidden blocks**
-- src/markup.stet defines, a byte at a time, which text and tags a page shows under a site's rules. Up to the signal, the tokenizer gives exactly those, wherever the chunks are cut, and `feed` lets nothing else change the fields. Passing each one on through the decoder is only tested.
+
+The rules on what hides are in proved.stet. They're about tags that stand outside any value, script, style or comment.
+- Up to the signal, the scanner finds just the text and tags that the page shows, wherever the chunks are cut.
+- A script, a style or a comment shows nothing before its ending.
+- A menu, or a hidden or skipped block, shows no text before the first closing tag of its name. That holds whatever is inside, and however broken the opening tag is, unless that closes itself with `/>`.
+- Where one of those is inside another, only the outer one is covered. Its closing tag ends both, even if that comes too soon.
+- Outside them, any other opening tag that ends in `>` hides nothing. Unless the page is given up at it, what follows shows just what it would on its own.
 - A block holds nothing but spaces and the decoded text that it's given, and a field's text can only be a block's.
-- By that definition, a script, a style or a comment shows nothing before its ending, and a menu or a hidden block shows no text before the first closing tag of its name (proved.stet). That holds whatever is inside, and however broken the opening tag is, so long as it stands outside any value, script, style or comment, has its name, has a `hidden` that hides by the rule above or else a skip class, and doesn't close itself with `/>`.
-- By that definition too, any other opening tag that's outside all of those and ends in `>` hides nothing. Unless the page is given up at it, the tag is shown, and the bytes after it show just what they would on their own.
-- For a menu or a hidden block inside another, only the outer one is covered. Its closing tag ends both, even if that comes too soon.
 
 **Site rules**
 - Rules that were accepted have just the classes that were given, each in its own list. Which rules are refused, and why, is only tested.
-- src/attributes.stet defines, a byte at a time, which classes a tag has. The scanner finds exactly which of the four lists have one of those, wherever the chunks are cut, and however many or long the classes are.
-- By the markup's definition, a tag with a skip class has just the effect that it would have with `hidden`, which includes giving the page up. That's about one tag. Comparing whole pages is only tested.
-- Which blocks and dates count as pinned is only tested.
+- For each tag, the scanner finds exactly which of the four lists have one of its classes, wherever the chunks are cut, and however many or long the classes are.
+- A tag with a skip class has just the effect that it would have with `hidden`, which includes giving the page up. That's about one tag. Comparing whole pages is only tested.
 
 **The texts**
 - The headline and the paragraph are never over their byte limits, counting any ellipsis, and are always valid UTF-8.
-- But for its ellipsis, each is the start of the chosen text, and all of it if that fits. `is_shortened` says which.
-- A shortened one is cut after a whole code point. With the ellipsis off, and but for a final space, it's cut just where the `unicode` library finds the start of the first character that doesn't fit, when it's shown the text to just past the limit.
-- With the ellipsis on, a shortened one is either empty, or some text and then "…" with no space between. It has every whole word that fits with the ellipsis. If it has part of another, that part starts the text or is over 40 bytes. That such a part does stay, and how much of it, is only tested.
+- But for its ellipsis, each is the start of the chosen block, and all of it if that fits. `is_shortened` says which.
+- With the ellipsis off, a shortened text ends just before the first character that doesn't fit, less any final space. The `unicode` library says where that character starts. That it never splits an accent, a flag or a joined emoji is only tested, with the ellipsis on or off.
+- With the ellipsis on, a shortened text is either empty, or ends in "…" straight after some text. It has every whole word that fits with the ellipsis. If it has part of another, that part starts the text or is over 40 bytes. That such a part does stay, and how much of it, is only tested.
 
 **The choice**
-- Of the candidates that a field is offered, it keeps the one with the best source and then the most marks, and the first of equals. So a declared value beats any pin or guess.
-- A chosen text has something besides spaces and invisible marks, though that may lie past its limit. Whether a block is blank is worked out exactly, from its whole text, whatever the limits are. That each other block is offered is only tested.
-- Each field is returned with the source of the candidate that was kept. Giving a candidate its source and marks, and offering every one, are only tested.
+- A new candidate replaces the one that a field holds exactly if it has a better source, or the same source and more marks. So the first of equals stays. That nothing else clears or replaces a field is only tested.
+- In that comparison, a declared value beats any pin or guess. The order of the other sources is only tested.
+- Each field is returned with the source of the candidate that was kept.
+- A chosen text has something besides spaces and invisible marks, though that may lie past its limit. The limits never affect whether a block counts as empty.
 
 **The vector code**
 - Skimming a menu, and searching for the end of a script, give just what reading each byte would.
