@@ -7,7 +7,7 @@ part src/proofs/leaks
 
 import ./src/attributes
 import ./src/markup {
-  Cover, OpenTag, State, has_odd_quotes, is_angle, is_in_name, name_at, read_from, step,
+  Cover, OpenTag, State, is_angle, is_in_name, name_at, read_from, step,
 }
 import ./src/names { tag_named }
 import ./src/raw_text { Kind }
@@ -90,6 +90,25 @@ pub proof fn other_tag_hides_nothing(rules: SiteRules, bytes: [u8], end: Int) {
   )
 }
 
+// This holds whatever the element's name and attributes are, so for a script or a hidden one too.
+pub proof fn empty_element_hides_nothing(rules: SiteRules, bytes: [u8], end: Int) {
+  require bytes.first() is some(byte) and byte.is_letter()
+  require closes_itself_at(bytes, end)
+
+  spec shown = read_from(rules, State { place: :after_angle }, bytes, 0).shown
+  spec rest = read_from(rules, State {}, bytes, end + 1).shown
+
+  claim shown == [:end] or shown == rest or shown == [:empty(tag_named(name_at(bytes, 0)))] + rest
+
+  (_, found_end) = first_tag(rules, Cover {}, bytes)
+  markup.nothing_follows_the_end(
+    rules,
+    State { place: :ended },
+    bytes,
+    min(found_end + 1, bytes.size),
+  )
+}
+
 // A tag with a skip class ends just as it would with `hidden`, under these rules or any others.
 pub proof fn skipping_is_hiding(rules: SiteRules, others: SiteRules, tag: OpenTag, cover: Cover) {
   require attributes.roles_in(rules, tag.after_name).skip
@@ -104,39 +123,42 @@ pub spec fn shows_nothing(rules: SiteRules, state: State, bytes: [u8], at: Int) 
   every mark in read_from(rules, state, bytes, at).shown { mark is :empty(:menu) | :end }
 }
 
+// Where a byte stands among a tag's attributes. A value is bare if it has no quotes.
+pub spec type Context = no_value | before_value | bare_value | quoted_value
+
+// Only an attribute's own = waits for a value. One that's inside a value is an ordinary byte.
+pub spec fn context_at(bytes: [u8], at: Int) -> Context {
+  decreases at
+
+  before = bytes.get(at - 1) else return :no_value
+  context = context_at(bytes, at - 1)
+  if context is :quoted_value { return if before == '"' { :no_value } else { context } }
+  if before == '"' { return :quoted_value }
+  if before <= ' ' { return if context is :before_value { context } else { :no_value } }
+  if context is not :no_value { return :bare_value }
+  if before == '=' { :before_value } else { :no_value }
+}
+
+pub spec fn is_in_quotes(bytes: [u8], at: Int) -> Bool { context_at(bytes, at) is :quoted_value }
+
 // The byte at `at` is outside quotes, and no < or > outside quotes comes before it.
 pub spec fn is_in_first_tag(bytes: [u8], at: Int) -> Bool {
   require 0 <= at <= bytes.size
 
-  not has_odd_quotes(bytes, 0, at)
-    and every i in 0..at { not is_angle(bytes[i]) or has_odd_quotes(bytes, 0, i) }
+  not is_in_quotes(bytes, at)
+    and every i in 0..at { not is_angle(bytes[i]) or is_in_quotes(bytes, i) }
 }
 
 pub spec fn closes_itself(bytes: [u8]) -> Bool {
-  any at in 1..bytes.size {
-    bytes[at - 1] == '/'
-      and bytes[at] == '>'
-      and is_in_first_tag(bytes, at)
-      and not is_in_bare_value(bytes, at - 1)
-  }
+  any end in 1..bytes.size { closes_itself_at(bytes, end) }
 }
 
-pub spec fn is_in_bare_value(bytes: [u8], at: Int) -> Bool {
-  decreases at
-
-  before = bytes.get(at - 1) else return false
-  if is_in_name(before) or before == '/' {
-    is_in_bare_value(bytes, at - 1)
-  } else {
-    follows_equals(bytes, at)
-  }
-}
-
-pub spec fn follows_equals(bytes: [u8], at: Int) -> Bool {
-  decreases at
-
-  before = bytes.get(at - 1) else return false
-  before == '=' or (before <= ' ' and follows_equals(bytes, at - 1))
+pub spec fn closes_itself_at(bytes: [u8], end: Int) -> Bool {
+  0 < end < bytes.size
+    and bytes[end - 1] == '/'
+    and bytes[end] == '>'
+    and is_in_first_tag(bytes, end)
+    and context_at(bytes, end) is :no_value
 }
 
 pub spec fn says_hidden(bytes: [u8]) -> Bool {

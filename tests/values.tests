@@ -1,6 +1,8 @@
 // Where an attribute's value starts and ends.
+import random { Rng }
 import teaser { SiteRules }
 import ./examples { nothing, scan, story, story_teaser }
+import ./pages { pick }
 
 test "a value without quotes ends at a space, even if it ends in =" {
   tag = each(
@@ -24,4 +26,34 @@ test "an empty script doesn't swallow the start of a menu or a hidden block" {
 
 test "a slash that starts or ends a value leaves its element open" {
   expect scan(each("<img hidden src= />", "<img hidden src=/pixel?id=/>") + story) == nothing
+}
+
+// A well-formed attribute that means nothing, though its value is full of what looks like markup.
+fn idle_attribute(edit rng: Rng) -> Text {
+  quote = pick(edit rng, ["", `"`])
+  var pieces: List<Text> = ["a", "=", "=", "/", "?id", "class=ad"]
+  if quote != "" {
+    pieces.extend([" ", " hidden ", ">", "/>", "</menu>", "<script>"])
+  }
+
+  value = List.filled_by(rng.below(4) + Int(quote == ""), _ => pick(edit rng, pieces)).join("")
+  " to{pick(edit rng, ["=", "=", "= ", " =\n"])}{quote}{value}{quote}"
+}
+
+fn idle_attributes(edit rng: Rng) -> Text {
+  List.filled_by(rng.below(3), _ => idle_attribute(edit rng)).join("")
+}
+
+// This knows where each value ends because it wrote it, and not by reading any tag.
+test "a tag means the same with any well-formed attributes that mean nothing" (seed: u32) {
+  var rng = random.new(seed)
+  rules = SiteRules(skip: ["ad"])
+  for name in ["script", "style", "menu", "aside", "link", "box"] {
+    for ending in [">", " />", " async/>"] {
+      attribute = pick(edit rng, ["", "", " hidden", " class=ad"])
+      attributes = idle_attributes(edit rng) + attribute + idle_attributes(edit rng)
+      rest = "{ending}{story}</{name}>After"
+      expect scan("<{name}{attributes}{rest}", rules) == scan("<{name}{attribute}{rest}", rules)
+    }
+  }
 }

@@ -40,7 +40,7 @@ spec fn is_first_tag(
   if end == bytes.size {
     return shown == [:end]
       or (shown == []
-        and every i in 0..end { not is_angle(bytes[i]) or has_odd_quotes(bytes, 0, i) })
+        and every i in 0..end { not is_angle(bytes[i]) or is_in_quotes(bytes, i) })
   }
 
   last = markup.tag_after(tag, bytes[end])
@@ -51,7 +51,7 @@ spec fn is_first_tag(
     and tag.name.size <= end
     and tag.after_name == bytes[tag.name.size..end]
     and not tag.is_closing
-    and (last.latest is not :slash or closes_itself(bytes))
+    and (last.latest is :slash) == closes_itself_at(bytes, end)
     and last.is_hidden == says_hidden(bytes)
 }
 
@@ -66,6 +66,15 @@ spec fn tag_in(state: State) -> OpenTag {
   }
 }
 
+spec fn context_of(state: State) -> Context {
+  if state.place is :value(_) { return :quoted_value }
+  match tag_in(state).latest {
+    :other | :quoted_value | :slash => :no_value
+    :equals => :before_value
+    :bare_value => :bare_value
+  }
+}
+
 spec fn is_reading_first_tag(state: State, bytes: [u8], at: Int) -> Bool {
   require 0 < at <= bytes.size
 
@@ -76,12 +85,10 @@ spec fn is_reading_first_tag(state: State, bytes: [u8], at: Int) -> Bool {
     and (not is_naming or is_in_name(bytes[at - 1]))
     and (if is_naming { tag.name.size == at } else { tag.name.size <= at })
     and tag.after_name == bytes[tag.name.size..at]
-    and (state.place is :value(_)) == has_odd_quotes(bytes, 0, at)
-    and (every i in 0..at { not is_angle(bytes[i]) or has_odd_quotes(bytes, 0, i) })
-    and (tag.latest is not :slash or (state.place is :attributes(_) and bytes[at - 1] == '/'))
-    and (state.place is :value(_) or (tag.latest is :equals) == follows_equals(bytes, at))
-    and (state.place is :value(_)
-      or (tag.latest is :equals | :bare_value) == is_in_bare_value(bytes, at))
+    and context_of(state) == context_at(bytes, at)
+    and (every i in 0..at { not is_angle(bytes[i]) or is_in_quotes(bytes, i) })
+    and (not is_naming or tag.latest is :other)
+    and (tag.latest is :slash) == (bytes[at - 1] == '/' and context_at(bytes, at) is :no_value)
     and (state.place is not :value(_) or tag.latest is :quoted_value)
     and (tag.attribute == [] or (state.place is :attributes(_) and is_in_name(bytes[at - 1])))
     and tag.is_after_equals == (state.place is not :value(_) and is_joined_to_equals(bytes, at))
