@@ -24,6 +24,7 @@
 - A whole character is one that a reader sees, so a letter keeps its accent, and a flag or a joined emoji is kept or dropped whole.
 - Metadata counts only in the page's head. Nothing after the page's story counts, not even a date when the story had none.
 - A lost quote ends the page, which is given up. That's at a tag that has a `<` or `>` in quotes and also looks broken, because it lacks its `>`, a value in quotes follows no `=`, or a name comes right after a closing quote or a slash that's in no value. The teaser comes from what was before it.
+- A `"` straight after an `=` in a value without quotes counts as following an `=`, so `to=/find?q="a"` doesn't look broken. `to=/find?q= "a"` does, since the space ends the value.
 - A page is given up at the first `<` or `>` from the point where its tag has both of those signs. If it ends before one comes, it has merely left a tag open.
 - A slip that spells other markup is read as it's spelled, and rule 2 is about the page as it's spelled. README.md lists the slips that show hidden text or lose a teaser.
 - Whitespace and control characters become single spaces, and none is left at either end of a text. Soft hyphens, zero-width spaces and byte-order marks are dropped.
@@ -35,7 +36,8 @@
 - `hidden` hides whatever its value. The text on either side of a hidden element, a script or a comment joins up, while a menu ends the block.
 - A menu or a hidden element ends only at the closing tag of its own name, which also ends all that's open inside it, even another menu or hidden element. If there's none, the rest of the page is skipped. If its name is over 32 bytes, the page is given up, unless it's empty or inside another.
 - A `<` is text unless a letter, `/` or `!` follows. Inside a tag, and outside quotes, it ends that tag and starts the next.
-- Only `/>` makes an element empty. A value without quotes runs up to a space or the end of the tag, and a slash at its end belongs to it. So `<script src=/js/>` opens a script, and `<script src=/js/ />` doesn't. Likewise `<img hidden src=a.png/>` stays open.
+- Only `/>` makes an element empty. A value without quotes runs up to a space or the end of the tag, and a slash or an `=` at its end belongs to it. So `<script src=/js/>` opens a script, and `<script src=/js/ />` and `<script src=a?b= />` don't. Likewise `<img hidden src=a.png/>` stays open.
+- Spaces may follow an attribute's own `=`. So `<img hidden src= />` stays open, and `<script a= src= /js/>` is empty.
 - The end of the page ends an open block or date, and drops an unfinished tag.
 - The head ends at `</head>`, at a tag of a story or an aside, or at that of a box, a para or a menu that's outside any field. A declared field that holds several blocks gives its first. Loose text in the head is ignored, and so is a date inside another field there.
 - A date ends at `</date>`, the next `<date>` or the end of its block. It has to be a real day. A time or a zone after it is ignored, and a month's name is English, and may be cut to three letters or more.

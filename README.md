@@ -94,6 +94,7 @@ Pages are UTF-8, in an invented markup. It isn't HTML.
 
 - Names ignore case. Every element but `br` is closed, as `<x>…</x>` or `<x/>`.
 - An attribute is `name` or `name="value"`. `class` means something only to site rules, and of the rest only `hidden` means anything: it hides the element and all that's in it. A hidden element whose name is over 32 bytes ends the page, which is then given up.
+- A value without quotes ends at a space or at the end of its tag, even if it ends in `=` or `/`. Spaces may follow an attribute's own `=`.
 - `hidden` hides nothing where an `=` comes before it in its tag, with no space or quote between them. So `<link to=/a/hidden/b>` and `<para class=hidden>` are shown, as `<para class="hidden">` is. Any other `hidden` outside quotes hides, as in `<box a= hidden>`, `<box a="b"hidden>` and `<box hidden=hidden>`.
 - A value may hold `<` and `>`. If one does and its tag also looks broken, a quote is taken to be missing, and the page is given up there, since the value may have swallowed the start of a script. NOTES.md has the rules for broken tags.
 - A comment is `<! … !>`.
@@ -183,7 +184,7 @@ These show text that was meant to be hidden:
 | Stray quotes that pair up | `<box a="b hidden c=d">secret</box>`, `<box a="b><script>say(">secret")</script>` |
 | A script, style or comment that isn't closed, and swallows the start of a menu or a hidden block | `<script src=a.js/><menu><script></script>secret</menu>` |
 | A menu or a hidden block that's closed before one inside it | `<box hidden><menu></box>secret</menu>`, `<menu><box hidden></menu>secret</box>` |
-| A slash that closes a hidden element at once | `<box hidden/>secret</box>` |
+| A slash that closes a hidden element at once | `<box hidden/>secret</box>`, `<box hidden a= to= /b/>secret</box>` |
 | A skip class that's joined to a slash, or taken for the value of an empty attribute | `<box class=ad/>secret</box>`, `<box a= class=ad>secret</box>` |
 
 These lose their teaser, or part of it:
@@ -218,6 +219,7 @@ The rules on what hides are in proved.stet. They're about tags that stand outsid
 - A menu, or a hidden or skipped block, shows no text before the first closing tag of its name. That holds whatever is inside, and however broken the opening tag is, unless that closes itself with `/>`.
 - Where one of those is inside another, only the outer one is covered. Its closing tag ends both, even if that comes too soon.
 - Outside them, any other opening tag that ends in `>` hides nothing. Unless the page is given up at it, what follows shows just what it would on its own.
+- The same goes for any tag that closes itself with `/>`, whatever its name and attributes. A slash that's part of a value closes nothing.
 - A block holds nothing but spaces and the decoded text that it's given, and a field's text can only be a block's.
 
 **Site rules**
@@ -253,6 +255,7 @@ Random pages, many of them broken, are fed in random chunks up to the signal, an
 - A block of spaces and invisible marks changes a teaser no more than an empty one does, and the limits don't affect which block is chosen.
 - Skipping a class gives the same teaser, and gives up the same pages, as writing `hidden` on each element that has it. No pin changes a declared field, or brings out what's in a script, a menu, or a hidden or skipped element. Those tests don't use the model.
 - `<x/>` leaves nothing open, for each kind of element.
+- Well-formed attributes that mean nothing change no teaser. That test draws their values, and doesn't use the model.
 - The cut is also at a character's end in the whole text, or just before a space, so an accent, a flag or a joined emoji isn't split.
 - Turning the ellipsis on changes nothing but the shortened texts. That test compares two scans of each page, signal included, and doesn't use the model.
 - The signal isn't late, with or without pins: after a block ends without it, some rest of the page would still change the teaser. On a broken page, it has come by the next `>` if nothing more could be read.

@@ -6,9 +6,7 @@
 part src/proofs/leaks
 
 import ./src/attributes
-import ./src/markup {
-  Cover, OpenTag, State, is_angle, is_in_name, name_at, read_from, step,
-}
+import ./src/markup { Cover, OpenTag, State, is_angle, is_in_name, name_at, read_from, step }
 import ./src/names { tag_named }
 import ./src/raw_text { Kind }
 import ./src/site { Roles, SiteRules }
@@ -132,9 +130,15 @@ pub spec fn context_at(bytes: [u8], at: Int) -> Context {
 
   before = bytes.get(at - 1) else return :no_value
   context = context_at(bytes, at - 1)
-  if context is :quoted_value { return if before == '"' { :no_value } else { context } }
+  if context is :quoted_value {
+    return if before == '"' { :no_value } else { context }
+  }
+
   if before == '"' { return :quoted_value }
-  if before <= ' ' { return if context is :before_value { context } else { :no_value } }
+  if before <= ' ' {
+    return if context is :before_value { context } else { :no_value }
+  }
+
   if context is not :no_value { return :bare_value }
   if before == '=' { :before_value } else { :no_value }
 }

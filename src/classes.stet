@@ -103,7 +103,7 @@ fn Progress.end_word(edit self, next_byte: u8, rules: SiteRules) {
   }
 }
 
-// Unlike the tokenizer, this ends a bare value at any space, even after an =, as in `to=/a?b= c`.
+// A bare value ends at any space, even after an =, as in `to=/a?b= c`.
 table part_after(part: Part, byte: u8) -> Part {
   :quoted_value                | '"'     => :gap
   :quoted_value                | _       => :quoted_value

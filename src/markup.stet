@@ -8,8 +8,16 @@ import ./site { Roles, SiteRules }
 // One thing that's shown. After :end, nothing else is.
 pub spec type Mark = byte(u8) | open(Tag, Roles) | close(Tag) | empty(Tag) | end
 
-// What a tag's latest byte was part of. A value is bare if it has no quotes.
-pub type Latest = other | equals | bare_value | quoted_value | slash
+// What a tag's latest byte was part of. A value is bare if it has no quotes. :equals is an
+// attribute's own = and any spaces after it, while :bare_equals is an = in a bare value.
+pub table Latest | leads_into_value: Bool {
+  other          | false
+  equals         | true
+  bare_value     | true
+  bare_equals    | true
+  quoted_value   | false
+  slash          | false
+}
 
 pub spec data OpenTag {
   name: List<u8>,
@@ -138,7 +146,7 @@ spec fn step_in_attributes(rules: SiteRules, tag: OpenTag, cover: Cover, byte: u
 
 // The tag after one more byte that's outside quotes.
 pub spec fn tag_after(tag: OpenTag, byte: u8) -> OpenTag {
-  is_in_value = tag.latest is :equals | :bare_value
+  is_in_value = tag.latest.leads_into_value
   if is_in_name(byte) {
     return OpenTag {
       ..tag,
@@ -159,13 +167,13 @@ pub spec fn tag_after(tag: OpenTag, byte: u8) -> OpenTag {
       '>' => tag.latest
       '<' => :other
       '"' => :quoted_value
-      '=' => :equals
+      '=' => if is_in_value { :bare_equals } else { :equals }
       '/' => if is_in_value { :bare_value } else { :slash }
       else => if tag.latest is :equals { :equals } else { :other }
     },
     looks_misquoted: tag.looks_misquoted
       or byte == '<'
-      or (byte == '"' and tag.latest is not :equals),
+      or (byte == '"' and tag.latest is not :equals | :bare_equals),
   }
 }
 

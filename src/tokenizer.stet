@@ -250,7 +250,7 @@ inline fn Tokenizer.read_attributes(edit self, chunk: [u8], edit at: Size) -> Bo
       proof reads_attribute(@rules(), before, @cover(), chunk, start, at)
       @classes.read(chunk[start..at])
       if @tag.latest is :quoted_value | :slash { @tag.looks_misquoted = true }
-      @tag.latest = if @tag.latest is :equals | :bare_value { :bare_value } else { :other }
+      @tag.latest = if @tag.latest.leads_into_value { :bare_value } else { :other }
     }
 
     prove @reading_of(chunk, at) == reading
@@ -273,7 +273,7 @@ inline fn Tokenizer.read_attributes(edit self, chunk: [u8], edit at: Size) -> Bo
     at += 1
     if byte == '>' { return true }
     @classes.read(chunk[at - 1..at])
-    if byte == '"' and @tag.latest is not :equals { @tag.looks_misquoted = true }
+    if byte == '"' and @tag.latest is not :equals | :bare_equals { @tag.looks_misquoted = true }
     @tag.latest = after_separator(@tag.latest, byte)
     if byte != '/' { @tag.is_after_equals = byte == '=' }
     if byte == '"' {
@@ -283,14 +283,16 @@ inline fn Tokenizer.read_attributes(edit self, chunk: [u8], edit at: Size) -> Bo
   }
 }
 
-// The last slash of <script src=/js/> is the value's, and doesn't make the script empty.
+// A slash or an = in a bare value is the value's. So <script src=/js/> stays open, and
+// <script src=a?b= /> is empty.
 table after_separator(latest: Latest, separator: u8) -> Latest {
-  _                      | '"' => :quoted_value
-  _                      | '=' => :equals
-  :equals or :bare_value | '/' => :bare_value
-  _                      | '/' => :slash
-  :equals                | _   => :equals
-  _                      | _   => :other
+  _                                      | '"' => :quoted_value
+  :equals or :bare_value or :bare_equals | '=' => :bare_equals
+  _                                      | '=' => :equals
+  :equals or :bare_value or :bare_equals | '/' => :bare_value
+  _                                      | '/' => :slash
+  :equals                                | _   => :equals
+  _                                      | _   => :other
 }
 
 fn Tokenizer.end_tag(edit self) -> Token? {

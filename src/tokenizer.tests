@@ -101,7 +101,7 @@ test "a tag that lacks its end doesn't reveal a script or a hidden element" {
 test "a slash doesn't empty an element if it's in a bare value, or no > follows it" {
   name = each("script", "style", "box")
   ending =
-    each(" src=/js/>", " src = /js/>", " src=/>", " src=a=/>", " a= src= /js/>", "/", ` src="a"/`)
+    each(" src=/js/>", " src = /js/>", " src=/>", " src=a=/>", " a=b src= /js/>", "/", ` src="a"/`)
   expect tokens("a<{name} hidden{ending}<para>x</{name}>b") == "ab"
 }
 

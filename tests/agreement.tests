@@ -79,7 +79,7 @@ test "every short run of attributes hides just what the model hides" {
   start = "<para>A<em{pieces[each(0..6)]}{pieces[each(0..6)]}"
   for third in pieces {
     for fourth in pieces {
-      for ending in ["hidden>", "Hidden/b>", "hidden<em>", "\thidden>", ">"] {
+      for ending in ["hidden>", "Hidden/b>", "hidden<em>", "\thidden>", ">", " />", " hidden/>"] {
         page = "{start}{third}{fourth}{ending}B"
         expect download(page, Limits {}, edit rng).0 == whole_page_teaser(page, Limits {})
       }

@@ -20,6 +20,7 @@ test "these slips show text that was meant to be hidden" {
     `<box hidden><menu></box>secret</menu>`,
     `<menu><box hidden></menu>secret</box>`,
     `<box hidden/>secret</box>`,
+    `<box hidden a= to= /b/>secret</box>`,
   )
 
   expect (unreported_paragraph(page) else "").starts_with("secret")

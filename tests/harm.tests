@@ -184,7 +184,16 @@ fn add_broken_tag(edit page: Text, edit rng: Rng, name: Str, is_hidden: Bool = f
   if is_hidden { attributes.insert(rng.below(attributes.size + 1), "hidden") }
   page.add("<{name}")
   for attribute in attributes { page.add(" {attribute}") }
+  if ends_in_free_slash(attributes) { page.add(" ") }
   page.add(pick(edit rng, [">", ">", ">", "", " ", "/"]))
+}
+
+// In `to= to= /a/`, the second `to=` is a value, so a > straight after would empty the element.
+fn ends_in_free_slash(attributes: [Text]) -> Bool {
+  if attributes.last() != "to= /a/" { return false }
+  lacking_values =
+    attributes[..attributes.size - 1].split_where(it => it != "to=").last() else never
+  lacking_values.size % 2 == 1
 }
 
 // This knows which text is secret because it wrote it, and not by reading any tag.

@@ -178,11 +178,17 @@ fn is_well_quoted(tag: [u8]) -> Bool {
 }
 
 // Whether a tag ends in a slash that's no part of a value. Each quoted value is one quote here.
-fn ends_in_free_slash(tag: [u8]) -> Bool {
-  if not tag.ends_with("/") { return false }
-  value = tag.cut_last('=').1 else return true
-  start = value.find_where(it => it > ' ') else never
-  value[start..].any(it => it <= ' ' or it == '"')
+fn ends_in_free_slash(tag: [u8]) -> Bool { tag.ends_with("/") and last_value_size(tag) is none }
+
+// The size of the value without quotes in a tag's last word. It's 0 if that value is yet to come.
+fn last_value_size(tag: [u8]) -> Int? {
+  var size: Int? = none
+  for word in (tag.cut_last('"').1 else tag).split_where(it => it <= ' ') {
+    if word.is_empty() { continue }
+    size = if size == 0 { word.size } else { word.cut('=').1?.size }
+  }
+
+  size
 }
 
 // Drops hidden and skipped elements, empties menus, and joins the text that's then side by side.

@@ -28,6 +28,11 @@ test "a slash that starts or ends a value leaves its element open" {
   expect scan(each("<img hidden src= />", "<img hidden src=/pixel?id=/>") + story) == nothing
 }
 
+test "a value in quotes may come straight after an = in another value, but not after its end" {
+  expect scan(`<em to=/find?q="1 > 0">` + story) == story_teaser
+  expect scan(`<em to=/find?q= "1 > 0">` + story, is_given_up: true) == nothing
+}
+
 // A well-formed attribute that means nothing, though its value is full of what looks like markup.
 fn idle_attribute(edit rng: Rng) -> Text {
   quote = pick(edit rng, ["", `"`])

@@ -39,8 +39,7 @@ spec fn is_first_tag(
   shown = read_from(rules, state, bytes, at).shown
   if end == bytes.size {
     return shown == [:end]
-      or (shown == []
-        and every i in 0..end { not is_angle(bytes[i]) or is_in_quotes(bytes, i) })
+      or (shown == [] and every i in 0..end { not is_angle(bytes[i]) or is_in_quotes(bytes, i) })
   }
 
   last = markup.tag_after(tag, bytes[end])
@@ -71,7 +70,7 @@ spec fn context_of(state: State) -> Context {
   match tag_in(state).latest {
     :other | :quoted_value | :slash => :no_value
     :equals => :before_value
-    :bare_value => :bare_value
+    :bare_value | :bare_equals => :bare_value
   }
 }
 
