@@ -1,7 +1,7 @@
 // Where an attribute's value starts and ends.
 import random { Rng }
 import teaser { SiteRules }
-import ./examples { nothing, scan, story, story_teaser }
+import ./examples { nothing, only_paragraph, scan, story, story_teaser }
 import ./pages { pick }
 
 test "a value without quotes ends at a space, even if it ends in =" {
@@ -31,6 +31,40 @@ test "a slash that starts or ends a value leaves its element open" {
 test "a value in quotes may come straight after an = in another value, but not after its end" {
   expect scan(`<em to=/find?q="1 > 0">` + story) == story_teaser
   expect scan(`<em to=/find?q= "1 > 0">` + story, is_given_up: true) == nothing
+}
+
+test "a ' opens a value in quotes only at the start of an attribute's value" {
+  page = each(
+    `<para>Read <link title='a hidden gem'>the report</link> today.</para>`,
+    `<para>Read <link title = '5" nail' alt="Ann's">the report</link> today.</para>`,
+    `<para>Read <link title=Ann's to=/find?q='a>the report</link> today.</para>`,
+    `<para>Read <em class='big ad'>secret</em><em a='x>y' hidden>secret</em>`
+      + `<em a='b'hidden>secret</em>the report today.</para>`,
+    `<script src='a.js'/><menu><link title='</menu>'>Home</link><headline>secret</headline></menu>`
+      + `<para>Read the report today.</para>`,
+  )
+
+  expect scan(page, SiteRules(skip: ["ad"])) == only_paragraph("Read the report today.")
+}
+
+test "a lost single quote gives the page up" {
+  start = each(
+    `<link to='/a>Home</link><script>say('1 > secret')</script>`,
+    `<link to='/a>Home</link><script>gap = ' '; if (a > secret) go()</script>`,
+  )
+
+  expect scan(start + story, is_given_up: true) == nothing
+}
+
+test "a ' that opens nothing makes its tag look broken, unless it's in a value" {
+  for start in ["em'", "/em'", "em '", "em it's", "em a=b '", "em a='b''", "em/'"] {
+    expect scan("<{start}>{story}") == story_teaser
+    expect scan("<{start} b='>'>{story}", is_given_up: true) == nothing
+  }
+
+  for start in ["em a=it's", "em a= b'", "em a=b='", "em a=/'", `em a="'"`] {
+    expect scan("<{start} b='>'>{story}") == story_teaser
+  }
 }
 
 // A well-formed attribute that means nothing, though its value is full of what looks like markup.
