@@ -122,7 +122,7 @@ pub spec fn shows_nothing(rules: SiteRules, state: State, bytes: [u8], at: Int) 
 }
 
 // Where a byte stands among a tag's attributes. A value is bare if it has no quotes.
-pub spec type Context = no_value | before_value | bare_value | quoted_value
+pub spec type Context = no_value | before_value | bare_value | quoted_value(u8)
 
 // Only an attribute's own = waits for a value. One that's inside a value is an ordinary byte.
 pub spec fn context_at(bytes: [u8], at: Int) -> Context {
@@ -130,11 +130,11 @@ pub spec fn context_at(bytes: [u8], at: Int) -> Context {
 
   before = bytes.get(at - 1) else return :no_value
   context = context_at(bytes, at - 1)
-  if context is :quoted_value {
-    return if before == '"' { :no_value } else { context }
+  if context is :quoted_value(quote) {
+    return if before == quote { :no_value } else { context }
   }
 
-  if before == '"' { return :quoted_value }
+  if before == '"' or (before == '\'' and context is :before_value) { return :quoted_value(before) }
   if before <= ' ' {
     return if context is :before_value { context } else { :no_value }
   }
@@ -143,7 +143,7 @@ pub spec fn context_at(bytes: [u8], at: Int) -> Context {
   if before == '=' { :before_value } else { :no_value }
 }
 
-pub spec fn is_in_quotes(bytes: [u8], at: Int) -> Bool { context_at(bytes, at) is :quoted_value }
+pub spec fn is_in_quotes(bytes: [u8], at: Int) -> Bool { context_at(bytes, at) is :quoted_value(_) }
 
 // The byte at `at` is outside quotes, and no < or > outside quotes comes before it.
 pub spec fn is_in_first_tag(bytes: [u8], at: Int) -> Bool {
@@ -190,12 +190,13 @@ pub spec fn is_hidden_at(bytes: [u8], at: Int) -> Bool {
     and not is_joined_to_equals(bytes, at)
 }
 
-// An = comes before `at`, with no space or quote between them.
+// An = comes before `at`, with no space or value in quotes between them.
 pub spec fn is_joined_to_equals(bytes: [u8], at: Int) -> Bool {
   decreases at
 
   before = bytes.get(at - 1) else return false
-  before == '=' or (before > ' ' and before != '"' and is_joined_to_equals(bytes, at - 1))
+  if is_in_quotes(bytes, at - 1) { return false }
+  before == '=' or (before > ' ' and is_joined_to_equals(bytes, at - 1))
 }
 
 pub spec fn has_closing_tag(bytes: [u8], name: [u8]) -> Bool {

@@ -1,8 +1,8 @@
 // Where an attribute's value starts and ends.
 import random { Rng }
-import teaser { SiteRules }
+import teaser { Limits, SiteRules }
 import ./examples { nothing, only_paragraph, scan, story, story_teaser }
-import ./pages { pick }
+import ./pages { download, pick, site_lists, visible_page, with_attributes }
 
 test "a value without quotes ends at a space, even if it ends in =" {
   tag = each(
@@ -69,11 +69,13 @@ test "a ' that opens nothing makes its tag look broken, unless it's in a value" 
 
 // A well-formed attribute that means nothing, though its value is full of what looks like markup.
 fn idle_attribute(edit rng: Rng) -> Text {
-  quote = pick(edit rng, ["", `"`])
+  quote = pick(edit rng, ["", "", `"`, "'"])
   var pieces: List<Text> = ["a", "=", "=", "/", "?id", "class=ad"]
   if quote != "" {
     pieces.extend([" ", " hidden ", ">", "/>", "</menu>", "<script>"])
   }
+
+  pieces.extend(if quote == "'" { [`"`, `="`] } else { ["n'", "='"] })
 
   value = List.filled_by(rng.below(4) + Int(quote == ""), _ => pick(edit rng, pieces)).join("")
   " to{pick(edit rng, ["=", "=", "= ", " =\n"])}{quote}{value}{quote}"
@@ -95,4 +97,22 @@ test "a tag means the same with any well-formed attributes that mean nothing" (s
       expect scan("<{name}{attributes}{rest}", rules) == scan("<{name}{attribute}{rest}", rules)
     }
   }
+}
+
+test "a value that holds no quote means the same in single quotes as in double" (seed: u32) {
+  var rng = random.new(seed), single = "", double = ""
+  pieces: List<Text> = ["ad", "top", "pub", "lead", "hidden", " ", " ", "=", "/", ">", "</menu>"]
+  others: List<Text> = ["<menu>", "</menu>", "</menu>", "<script/>", "<box hidden/>"]
+  for usual in visible_page(edit rng) {
+    piece = if rng.below(10) == 0 { pick(edit rng, others) } else { usual }
+    name = pick(edit rng, [" class=", " class = ", " to="])
+    value = List.filled_by(rng.below(3), _ => pick(edit rng, pieces)).join("")
+    after = if rng.below(30) == 0 { pick(edit rng, ["hidden", "a", " it's", "/a"]) } else { "" }
+    single.add(with_attributes(piece, "{name}'{value}'{after}"))
+    double.add(with_attributes(piece, "{name}\"{value}\"{after}"))
+  }
+
+  lists = site_lists(edit rng)
+  expect download(single, Limits {}, edit rng, lists)
+    == download(double, Limits {}, edit rng, lists)
 }

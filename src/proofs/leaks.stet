@@ -66,7 +66,7 @@ spec fn tag_in(state: State) -> OpenTag {
 }
 
 spec fn context_of(state: State) -> Context {
-  if state.place is :value(_) { return :quoted_value }
+  if state.place is :value(_) { return :quoted_value('"') }
   match tag_in(state).latest {
     :other | :quoted_value | :slash => :no_value
     :equals => :before_value
