@@ -93,10 +93,11 @@ Pages are UTF-8, in an invented markup. It isn't HTML.
 | any other | Formatting inside a line, which is ignored |
 
 - Names ignore case. Every element but `br` is closed, as `<x>…</x>` or `<x/>`.
-- An attribute is `name` or `name="value"`. `class` means something only to site rules, and of the rest only `hidden` means anything: it hides the element and all that's in it. A hidden element whose name is over 32 bytes ends the page, which is then given up.
+- An attribute is `name`, `name=value`, `name="value"` or `name='value'`. `class` means something only to site rules, and of the rest only `hidden` means anything: it hides the element and all that's in it. A hidden element whose name is over 32 bytes ends the page, which is then given up.
+- A value in single quotes is treated in every way as one in double quotes. Inside either kind, the other quote is an ordinary character. A `'` that doesn't start an attribute's value opens nothing, as in `title=Ann's`, but one that's in no value makes its tag look broken.
 - A value without quotes ends at a space or at the end of its tag, even if it ends in `=` or `/`. Spaces may follow an attribute's own `=`.
-- `hidden` hides nothing where an `=` comes before it in its tag, with no space or quote between them. So `<link to=/a/hidden/b>` and `<para class=hidden>` are shown, as `<para class="hidden">` is. Any other `hidden` outside quotes hides, as in `<box a= hidden>`, `<box a="b"hidden>` and `<box hidden=hidden>`.
-- A value may hold `<` and `>`. If one does and its tag also looks broken, a quote is taken to be missing, and the page is given up there, since the value may have swallowed the start of a script. NOTES.md has the rules for broken tags.
+- `hidden` hides nothing where an `=` comes before it in its tag, with no space or value in quotes between them. So `<link to=/a/hidden/b>` and `<para class=hidden>` are shown, as `<para class="hidden">` is. Any other `hidden` outside quotes hides, as in `<box a= hidden>`, `<box a="b"hidden>` and `<box hidden=hidden>`.
+- A value in quotes may hold `<` and `>`. If one does and its tag also looks broken, a quote is taken to be missing, and the page is given up there, since the value may have swallowed the start of a script. NOTES.md has the rules for broken tags.
 - A comment is `<! … !>`.
 - The escapes are `&amp;`, `&lt;`, `&gt;`, `&quot;`, `&apos;`, `&nbsp;`, `&#233;` and `&#xE9;`.
 
@@ -182,6 +183,7 @@ These show text that was meant to be hidden:
 | A `hidden` that's joined to a value without quotes | `<box class=ad/hidden>secret</box>` |
 | A `<` or `>` that ends a tag before its `hidden` | `<box when=a>b hidden><para>secret</box>` |
 | Stray quotes that pair up | `<box a="b hidden c=d">secret</box>`, `<box a="b><script>say(">secret")</script>` |
+| A lost `'` that pairs up with the next one in its tag | `<box a='b hidden c='d'>secret</box>` |
 | A script, style or comment that isn't closed, and swallows the start of a menu or a hidden block | `<script src=a.js/><menu><script></script>secret</menu>` |
 | A menu or a hidden block that's closed before one inside it | `<box hidden><menu></box>secret</menu>`, `<menu><box hidden></menu>secret</box>` |
 | A slash that closes a hidden element at once | `<box hidden/>secret</box>`, `<box hidden a= to= /b/>secret</box>` |
@@ -193,7 +195,7 @@ These lose their teaser, or part of it:
 |-|-|-|
 | A menu or a hidden element that isn't closed. A slash that ends a value without quotes is the value's | `<menu>Home`, `<img hidden src=a.png/>` | The rest of the page |
 | A script, style or comment that isn't closed | `<script src=a.js/>`, `<style>a</style >`, `<!-- note -->` | All up to the next such ending, or the rest of the page |
-| A lost quote with no other after it | `<link to="/a>Home</link>` | The rest of the page |
+| A lost quote with no other of its kind after it | `<link to="/a>Home</link>`, `<link to='/a>Home</link>` | The rest of the page |
 | Stray quotes that pair up | `<box a="><story><para>The story</para></story>">` | All that's between them |
 | A link that isn't closed | `<link to=/feed/>` | Each paragraph up to the next `</link>` |
 | An aside that isn't closed | `Welcome<aside>Ad<story><para>The story` | The story, to any text before the aside |
@@ -249,7 +251,7 @@ The rules on what hides are in proved.stet. They're about tags that stand outsid
 ## What's only tested
 Random pages, many of them broken, are fed in random chunks up to the signal, and compared with a plain model that reads the whole page (tests/model.tests). That and other tests check that:
 - src/markup.stet and src/attributes.stet agree with the markup and the classes as they're described above. In particular, a menu or a hidden block stays hidden after an inner one of the same name has closed.
-- A tag with a stray or missing quote doesn't reveal a script, a menu or a hidden block by swallowing its start. That test plants the secret text, and doesn't use the model. A slip that happens to spell other markup can still reveal one, as listed above.
+- A tag with a stray or missing quote, of either kind, doesn't reveal a script, a menu or a hidden block by swallowing its start. That test plants the secret text, and doesn't use the model. A slip that happens to spell other markup can still reveal one, as listed above.
 - Escapes, spaces and all three forms of a date are read rightly, and fields are chosen as described above, wherever the chunks are cut.
 - On a well-formed page, a text counts as the field around it, and a declared field stays declared, whatever boxes, paras and menus it holds. Those tests build the page as a tree, and don't use the model.
 - A block of spaces and invisible marks changes a teaser no more than an empty one does, and the limits don't affect which block is chosen.
@@ -263,7 +265,7 @@ Random pages, many of them broken, are fed in random chunks up to the signal, an
 - The vector code does pass over ordinary input, and doesn't leave it all to the slow path.
 
 ## Speed
-bench/main.stet scans 5,000 made-up pages of 100 KB, from memory, in chunks of 16 KB. On one x86-64 core that takes about 10 ms, and the signal saves two thirds of the bytes. Scripts go by at about 50 GB/s, menus at 15 GB/s, and visible text at 1 GB/s. The slowest page that was tried, all stray `<`, goes at 40 MB/s. Site rules add a pass over each tag's attributes, which a scanner with no rules doesn't make.
+bench/main.stet scans 5,000 made-up pages of 100 KB, from memory, in chunks of 16 KB. On one x86-64 core that takes about 10 ms, and the signal saves two thirds of the bytes. Scripts go by at about 50 GB/s, menus at 15 GB/s, and visible text at 1 GB/s. The slowest page that was tried, all stray `<`, goes at 40 MB/s. A menu that's full of `'` takes about a third longer. Site rules add a pass over each tag's attributes, which a scanner with no rules doesn't make.
 
     stet build bench/main.stet -o tmp/bench
     tmp/bench

@@ -184,10 +184,17 @@ pub spec fn roles_of_tag(rules: SiteRules, bytes: [u8], end: Int) -> Roles {
 
 pub spec fn is_hidden_at(bytes: [u8], at: Int) -> Bool {
   0 < at < bytes.size
-    and not is_in_name(bytes[at - 1])
+    and can_start_name(bytes, at)
     and name_at(bytes, at) == "hidden"
     and is_in_first_tag(bytes, at)
     and not is_joined_to_equals(bytes, at)
+}
+
+// The byte before `at` is no part of a name, or is a closing quote.
+pub spec fn can_start_name(bytes: [u8], at: Int) -> Bool {
+  require 0 < at <= bytes.size
+
+  not is_in_name(bytes[at - 1]) or is_in_quotes(bytes, at - 1)
 }
 
 // An = comes before `at`, with no space or value in quotes between them.

@@ -2,14 +2,15 @@
 // is never built.
 import ./site { Roles, SiteRules }
 
-// The Bool says whether the attribute is named class. A value holds its latest word.
+// The Bool says whether the attribute is named class. A value holds its latest word, and any quote
+// that opened it.
 pub spec type Place =
   | gap
   | name(List<u8>)
   | after_name(Bool)
   | before_value(Bool)
   | bare_value(Bool, List<u8>)
-  | quoted_value(Bool, List<u8>)
+  | quoted_value(Bool, List<u8>, u8)
 
 pub spec data State { place: Place = :gap, classes: List<List<u8>> = [] }
 
@@ -36,18 +37,18 @@ spec fn place_after(place: Place, byte: u8) -> Place {
     :after_name(is_named_class) => outside_value(byte, [], is_named_class)
     :before_value(is_named_class) => match byte {
       0..=' ' => place
-      '"' => :quoted_value(is_named_class, [])
+      '"' | '\'' => :quoted_value(is_named_class, [], byte)
       else => :bare_value(is_named_class, [byte])
     }
     :bare_value(is_named_class, word) => match byte {
       0..=' ' => :gap
-      '"' => :quoted_value(false, [])
+      '"' => :quoted_value(false, [], byte)
       else => :bare_value(is_named_class, word + [byte])
     }
-    :quoted_value(is_named_class, word) => match byte {
-      0..=' ' => :quoted_value(is_named_class, [])
-      '"' => :gap
-      else => :quoted_value(is_named_class, word + [byte])
+    :quoted_value(_, _, quote) if byte == quote => :gap
+    :quoted_value(is_named_class, word, quote) => match byte {
+      0..=' ' => :quoted_value(is_named_class, [], quote)
+      else => :quoted_value(is_named_class, word + [byte], quote)
     }
   }
 }
@@ -56,7 +57,7 @@ spec fn outside_value(byte: u8, name: [u8], is_after_class: Bool) -> Place {
   match byte {
     0..=' ' => :after_name(is_after_class)
     '=' => :before_value(is_after_class)
-    '"' => :quoted_value(false, [])
+    '"' => :quoted_value(false, [], byte)
     '/' => :gap
     else => :name(name + [byte])
   }
@@ -70,7 +71,7 @@ spec fn is_class(name: [u8]) -> Bool {
 spec fn ended(place: Place, byte: u8) -> List<List<u8>> {
   match place {
     :bare_value(true, word) if byte <= ' ' => [word]
-    :quoted_value(true, word) if word != [] and (byte <= ' ' or byte == '"') => [word]
+    :quoted_value(true, word, quote) if word != [] and (byte <= ' ' or byte == quote) => [word]
     else => []
   }
 }

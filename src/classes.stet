@@ -4,7 +4,7 @@ import ./attributes
 import ./site { Roles, SiteRules, max_class_size }
 
 // What the latest byte was part of. A value is bare if it has no quotes.
-type Part = gap | name | after_name | before_value | bare_value | quoted_value
+type Part = gap | name | after_name | before_value | bare_value | double_quoted | single_quoted
 
 // How far a tag's attributes have been read.
 type Progress {
@@ -29,8 +29,10 @@ spec fn Progress.is_at(self, state: attributes.State, rules: SiteRules) -> Bool 
     :after_name(is_class) => @part is :after_name and @is_class == is_class and @holds([])
     :before_value(is_class) => @part is :before_value and @is_class == is_class and @holds([])
     :bare_value(is_class, word) => @part is :bare_value and @is_class == is_class and @holds(word)
-    :quoted_value(is_class, word) =>
-      @part is :quoted_value and @is_class == is_class and @holds(word)
+    :quoted_value(is_class, word, quote) => (@part, quote) is (:double_quoted, '"')
+        | (:single_quoted, '\'')
+      and @is_class == is_class
+      and @holds(word)
   }
 }
 
@@ -78,7 +80,8 @@ inline fn Progress.step(edit self, byte: u8, rules: SiteRules, state: ProofOnly<
   claim @is_at(attributes.step(state, byte), rules)
 
   next = part_after(@part, byte)
-  if next is :name | :bare_value or (@part is :quoted_value and byte > ' ' and byte != '"') {
+  is_in_quotes = next == @part and next is :double_quoted | :single_quoted
+  if next is :name | :bare_value or (is_in_quotes and byte > ' ') {
     if @word_size < max_class_size { @word[@word_size] = byte }
     @word_size += 1
   } else {
@@ -105,14 +108,16 @@ fn Progress.end_word(edit self, next_byte: u8, rules: SiteRules) {
 
 // A bare value ends at any space, even after an =, as in `to=/a?b= c`.
 table part_after(part: Part, byte: u8) -> Part {
-  :quoted_value                | '"'     => :gap
-  :quoted_value                | _       => :quoted_value
-  _                            | '"'     => :quoted_value
-  :before_value                | 0..=' ' => :before_value
-  :name or :after_name         | 0..=' ' => :after_name
-  _                            | 0..=' ' => :gap
-  :before_value or :bare_value | _       => :bare_value
-  _                            | '='     => :before_value
-  _                            | '/'     => :gap
-  _                            | _       => :name
+  :double_quoted                   | '"'     => :gap
+  :single_quoted                   | '\''    => :gap
+  :double_quoted or :single_quoted | _       => part
+  _                                | '"'     => :double_quoted
+  :before_value                    | '\''    => :single_quoted
+  :before_value                    | 0..=' ' => :before_value
+  :name or :after_name             | 0..=' ' => :after_name
+  _                                | 0..=' ' => :gap
+  :before_value or :bare_value     | _       => :bare_value
+  _                                | '='     => :before_value
+  _                                | '/'     => :gap
+  _                                | _       => :name
 }

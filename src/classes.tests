@@ -33,6 +33,8 @@ test "a class is found however its attribute is written" {
     " class=\"a\nad\tb\"",
     ` class="1 > 0 ad"/`,
     ` a="b"class=ad`,
+    ` a='"'class = '5" ad'`,
+    ` a=it's class='ad'`,
     `/class=ad /`,
     ` class class=ad`,
     ` class="" class=ad`,
@@ -62,6 +64,10 @@ test "only the value of an attribute named class holds classes" {
     ` classes=ad`,
     ` data-class="ad"`,
     ` title="class=ad"`,
+    ` title='a class=ad b'`,
+    ` class="'ad'"`,
+    ` class='"ad"'`,
+    ` class=ad'`,
     ` title="a class=ad b"`,
     ` to=/class=ad`,
     ` to=/class="ad"`,

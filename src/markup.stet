@@ -26,7 +26,8 @@ pub spec data OpenTag {
   attribute: List<u8> = [],
   is_hidden: Bool = false,
   latest: Latest = :other,
-  is_after_equals: Bool = false,  // with no space or quote since
+  quote: u8 = '"',                // the one that opened the latest value in quotes
+  is_after_equals: Bool = false,  // with no space or value in quotes since
   has_angle_in_value: Bool = false,
   looks_misquoted: Bool = false,
 }
@@ -72,12 +73,19 @@ pub spec fn step(rules: SiteRules, state: State, byte: u8) -> Reading {
     :text => step_in_text(cover, byte)
     :after_angle => step_after_angle(cover, byte)
     :name(tag) => if is_in_name(byte) {
-      silently(:name(OpenTag { ..tag, name: tag.name + [byte.lower_ascii()] }), cover)
+      silently(
+        :name(OpenTag {
+          ..tag,
+          name: tag.name + [byte.lower_ascii()],
+          looks_misquoted: tag.looks_misquoted or byte == '\'',
+        }),
+        cover,
+      )
     } else {
       step_in_attributes(rules, tag, cover, byte)
     }
     :attributes(tag) => step_in_attributes(rules, tag, cover, byte)
-    :value(tag) => if byte == '"' {
+    :value(tag) => if byte == tag.quote {
       silently(:attributes(OpenTag { ..tag, after_name: tag.after_name + [byte] }), cover)
     } else if is_angle(byte) and tag.looks_misquoted {
       showing([:end], :ended, cover)
@@ -129,7 +137,10 @@ spec fn step_after_angle(cover: Cover, byte: u8) -> Reading {
 
 spec fn step_in_attributes(rules: SiteRules, tag: OpenTag, cover: Cover, byte: u8) -> Reading {
   next = tag_after(tag, byte)
-  if byte == '"' { return silently(:value(next), cover) }
+  if opens_value(tag, byte) {
+    return silently(:value(OpenTag { ..next, quote: byte }), cover)
+  }
+
   if not is_angle(byte) { return silently(:attributes(next), cover) }
   ended = end_tag(rules, next, cover)
   if byte == '>' { return ended }
@@ -144,16 +155,23 @@ spec fn step_in_attributes(rules: SiteRules, tag: OpenTag, cover: Cover, byte: u
   showing(ended.shown, place, ended.state.cover)
 }
 
+// Any other ' is part of a name or a bare value.
+spec fn opens_value(tag: OpenTag, byte: u8) -> Bool {
+  byte == '"' or (byte == '\'' and tag.latest is :equals)
+}
+
 // The tag after one more byte that's outside quotes.
 pub spec fn tag_after(tag: OpenTag, byte: u8) -> OpenTag {
   is_in_value = tag.latest.leads_into_value
-  if is_in_name(byte) {
+  if is_in_name(byte) and not opens_value(tag, byte) {
     return OpenTag {
       ..tag,
       after_name: tag.after_name + [byte],
       attribute: tag.attribute + [byte.lower_ascii()],
       latest: if is_in_value { :bare_value } else { :other },
-      looks_misquoted: tag.looks_misquoted or tag.latest is :quoted_value | :slash,
+      looks_misquoted: tag.looks_misquoted
+        or tag.latest is :quoted_value | :slash
+        or (byte == '\'' and not is_in_value),
     }
   }
 
@@ -162,11 +180,12 @@ pub spec fn tag_after(tag: OpenTag, byte: u8) -> OpenTag {
     after_name: if is_angle(byte) { tag.after_name } else { tag.after_name + [byte] },
     attribute: [],
     is_hidden: tag.is_hidden or (tag.attribute == "hidden" and not tag.is_after_equals),
-    is_after_equals: byte == '=' or (tag.is_after_equals and byte > ' ' and byte != '"'),
+    is_after_equals: byte == '='
+      or (tag.is_after_equals and byte > ' ' and not opens_value(tag, byte)),
     latest: match byte {
       '>' => tag.latest
       '<' => :other
-      '"' => :quoted_value
+      '"' | '\'' => :quoted_value
       '=' => if is_in_value { :bare_equals } else { :equals }
       '/' => if is_in_value { :bare_value } else { :slash }
       else => if tag.latest is :equals { :equals } else { :other }
@@ -203,14 +222,6 @@ pub spec fn end_tag(rules: SiteRules, tag: OpenTag, cover: Cover) -> Reading {
     :text,
     inside,
   )
-}
-
-// Whether an odd number of quotes stands from `from` up to `at`.
-pub spec fn has_odd_quotes(chunk: [u8], from: Int, at: Int) -> Bool {
-  require 0 <= from, at <= chunk.size
-  decreases at - from
-
-  at > from and has_odd_quotes(chunk, from, at - 1) != (chunk[at - 1] == '"')
 }
 
 // The name that starts at `at`, in lower case.

@@ -6,7 +6,7 @@
 part proofs/skim
 
 import masks
-import ./markup { Cover, State, has_odd_quotes, name_at, read_from }
+import ./markup { Cover, State, name_at, read_from }
 import ./names { Name }
 import ./site { SiteRules }
 
@@ -33,25 +33,39 @@ pub simd fn skip_other_tags(
     }
   }
 
-  var at: Size = from, safe: Size = from, carry: u64 = 0
+  var at: Size = from, safe: Size = from, carry: u64 = 0, single_carry: u64 = 0
   while at + 64 + lookahead <= chunk.size {
     invariant from <= safe <= at <= chunk.size and (safe == from or can_land(chunk, from, safe))
     invariant every i in from..at { is_passable(chunk, from, i, name.spelling) }
 
     // The carry has every bit if the earlier windows left a quote open.
     invariant carry == if has_odd_quotes(chunk, from, at) { u64.max_value() } else { 0 }
+    invariant single_carry == Int(may_be_single_quoted(chunk, from, at))
 
     angles = masks.bitmask_x64(k => (chunk[at + k] | 2) == '>')  // < and > differ in one bit.
 
-    // After an even number of quotes, a < or > can't be in a value, whether or not the last tag
-    // ended. After an odd number it may be, and only the tokenizer can tell.
-    odd_quotes = after_odd_quotes(chunk, proof_only(from), at, carry)
-    stops = angles & (odd_quotes | masks.bitmask_x64(k => could_matter(chunk, at + k, name)))
+    // After an even number of double quotes, a < or > can't be inside them, whether or not the last
+    // tag ended. After an odd number it may be, and only the tokenizer can tell.
+    quotes = masks.bitmask_x64(k => chunk[at + k] == '"')
+    odd_quotes = after_odd_quotes(chunk, proof_only(from), at, quotes, carry)
+    var outside = angles & ~odd_quotes
+    var stops = angles & (odd_quotes | masks.bitmask_x64(k => could_matter(chunk, at + k, name)))
+
+    // The same goes for one that may be in single quotes. A double quote there stops the skim too,
+    // since it would upset the count.
+    if (before_single_quotes(chunk, at) | single_carry) != 0 {
+      single_quoted = in_single_quotes(chunk, proof_only(from), at, edit single_carry)
+      outside &= ~single_quoted
+      stops |= (angles | quotes) & single_quoted
+    } else {
+      proof stays_unquoted(chunk, from, at, at + 64)
+    }
+
     prove every i in at..at + 64 {
       has_bit(stops, i - at) or is_passable(chunk, from, i, name.spelling)
     }
 
-    if last_up_to_stop(angles & ~odd_quotes, stops) is some(k) { safe = at + k }
+    if last_up_to_stop(outside, stops) is some(k) { safe = at + k }
     if stops != 0 { break }
 
     carry = 0 -% (odd_quotes >> 63)
@@ -90,16 +104,22 @@ inline fn could_matter(chunk: [u8], at: Size, name: Name) -> Bool {
     | (a == '!')
 }
 
-// Bit k is set if the quotes are odd up to and including the byte at `at + k`.
-inline fn after_odd_quotes(chunk: [u8], from: ProofOnly<Size>, at: Size, carry: u64) -> u64 {
+// Bit k is set if the double quotes are odd up to and including the byte at `at + k`.
+inline fn after_odd_quotes(
+  chunk: [u8],
+  from: ProofOnly<Size>,
+  at: Size,
+  quotes: u64,
+  carry: u64,
+) -> u64 {
   require at + 64 <= chunk.size
+  proved require every k in 0..64 { has_bit(quotes, k) == (chunk[at + k] == '"') }
   proved require from <= at,
     carry == if has_odd_quotes(chunk, from, at) { u64.max_value() } else { 0 }
   claim every k in 0..64 {
     has_bit(result, k) == has_odd_quotes(chunk, from, at + k + 1)
   }
 
-  quotes = masks.bitmask_x64(k => chunk[at + k] == '"')
   running_parity(quotes) ^ carry
 }
 
@@ -112,6 +132,46 @@ inline fn running_parity(bits: u64) -> u64 {
   var parity = bits
   for step in 0..6 { parity ^= parity <<% (1 << step) }
   parity
+}
+
+inline fn before_single_quotes(chunk: [u8], at: Size) -> u64 {
+  require at + 64 < chunk.size
+
+  masks.bitmask_x64(k => chunk[at + k + 1] == '\'')
+}
+
+// Bit k is set if the latest ' up to the byte at `at + k` could have opened a value. One that ends
+// a value or stands in a word seldom could. The carry is bit 0, and becomes the next window's.
+inline fn in_single_quotes(chunk: [u8], from: ProofOnly<Size>, at: Size, edit carry: u64) -> u64 {
+  require at + 64 < chunk.size
+  proved require from <= at, carry == Int(may_be_single_quoted(chunk, from, at))
+  claim every k in 0..64 {
+    has_bit(result, k) == may_be_single_quoted(chunk, from, at + k)
+  }
+
+  claim carry == Int(may_be_single_quoted(chunk, from, at + 64))
+
+  before_quotes = before_single_quotes(chunk, at)
+  before_values = masks.bitmask_x64(k => (chunk[at + k] == '=') | (chunk[at + k] <= ' '))
+  switched(before_quotes & before_values, before_quotes & ~before_values, edit carry)
+}
+
+// Bit 0 is the carry, and each later bit repeats the one below it, unless that's in `on` or `off`.
+// The carry becomes bit 64.
+inline fn switched(on: u64, off: u64, edit carry: u64) -> u64 {
+  proved require (on & off) == 0, carry <= 1
+  claim has_bit(result, 0) == (old carry == 1)
+  claim every k in 1..64 {
+    has_bit(result, k)
+      == (has_bit(on, k - 1) or (has_bit(result, k - 1) and not has_bit(off, k - 1)))
+  }
+
+  claim carry == Int(has_bit(on, 63) or (has_bit(result, 63) and not has_bit(off, 63)))
+
+  // These are the borrows of a subtraction, which run from each `on` to the next `off`.
+  bits = (off -% on -% carry) ^ off ^ on
+  carry = (on | (bits & ~off)) >> 63
+  bits
 }
 
 // The highest of the bits that has no stop below it.

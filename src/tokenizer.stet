@@ -24,9 +24,10 @@ type PartialTag {
   is_closing: Bool = false,
   is_hidden: Bool = false,
   latest: Latest = :other,
+  quote: u8 = '"',  // the one that opened the latest value in quotes
 
-  // There's been an =, and no space or quote since. A bare value can also start after a space, but
-  // `a= hidden` may be a hidden that follows an empty value.
+  // There's been an =, and no space or value in quotes since. A bare value can also start after a
+  // space, but `a= hidden` may be a hidden that follows an empty value.
   is_after_equals: Bool = false,
 
   // Together, these suggest that a quote is missing, and that a value has run on past its tag.
@@ -50,6 +51,7 @@ pub type Tokenizer {
     @tag.is_closing or @tag.name.size > 0
   }
   claim if @mode is :text | :after_angle | :tag_name | :raw_text { @classes.given == [] }
+  claim @tag.quote is '"' | '\''
 
 pub fn Tokenizer.new(take rules: SiteRules) -> Tokenizer {
   claim result.state() == State {} and identical(result.rules(), rules)
@@ -114,6 +116,13 @@ pub inline fn Tokenizer.next(edit self, chunk: [u8], edit at: Size) -> Token? {
           read_name(chunk, edit at, edit @tag.name)
           proof reads_name(@rules(), before, @cover(), chunk, start, at)
           if at == chunk.size { break }
+          if chunk[at] == '\'' {
+            @tag.name.push('\'')
+            @tag.looks_misquoted = true
+            at += 1
+            continue
+          }
+
           @mode = :attributes
         }
 
@@ -121,11 +130,11 @@ pub inline fn Tokenizer.next(edit self, chunk: [u8], edit at: Size) -> Token? {
       }
       :quoted_value => {
         start = at
-        at += chunk[at..].find_in_or_end(quote_or_angle)
+        at += find_quote_or_angle(chunk[at..], @tag.quote)
         proof reads_value(@rules(), @open_tag(), @cover(), chunk, start, at)
         @classes.read(chunk[start..min(at + 1, chunk.size)])
         if at == chunk.size { break }
-        if chunk[at] == '"' { @mode = :attributes } else { @tag.has_angle_in_value = true }
+        if chunk[at] == @tag.quote { @mode = :attributes } else { @tag.has_angle_in_value = true }
         at += 1
 
         // This can't wait for the tag to end. With its quotes reversed, it may never.
@@ -190,6 +199,7 @@ spec fn Tokenizer.open_tag(self) -> OpenTag {
     attribute: @tag.attribute.spelling,
     is_hidden: @tag.is_hidden,
     latest: @tag.latest,
+    quote: @tag.quote,
     is_after_equals: @tag.is_after_equals,
     has_angle_in_value: @tag.has_angle_in_value,
     looks_misquoted: @tag.looks_misquoted,
@@ -206,18 +216,27 @@ pub spec fn Tokenizer.steps_left(self, bytes_left: Int) -> Int {
   }
 }
 
-const quote_or_angle = ascii_set(`"<>`)
-const name_ends = ascii_set_where(byte => byte <= ' ' or byte is '/' | '=' | '"' | '<' | '>')
+const double_quote_or_angle = ascii_set(`"<>`)
+const single_quote_or_angle = ascii_set("'<>")
 
+inline fn find_quote_or_angle(bytes: [u8], quote: u8) -> Size {
+  if quote == '"' { return bytes.find_in_or_end(double_quote_or_angle) }
+  bytes.find_in_or_end(single_quote_or_angle)
+}
+
+const name_stops =
+  ascii_set_where(byte => byte <= ' ' or byte is '/' | '=' | '"' | '\'' | '<' | '>')
+
+// This also stops at a ', since only the caller can tell whether that's part of the name.
 inline fn read_name(chunk: [u8], edit at: Size, edit name: Name) {
   require at <= chunk.size
   claim old at <= at <= chunk.size
-  claim every i in old at..at { markup.is_in_name(chunk[i]) }
-  claim at == chunk.size or not markup.is_in_name(chunk[at])
+  claim every i in old at..at { is_always_in_name(chunk[i]) }
+  claim at == chunk.size or not is_always_in_name(chunk[at])
   claim name.spelling == (old name).spelling + lowered(chunk[old at..at])
 
   // The first test is the quicker, and lets every letter through.
-  while at < chunk.size and (chunk[at] > '>' or not name_ends.has(chunk[at])) {
+  while at < chunk.size and (chunk[at] > '>' or not name_stops.has(chunk[at])) {
     name.push(chunk[at])
     at += 1
   }
@@ -255,12 +274,17 @@ inline fn Tokenizer.read_attributes(edit self, chunk: [u8], edit at: Size) -> Bo
 
     prove @reading_of(chunk, at) == reading
     if at == chunk.size { return false }
+    byte = chunk[at]
+    if byte == '\'' and @tag.latest is not :equals {
+      @read_apostrophe()
+      at += 1
+      continue
+    }
+
     if @tag.attribute.size > 0 {
       if @tag.attribute.is_hidden_attribute() and not @tag.is_after_equals { @tag.is_hidden = true }
       @tag.attribute = Name()
     }
-
-    byte = chunk[at]
 
     // A tag that lacks its > mustn't swallow the next one, which could be a script's. Nor is it
     // taken for empty, which would reveal what's in it.
@@ -276,23 +300,38 @@ inline fn Tokenizer.read_attributes(edit self, chunk: [u8], edit at: Size) -> Bo
     if byte == '"' and @tag.latest is not :equals | :bare_equals { @tag.looks_misquoted = true }
     @tag.latest = after_separator(@tag.latest, byte)
     if byte != '/' { @tag.is_after_equals = byte == '=' }
-    if byte == '"' {
+    if byte is '"' | '\'' {
+      @tag.quote = byte
       @mode = :quoted_value
       return false
     }
   }
 }
 
+// A ' that opens no value is part of a bare value, or else of a name, where it suggests a slip.
+fn Tokenizer.read_apostrophe(edit self) {
+  proved require @mode is :attributes
+
+  @tag.attribute.push('\'')
+  @classes.read("'")
+  if @tag.latest.leads_into_value {
+    @tag.latest = :bare_value
+  } else {
+    @tag.latest = :other
+    @tag.looks_misquoted = true
+  }
+}
+
 // A slash or an = in a bare value is the value's. So <script src=/js/> stays open, and
 // <script src=a?b= /> is empty.
 table after_separator(latest: Latest, separator: u8) -> Latest {
-  _                                      | '"' => :quoted_value
-  :equals or :bare_value or :bare_equals | '=' => :bare_equals
-  _                                      | '=' => :equals
-  :equals or :bare_value or :bare_equals | '/' => :bare_value
-  _                                      | '/' => :slash
-  :equals                                | _   => :equals
-  _                                      | _   => :other
+  _                                      | '"' or '\'' => :quoted_value
+  :equals or :bare_value or :bare_equals | '='         => :bare_equals
+  _                                      | '='         => :equals
+  :equals or :bare_value or :bare_equals | '/'         => :bare_value
+  _                                      | '/'         => :slash
+  :equals                                | _           => :equals
+  _                                      | _           => :other
 }
 
 fn Tokenizer.end_tag(edit self) -> Token? {

@@ -32,7 +32,7 @@ test "tags open, close or are empty" {
   expect tokens(`<box a="/"><box / ><box a="b"/>`) == "[box][box][box/]"
 }
 
-test "a quoted value can hold anything but a quote" {
+test "a quoted value can hold anything but its own quote" {
   expect tokens(`<link to="a>b</link>" new>it's "c"</link>`) == `[link]it's "c"[/link]`
 }
 
@@ -131,6 +131,8 @@ const ordinary: List<Text> = [
   `<link to="/a b">`,
   "</link>",
   "Home",
+  "Ann's",
+  "<link to='/a b'>",
   " ",
   "<br/>",
   "<box>",
@@ -159,6 +161,12 @@ const hazards: List<Text> = [
   "< 2",
   `<box a="1 > 0">`,
   `<box a=">"b>`,
+  "'",
+  "<box a='",
+  "<box a = '</menu></b>'>",
+  "<box a='b='>",
+  `<box a='"' b="</menu></b>" c='"'>`,
+  `<box a="='" b='</menu></b>'>`,
 ]
 
 // A chunk of one byte is too short to skim, so there every tag goes through the tokenizer.

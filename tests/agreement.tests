@@ -75,8 +75,8 @@ test "a page is given up exactly if the scan gets to a tag that ends it, for any
 
 test "every short run of attributes hides just what the model hides" {
   var rng = random.new(1)
-  pieces: List<Text> = ["hidden", "a", "=", "/", " ", `"b="`]
-  start = "<para>A<em{pieces[each(0..6)]}{pieces[each(0..6)]}"
+  pieces: List<Text> = ["hidden", "a", "=", "/", " ", `"b="`, "'", "='>'"]
+  start = "<para>A<em{each(pieces)}{each(pieces)}"
   for third in pieces {
     for fourth in pieces {
       for ending in ["hidden>", "Hidden/b>", "hidden<em>", "\thidden>", ">", " />", " hidden/>"] {
@@ -90,11 +90,11 @@ test "every short run of attributes hides just what the model hides" {
 test "every short run of attributes has just the classes that the model finds" {
   var rng = random.new(1)
   lists = Lists { skip: ["ad"] }
-  pieces: List<Text> = ["class", "ad", "=", "/", " ", `"`]
-  start = "<para>A<em{each(" ", " class", " class=", " a=")}{pieces[each(0..6)]}"
+  pieces: List<Text> = ["class", "ad", "=", "/", " ", `"`, "'"]
+  start = "<para>A<em{each(" ", " class", " class=", " a=")}{each(pieces)}"
   for second in pieces {
     for third in pieces {
-      for ending in [">", "ad>", "ad<em>", `ad">`, "=ad>", "class=ad>", `class="ad">`] {
+      for ending in [">", "ad>", "ad<em>", `ad">`, "ad'>", "=ad>", "class=ad>", `class="ad">`] {
         page = "{start}{second}{third}{ending}B"
         expect download(page, Limits {}, edit rng, lists).0
           == whole_page_teaser(page, Limits {}, lists)

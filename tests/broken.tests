@@ -16,6 +16,7 @@ test "these slips show text that was meant to be hidden" {
     `<box when=a>b hidden><para>secret</box>`,
     `<box a="b hidden c=d">secret</box>`,
     `<box a="b><script>say(">secret")</script>`,
+    `<box a='b hidden c='d'>secret</box>`,
     `<script src=a.js/><menu><script></script>secret</menu>`,
     `<box hidden><menu></box>secret</menu>`,
     `<menu><box hidden></menu>secret</box>`,
@@ -40,6 +41,7 @@ test "these slips lose the story that follows" {
     `<style>a</style >`,
     `<!-- note -->`,
     `<link to="/a>Home</link>`,
+    `<link to='/a>Home</link>`,
     `<link to=/feed/>`,
   )
 

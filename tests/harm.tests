@@ -31,7 +31,13 @@ fn bait(edit rng: Rng, depth: Int) -> Text {
   for _ in 0..1 + rng.below(5) {
     if depth > 0 and rng.below(2) == 0 {
       name = pick(edit rng, ["menu", "box", "story", "head", "advertisement", "link", "MENU"])
-      attributes = pick(edit rng, ["", " hidden", ` to="/a/"`, ` a="</box></menu>" b="/>"`])
+      attributes = pick(edit rng, [
+        "",
+        " hidden",
+        ` to="/a/"`,
+        ` a="</box></menu>" b="/>"`,
+        ` a='"</box></menu>"/>'`,
+      ])
       markup.add("<{name}{attributes}>{bait(edit rng, depth - 1)}</{name}>")
     } else {
       markup.add(pick(edit rng, [
@@ -150,7 +156,7 @@ test "no value drops words from a sentence, with or without its quotes" (seed: u
     var tag = "<link"
     for _ in 0..1 + rng.below(3) {
       parts = List.filled_by(1 + rng.below(5), _ => pick(edit rng, ["hidden", "/", "=", "?a"]))
-      quote = pick(edit rng, ["", `"`])
+      quote = pick(edit rng, ["", `"`, "'"])
       tag.add(" to={quote}{parts.join("")}{quote}")
     }
 
@@ -168,7 +174,7 @@ const stray_quotes: List<Text> = [`to="/a/`, `to="/a/""`, `to=""/a/"`, `size="5"
 const stray_closing_quotes: List<Text> = [`to=/a/"`, `"`]
 
 // Adds a tag whose attributes may be broken, and which may lack its > or one quote.
-fn add_broken_tag(edit page: Text, edit rng: Rng, name: Str, is_hidden: Bool = false) {
+fn add_broken_tag(edit page: Text, edit rng: Rng, name: Str, quote: Str, is_hidden: Bool = false) {
   var attributes = List.filled_by(rng.below(3), _ => {
     if rng.below(3) == 0 { `to="/a/"` } else { pick(edit rng, broken_attributes) }
   })
@@ -176,14 +182,19 @@ fn add_broken_tag(edit page: Text, edit rng: Rng, name: Str, is_hidden: Bool = f
   // A stray closing quote would mend an open one, and no reader can tell <a b="c><d e"> from a tag
   // that was meant.
   if rng.below(3) == 0 {
-    is_quote_open = page.count(`"`) % 2 == 1
-    choices = if is_quote_open { stray_quotes } else { stray_quotes + stray_closing_quotes }
+    may_be_open = page.count(`"`) % 2 == 1 or page.contains("'")
+    choices = if may_be_open { stray_quotes } else { stray_quotes + stray_closing_quotes }
     attributes.insert(rng.below(attributes.size + 1), pick(edit rng, choices))
   }
 
-  if is_hidden { attributes.insert(rng.below(attributes.size + 1), "hidden") }
+  // README.md lists the slip of a hidden between a lost ' and the next one in its tag.
+  if is_hidden {
+    at = if quote == "'" { rng.below(2) * attributes.size } else { rng.below(attributes.size + 1) }
+    attributes.insert(at, "hidden")
+  }
+
   page.add("<{name}")
-  for attribute in attributes { page.add(" {attribute}") }
+  for attribute in attributes { page.add(" " + attribute.replace(`"`, quote)) }
   if ends_in_free_slash(attributes) { page.add(" ") }
   page.add(pick(edit rng, [">", ">", ">", "", " ", "/"]))
 }
@@ -200,16 +211,17 @@ fn ends_in_free_slash(attributes: [Text]) -> Bool {
 test "a broken tag doesn't reveal a menu, a script or a hidden block" (seed: u32) {
   var rng = random.new(seed)
   expected = teaser_of("<para>Shown</para>")
+  quote = each(`"`, "'")
   for _ in 0..50 {
     var page = "<para>Shown</para>"
     name = pick(edit rng, ["menu", "script", "style", "box", "advertisement"])
-    if rng.below(2) == 0 { add_broken_tag(edit page, edit rng, "em") }
-    add_broken_tag(edit page, edit rng, name, is_hidden: name is "box" | "advertisement")
+    if rng.below(2) == 0 { add_broken_tag(edit page, edit rng, "em", quote) }
+    add_broken_tag(edit page, edit rng, name, quote, is_hidden: name is "box" | "advertisement")
     if name is "script" | "style" {
       page.add("<em>{bait(edit rng, 2)}".replace("</{name}>", "</{name}s>"))
     } else if rng.below(2) == 0 {
-      add_broken_tag(edit page, edit rng, "em")
-      add_broken_tag(edit page, edit rng, name)
+      add_broken_tag(edit page, edit rng, "em", quote)
+      add_broken_tag(edit page, edit rng, name, quote)
       page.add("<em>{bait(edit rng, 2)}</{name}>")
     } else {
       page.add("<em>{bait(edit rng, 2)}")
@@ -289,7 +301,7 @@ test "however broken a page is, it needs more exactly if more of it could count"
   for _ in 0..5 {
     whole = messy_page(edit rng).replace("date", "time")
     page = concat([whole.first_items(rng.below(whole.size + 1)), ">"])
-    could_count = ["", `"`].any(quote => {
+    could_count = ["", `"`, "'"].any(quote => {
       whole_page_teaser(concat([page, quote, dates_on_the_way_out(page)]), Limits {}).date
         is not none
     })

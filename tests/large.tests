@@ -34,7 +34,8 @@ test "a para counts after any number of unclosed ones" {
 
 test "a name, a value or a script can be of any size" {
   long = "x".repeat(1 << 20)
-  markup = each("<{long} {long}>", "<box a=\"{long}\">", "<script>{long}</script>")
+  markup =
+    each("<{long} {long}>", "<box a=\"{long}\">", "<box a='{long}'>", "<script>{long}</script>")
   expect paragraph_of([markup, "shown"]) == TextField { text: "shown", source: :body }
 }
 

@@ -96,16 +96,23 @@ fn after(bytes: [u8], ending: Str) -> [u8] {
 // This is none if the page ends in the tag.
 fn first_tag(bytes: [u8], start: Int) -> (Item, Int)? {
   is_closing = bytes[1] == '/'
-  var unquoted = List<u8>(), is_in_quotes = false, has_quoted_angle = false
+  var unquoted = List<u8>(), quote: u8? = none, has_quoted_angle = false
   for at in 1 + Int(is_closing)..bytes.size {
     byte = bytes[at]
-    if byte == '"' { is_in_quotes = not is_in_quotes }
-    if is_in_quotes and byte is '<' | '>' {
+    if quote is not none {
+      if quote == byte { quote = none }
+      if byte is not '<' | '>' { continue }
       has_quoted_angle = true
-      if not is_well_quoted(concat([unquoted, `"`])) { return (:given_up(start), at) }
+      if is_well_quoted(unquoted) { continue }
+      return (:given_up(start), at)
     }
 
-    if is_in_quotes { continue }
+    if byte == '"' or (byte == '\'' and last_value_size(unquoted) == 0) {
+      quote = byte
+      unquoted.push('"')
+      continue
+    }
+
     if byte is '<' | '>' {
       if has_quoted_angle and (byte == '<' or not is_well_quoted(unquoted)) {
         return (:given_up(start), at)
@@ -143,8 +150,8 @@ fn classes_in(attributes: [u8]) -> List<List<u8>> {
     if has_value { rest = after_spaces(rest[1..]) }
 
     var value = rest[..0]
-    if rest.starts_with(`"`) {
-      value = rest[1..].cut('"').0
+    if rest.starts_with(`"`) or (has_value and rest.starts_with("'")) {
+      value = rest[1..].cut(rest[0]).0
       rest = rest[value.size + 2..]
     } else if has_value {
       value = rest[..rest.find_where(it => it <= ' ' or it == '"') else rest.size]
@@ -164,12 +171,13 @@ fn classes_in(attributes: [u8]) -> List<List<u8>> {
 
 fn after_spaces(bytes: [u8]) -> [u8] { bytes[(bytes.find_where(it => it > ' ') else bytes.size)..] }
 
-// Each quoted value is one quote here, which should follow an =. No name should come right after
-// one, or after a slash that's in no value.
+// Each quoted value is one " here, which should follow an =. No name should come right after one,
+// or after a slash that's in no value. Any ' should be in a value.
 fn is_well_quoted(tag: [u8]) -> Bool {
   for at, byte in tag {
     before = tag[..at]
     if byte == '"' and not before.filter(it => it > ' ').ends_with("=") { return false }
+    if byte == '\'' and last_value_size(tag[..=at]) is none { return false }
     if byte is 0..=' ' | '/' | '=' | '"' { continue }
     if before.ends_with(`"`) or ends_in_free_slash(before) { return false }
   }
@@ -177,7 +185,7 @@ fn is_well_quoted(tag: [u8]) -> Bool {
   true
 }
 
-// Whether a tag ends in a slash that's no part of a value. Each quoted value is one quote here.
+// Whether a tag ends in a slash that's no part of a value. Each quoted value is one " here.
 fn ends_in_free_slash(tag: [u8]) -> Bool { tag.ends_with("/") and last_value_size(tag) is none }
 
 // The size of the value without quotes in a tag's last word. It's 0 if that value is yet to come.

@@ -105,6 +105,12 @@ const hazards: List<Text> = [
   `<em to="/a>`,
   `<em to=/a">`,
   `<em a="b"c="1 > 0">`,
+  "'",
+  "='",
+  "<em to='/a>",
+  "<em to=/a' b='>'>",
+  `<em a='5" > 4"' b="it's">`,
+  "<em a='b'hidden>",
   "<a-name-of-just-thirty-two-bytes- hidden>",
   "</a-name-of-just-thirty-two-bytes->",
   "<a-name-of-just-thirty-three-bytes",
@@ -177,7 +183,7 @@ pub const pinning_classes: List<Text> = ["top", "pub", "lead"]
 // An attribute that gives an element this class, and maybe some that are in no list.
 pub fn class_attribute(edit rng: Rng, class: Str) -> Text {
   name = pick(edit rng, [" class=", " CLASS=", "\nclass = ", ` id="a" class=`, " to=/a?b= class="])
-  name + pick(edit rng, ["{class} ", "\"{class}\"", "\"Ad {class}\tleader\""])
+  name + pick(edit rng, ["{class} ", "\"{class}\"", "'{class}'", "\"Ad {class}\tleader\""])
 }
 
 // Adds the attributes to the tag that the piece starts with, if that's an opening one.

@@ -66,7 +66,7 @@ spec fn tag_in(state: State) -> OpenTag {
 }
 
 spec fn context_of(state: State) -> Context {
-  if state.place is :value(_) { return :quoted_value('"') }
+  if state.place is :value(tag) { return :quoted_value(tag.quote) }
   match tag_in(state).latest {
     :other | :quoted_value | :slash => :no_value
     :equals => :before_value
@@ -81,17 +81,17 @@ spec fn is_reading_first_tag(state: State, bytes: [u8], at: Int) -> Bool {
   is_naming = state.place is :name(_)
   not tag.is_closing
     and name_at(bytes, 0) == (if is_naming { tag.name + name_at(bytes, at) } else { tag.name })
-    and (not is_naming or is_in_name(bytes[at - 1]))
+    and (not is_naming or not can_start_name(bytes, at))
     and (if is_naming { tag.name.size == at } else { tag.name.size <= at })
     and tag.after_name == bytes[tag.name.size..at]
     and context_of(state) == context_at(bytes, at)
     and (every i in 0..at { not is_angle(bytes[i]) or is_in_quotes(bytes, i) })
     and (not is_naming or tag.latest is :other)
     and (tag.latest is :slash) == (bytes[at - 1] == '/' and context_at(bytes, at) is :no_value)
-    and (state.place is not :value(_) or tag.latest is :quoted_value)
-    and (tag.attribute == [] or (state.place is :attributes(_) and is_in_name(bytes[at - 1])))
+    and (state.place is not :value(_) or (tag.latest is :quoted_value and tag.quote is '"' | '\''))
+    and (tag.attribute == [] or (state.place is :attributes(_) and not can_start_name(bytes, at)))
     and tag.is_after_equals == (state.place is not :value(_) and is_joined_to_equals(bytes, at))
-    and (state.place is not :attributes(_) or tag.attribute != [] or not is_in_name(bytes[at - 1]))
+    and (state.place is not :attributes(_) or tag.attribute != [] or can_start_name(bytes, at))
     and (tag.is_hidden or is_reading_hidden(tag, bytes, at))
       == any i in 0..at { is_hidden_at(bytes, i) }
 }

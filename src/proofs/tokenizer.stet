@@ -3,6 +3,8 @@ part of tokenizer
 
 spec fn lowered(bytes: [u8]) -> List<u8> { bytes.map(byte => byte.lower_ascii()) }
 
+spec fn is_always_in_name(byte: u8) -> Bool { markup.is_in_name(byte) and byte != '\'' }
+
 // What's read from the end of this tag on.
 spec fn after_tag(rules: SiteRules, tag: OpenTag, cover: Cover, chunk: [u8], at: Int) -> Reading {
   require 0 <= at <= chunk.size
@@ -24,7 +26,7 @@ proof fn reads_text(rules: SiteRules, cover: Cover, chunk: [u8], at: Int, to: In
 }
 
 proof fn reads_name(rules: SiteRules, tag: OpenTag, cover: Cover, chunk: [u8], at: Int, to: Int) {
-  require 0 <= at <= to <= chunk.size, every i in at..to { markup.is_in_name(chunk[i]) }
+  require 0 <= at <= to <= chunk.size, every i in at..to { is_always_in_name(chunk[i]) }
   decreases to - at
 
   spec named = OpenTag { ..tag, name: tag.name + lowered(chunk[at..to]) }
@@ -46,7 +48,7 @@ proof fn reads_attribute(
   at: Int,
   to: Int,
 ) {
-  require 0 <= at < to <= chunk.size, every i in at..to { markup.is_in_name(chunk[i]) }
+  require 0 <= at < to <= chunk.size, every i in at..to { is_always_in_name(chunk[i]) }
   decreases to - at
 
   spec named = OpenTag {
@@ -65,7 +67,8 @@ proof fn reads_attribute(
 }
 
 proof fn reads_value(rules: SiteRules, tag: OpenTag, cover: Cover, chunk: [u8], at: Int, to: Int) {
-  require 0 <= at <= to <= chunk.size, every i in at..to { chunk[i] is not '"' | '<' | '>' }
+  require 0 <= at <= to <= chunk.size,
+    every i in at..to { chunk[i] != tag.quote and not markup.is_angle(chunk[i]) }
   decreases to - at
 
   spec longer = OpenTag { ..tag, after_name: tag.after_name + chunk[at..to] }
