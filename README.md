@@ -222,6 +222,7 @@ The rules on what hides are in proved.stet. They're about tags that stand outsid
 - Where one of those is inside another, only the outer one is covered. Its closing tag ends both, even if that comes too soon.
 - Outside them, any other opening tag that ends in `>` hides nothing. Unless the page is given up at it, what follows shows just what it would on its own.
 - The same goes for any tag that closes itself with `/>`, whatever its name and attributes. A slash that's part of a value closes nothing.
+- In an opening tag, a value that holds no quote means the same in single quotes as in double. The page shows the same text, tags and pins, and is given up or not alike.
 - A block holds nothing but spaces and the decoded text that it's given, and a field's text can only be a block's.
 
 **Site rules**

@@ -3,7 +3,7 @@
 //
 // Each law starts just after a < that begins a tag. It holds for any bytes from there on, so for
 // broken tags too, and describes them without reference to the markup's steps.
-part src/proofs/leaks
+part src/proofs/leaks, src/proofs/quotes
 
 import ./src/attributes
 import ./src/markup { Cover, OpenTag, State, is_angle, is_in_name, name_at, read_from, step }
@@ -105,6 +105,23 @@ pub proof fn empty_element_hides_nothing(rules: SiteRules, bytes: [u8], end: Int
     bytes,
     min(found_end + 1, bytes.size),
   )
+}
+
+// A value that holds no quote means the same in single quotes as in double, to the end of the page.
+// Its quotes are at `open` and `close`.
+pub proof fn quotes_are_alike(rules: SiteRules, cover: Cover, bytes: [u8], open: Int, close: Int) {
+  require bytes.first() is some(byte) and byte.is_letter()
+  require 0 < open < close < bytes.size
+  require is_in_first_tag(bytes, open), context_at(bytes, open) is :before_value
+  require bytes[open] == '\'', bytes[close] == '\''
+  require every at in open + 1..close { bytes[at] is not '"' | '\'' }
+
+  spec start = State { place: :after_angle, cover }
+  spec doubled = bytes.with_item_at(open, '"').with_item_at(close, '"')
+
+  claim read_from(rules, start, bytes, 0).shown == read_from(rules, start, doubled, 0).shown
+
+  alike_before_value(rules, step(rules, start, bytes[0]).state, bytes, doubled, open, close, 1)
 }
 
 // A tag with a skip class ends just as it would with `hidden`, under these rules or any others.
