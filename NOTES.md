@@ -45,6 +45,7 @@
 - A date ends at `</date>`, the next `<date>` or the end of its block. It has to be a real day. A time or a zone after it is ignored, and a month's name is English, and may be cut to three letters or more.
 - Links don't nest, and one can span blocks. A space counts as linked if the character after it is. A date counts as linked if it opens in a link, and not if it only holds one.
 - A block belongs to the nearest headline, title, summary or para around it, unless a story opens between them. One of those that isn't closed ends with the block element around it. Within one, the 32nd level of block tags starts afresh, as if it were in none.
+- A field inside another has its own first block, which doesn't count as the outer one's.
 - A closing block tag with nothing to close ends the block and any open headline, title, summary or para, but no story or aside.
 - `<box a= class=ad>` has no class: spaces may follow an `=`, so `class=ad` is the value of `a`. But `<box a= hidden>` does hide.
 - A class without quotes ends where any such value does, so `<box class=ad/>` has the class `ad/`, and `<box to=a= class=ad>` has `ad`. If it runs into a `"`, it's no class. A closing tag's classes mean nothing.

@@ -115,6 +115,12 @@ A block is the text between two block tags, which are all the named ones but `da
 
 A block of nothing but spaces and invisible marks is empty: it's no candidate, and gives its story no paragraph. Those are U+061C, U+200C to U+200F, U+202A to U+202E and U+2060 to U+2069, written plainly or as escapes. A block with anything else in it keeps them, and they count toward its length.
 
+Of the blocks that stand directly in one para, summary, headline or title, or in a box that's pinned as one, only the first that isn't empty can be a candidate. So `<para>It is not true <aside>Photo</aside> that the mayor took money.</para>` gives "It is not true". The later blocks give their story no paragraph, but dates in them still count. A page doesn't say where its sentences end, so this rule has limits:
+- A teaser can end in the middle of a sentence, as that one does. It doesn't count as shortened, and gets no ellipsis.
+- It can still start in the middle of one whose parts don't stand directly in the same field. That goes for loose text, text in an inner box or aside, and a sentence that's split over two paras. `<para><box>It is not true</box> that the mayor took money.</para>` gives "that the mayor took money."
+- A stray closing block tag ends a field, and so does the 32nd level of blocks in it. What follows is loose text, which can be chosen.
+- Whole sentences after the first block are lost, even if that's only a label, or is ruled out for its links. `<para>LONDON<box/>It is open.</para>` gives "LONDON".
+
 Guesses from the same source are ranked by marks out of 100, which are rounded up:
 - Length earns marks in proportion, up to 16 bytes for a headline and 60 for a paragraph. A date has full marks.
 - Marks are halved if over a third of the text is in links. A paragraph is ruled out if it's over two thirds. A date's text counts as a link there.
@@ -167,7 +173,7 @@ Any of the four lists can be empty or left out. With all of them empty, a scan i
 **Pinning.** The other three lists pin a field, and work only outside the head. Their source is `:site`. A field's first `:site` candidate beats later ones, whatever their lengths or links, and a field with none is chosen as usual.
 - A `box`, `para`, `summary`, `headline` or `title` with a headline class counts as a headline, and one with a paragraph class as a para. With both, it's a headline. On other tags these classes mean nothing.
 - A block still belongs to the nearest field around it. It's from `:site` if it's inside an element that's pinned to that field, and no story or aside opens between them. The pinned element may itself be in an aside.
-- An empty block is still no candidate, and a paragraph that's over two thirds links is still ruled out.
+- An empty block is still no candidate, and nor is a field's later block. A paragraph that's over two thirds links is still ruled out.
 - A `date` with a date class is from `:site` if it's valid, even in a link or an aside. On other tags a date class means nothing.
 
 **The signal.** Nothing counts after the end of the first story that has a paragraph, pinned or not. A pinned paragraph gives its story one wherever a guess would. Before that end, a field whose list has a class is settled only by `:metadata` or `:site`, and the signal comes as soon as all three fields are settled. So if a page neither declares nor pins such a field, it's read to the end of its story.
@@ -206,7 +212,7 @@ These lose their teaser, or part of it:
 ## What's proved
 All of this holds with any site rules, and with the ellipsis on or off unless it says which. Two gaps run through it:
 - The proofs take what a page shows, and where it's given up, from src/markup.stet, and a tag's classes from src/attributes.stet. Beyond the rules below, it's only tested that those two files say what this page does.
-- The step from what a page shows to its candidates is only tested. That step decodes the text, places its spaces, reads the dates, and gives each block and date its source and marks, pinned or not. That it misses nothing, and adds nothing of its own, is only tested too.
+- The step from what a page shows to its candidates is only tested. That step decodes the text, places its spaces, reads the dates, passes over a field's later blocks, and gives each block and date its source and marks, pinned or not. That it misses nothing, and adds nothing of its own, is only tested too.
 
 **The signal**
 - Stopping at the signal loses nothing. No further text or tag would have changed the teaser, and nor does the end of the page. Feeding more changes nothing.
@@ -255,6 +261,7 @@ Random pages, many of them broken, are fed in random chunks up to the signal, an
 - A tag with a stray or missing quote, of either kind, doesn't reveal a script, a menu or a hidden block by swallowing its start. That test plants the secret text, and doesn't use the model. A slip that happens to spell other markup can still reveal one, as listed above.
 - Escapes, spaces and all three forms of a date are read rightly, and fields are chosen as described above, wherever the chunks are cut.
 - On a well-formed page, a text counts as the field around it, and a declared field stays declared, whatever boxes, paras and menus it holds. Those tests build the page as a tree, and don't use the model.
+- Only the first text that stands directly in a field is chosen, whatever splits it from the rest. That test doesn't use the model.
 - A block of spaces and invisible marks changes a teaser no more than an empty one does, and the limits don't affect which block is chosen.
 - Skipping a class gives the same teaser, and gives up the same pages, as writing `hidden` on each element that has it. No pin changes a declared field, or brings out what's in a script, a menu, or a hidden or skipped element. Those tests don't use the model.
 - `<x/>` leaves nothing open, for each kind of element.

@@ -10,7 +10,8 @@ const max_depth = 32
 // any number of them.
 pub type Nest {
   tags: [Tag; max_depth] = [Tag.other; max_depth],
-  pins: [Block?; max_depth] = [none; max_depth],  // what the site's rules count each tag as
+  pins: [Block?; max_depth] = [none; max_depth],     // what the site's rules count each tag as
+  has_text: [Bool; max_depth] = [false; max_depth],  // directly in each, and not in an inner block
   depth: Size = 0,
 } where depth <= max_depth
 
@@ -22,10 +23,19 @@ pub fn Nest.has(self, tag: Tag) -> Bool { @tags[..@depth].has(tag) }
 pub fn Nest.open(edit self, tag: Tag, pin: Block? = none) {
   // A page that never closes its paras gets this deep, and its next field still has to count.
   if @depth == max_depth { @depth = 0 }
-  if @depth == 0 and pin is none and (block_opened_by(tag) else :loose) is :loose { return }
+  if @depth == 0 and not is_field(tag, pin) { return }
   @tags[@depth] = tag
   @pins[@depth] = pin
+  @has_text[@depth] = false
   @depth += 1
+}
+
+// Counts a block that isn't empty. Returns false if it stands directly in a field that has had one,
+// since it may then start in the middle of a sentence.
+pub fn Nest.admit_block(edit self) -> Bool {
+  at = Size.of(@depth - 1) else return true
+  had_text = replace(edit @has_text[at], true)
+  not (had_text and is_field(@tags[at], @pins[at]))
 }
 
 // A tag that isn't open here is taken to close something around the field, which ends that too.
@@ -50,6 +60,10 @@ pub fn Nest.is_pinned_to(self, field: Block) -> Bool {
   }
 
   false
+}
+
+fn is_field(tag: Tag, pin: Block?) -> Bool {
+  pin is not none or (block_opened_by(tag) else :loose) is not :loose
 }
 
 // A story starts afresh, so that a site's unclosed headline can't take in the article.

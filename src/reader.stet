@@ -203,7 +203,7 @@ fn Reader.end_date(edit self) {
 
 fn Reader.end_block(edit self) {
   @end_date()
-  if not @text.is_blank and @source() is some(source) {
+  if not @text.is_blank and @nest.admit_block() and @source() is some(source) {
     if source is :metadata { @offer_declared() } else { @offer_undeclared(source) }
   }
 

@@ -269,7 +269,7 @@ data Candidate { text: Text, source: Source, marks: Int }
 data Letter { char: Char, is_linked: Bool }
 
 // A pinned element counts as a headline or a para, whatever its own name is.
-data Element { name: Text, counts_as: Text, is_pinned: Bool }
+data Element { name: Text, counts_as: Text, is_pinned: Bool, block_count: Int = 0 }
 
 type Walk {
   lists: Lists,
@@ -378,6 +378,11 @@ fn Walk.end_block(edit self) {
 
   @letters = []
   if text.char_list().all(char => char == ' ' or is_invisible_mark(char)) { return }
+  if edit @in_field.last() is some(parent) {
+    parent.block_count += 1
+    if parent.block_count > 1 and (field_names + ["para"]).has(parent.counts_as) { return }
+  }
+
   deciding = if @is_in_head { field_names } else { field_names + ["para", "story"] }
   block_name = @in_field.last_where(it => deciding.has(it.counts_as))?.counts_as else ""
   is_headline = block_name is "headline" | "title"

@@ -26,6 +26,26 @@ test "a para's later block gives its story no paragraph, though the first is all
   expect scan(start + story) == story_teaser
 }
 
+// README.md lists these limits.
+test "a sentence can still lose its start, if its parts don't stand directly in one field" {
+  start = each(
+    "It is not true <aside/>",
+    "<para><box>It is not true <aside/>",
+    "<para><box>It is not true</box>",
+    "<para>Not <box>",
+    "<para>It is not true</para><para>",
+    "<para>Not </box>",
+    "<para>Not {"<box>".repeat(32)}{"</box>".repeat(32)}",
+  )
+
+  expect scan("{start}that the mayor took money.") == only_paragraph("that the mayor took money.")
+}
+
+test "a first block that's only a label costs its field the rest" {
+  expect scan("<para>LONDON<box/>It is open.</para>") == only_paragraph("LONDON")
+  expect scan("<para><date>8 Jan 2027</date><box/>It is open.</para>").paragraph is none
+}
+
 const fields: List<Text> = [
   "para", "summary", "headline", "title", "box class=top", "box class=lead",
 ]
