@@ -148,6 +148,7 @@ pub fn Scanner.finish(take self) -> Teaser {
   )
   claim result.date.map(field => (field.day, field.source))
     == (old self).final_picks().date.best.map(((day, rating)) => (day, rating.source))
+  claim if result.date is some(field) { 1900 <= field.day.year <= 2099 }
 
   ellipsis = @ellipsis
   teaser_of(@final_picks(), ellipsis)

@@ -31,10 +31,13 @@ pub fn TextPick.offer(edit self, text: Excerpt, rating: Rating) {
 }
 
 pub type DatePick { pub readonly best: (Date, Rating)? = none }
+  claim if @best is some((date, _)) { 1900 <= date.year <= 2099 }
 
 pub fn DatePick.new() -> DatePick { DatePick {} }
 
 pub fn DatePick.offer(edit self, date: Date, rating: Rating) {
+  proved require 1900 <= date.year <= 2099
+
   spec had_declared = is_declared(old @best.map(best => best.1))
 
   claim if had_declared and not is_declared(rating) { @best == old @best }
