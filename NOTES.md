@@ -42,7 +42,7 @@
 - Spaces may follow an attribute's own `=`. So `<img hidden src= />` stays open, and `<script a= src= /js/>` is empty.
 - The end of the page ends an open block or date, and drops an unfinished tag.
 - The head ends at `</head>`, at a tag of a story or an aside, or at that of a box, a para or a menu that's outside any field. A declared field that holds several blocks gives its first. Loose text in the head is ignored, and so is a date inside another field there.
-- A date ends at `</date>`, the next `<date>` or the end of its block. It has to be a real day. A time or a zone after it is ignored, and a month's name is English, and may be cut to three letters or more.
+- A date ends at `</date>`, the next `<date>` or the end of its block. It has to be a real day from 1900 to 2099. A time or a zone after it is ignored, and a month's name is English, and may be cut to three letters or more.
 - Links don't nest, and one can span blocks. A space counts as linked if the character after it is. A date counts as linked if it opens in a link, and not if it only holds one.
 - A block belongs to the nearest headline, title, summary or para around it, unless a story opens between them. One of those that isn't closed ends with the block element around it. Within one, the 32nd level of block tags starts afresh, as if it were in none.
 - A field inside another has its own first block, which doesn't count as the outer one's.

@@ -126,7 +126,7 @@ Guesses from the same source are ranked by marks out of 100, which are rounded u
 - Marks are halved if over a third of the text is in links. A paragraph is ruled out if it's over two thirds. A date's text counts as a link there.
 - Marks are halved for a date inside a link, and for loose text, which is in no `para` or `summary`.
 
-A date's text starts with a form such as `2027-01-08`, `8 January 2027` or `Jan 8, 2027`.
+A date's text starts with a form such as `2027-01-08`, `8 January 2027` or `Jan 8, 2027`. Whatever its source, it's valid only if it's a real day in a year from 1900 to 2099, and any other is passed over. A placeholder or a time within those years is still taken for a date, so `1970-01-01` counts, and `8 Jan 1930 GMT` gives the year 1930.
 
 Nothing counts after the end of the first story that has a paragraph. So the signal comes there at the latest, and sooner if each field is declared, or has full marks in the story. With no site rules, a page with neither a story nor all three declarations has to be read to its end, or to a broken tag that ends it.
 
@@ -246,6 +246,7 @@ The rules on what hides are in proved.stet. They're about tags that stand outsid
 - A new candidate replaces the one that a field holds exactly if it has a better source, or the same source and more marks. So the first of equals stays. That nothing else clears or replaces a field is only tested.
 - In that comparison, a declared value beats any pin or guess. The order of the other sources is only tested.
 - Each field is returned with the source of the candidate that was kept.
+- A date's year is from 1900 to 2099, whatever its source. That each of those years is accepted is only tested.
 - A chosen text has something besides spaces and invisible marks, though that may lie past its limit. The limits never affect whether a block counts as empty.
 
 **The vector code**

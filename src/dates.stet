@@ -14,7 +14,10 @@ const months: List<Text> = [
 
 // A form such as 01/08/2027 is refused, since it means different days in different countries.
 pub fn parse(text: [u8]) -> Date? {
-  iso_form(text) else day_first_form(text) else month_first_form(text)
+  date = try (iso_form(text) else day_first_form(text) else month_first_form(text))
+
+  // Any other year is a placeholder, or a time as in "8 Jan 1430 GMT".
+  if date.year is 1900..=2099 { date } else { none }
 }
 
 fn iso_form(text: [u8]) -> Date? {

@@ -24,7 +24,14 @@ test "what isn't plainly a real day is refused" {
 }
 
 expect parse("29 Feb 2028") == Date.of(2028, 2, 29)
-expect parse("Sept. 30, 9999") == Date.of(9999, 9, 30)
+expect parse("Sept. 30, 2099") == Date.of(2099, 9, 30)
+
+test "each form takes just the years from 1900 to 2099" {
+  form = each("YEAR-01-08", "8 Jan YEAR", "Jan 8, YEAR")
+  for year in 0..=9999 {
+    expect (parse(form.replace("YEAR", year.zero_pad(4))) is not none) == (1900 <= year <= 2099)
+  }
+}
 
 test "the longest form can be judged from max_size bytes" {
   expect parse("September. 30, 2027, noon".first_bytes(max_size)) == Date.of(2027, 9, 30)

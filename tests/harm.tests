@@ -15,7 +15,7 @@ fn teaser_of(page: [u8], limits: Limits = Limits {}, lists: Lists = Lists {}) ->
 }
 
 // No random page has these texts or this date, and each would get full marks.
-const tempting_fields = "<headline>Tempting, and long enough</headline><date>1066-10-14</date>"
+const tempting_fields = "<headline>Tempting, and long enough</headline><date>1966-10-14</date>"
   + "<summary>A tempting paragraph, which is long enough to get full marks as well.</summary>"
 
 fn with_pins(markup: Str) -> Text {
@@ -285,7 +285,7 @@ fn expect_timely_signal(pieces: [Text], lists: Lists) {
 
 // Ends any tag, code or element that the page has left open, and offers a date at each step.
 fn dates_on_the_way_out(page: [u8]) -> List<u8> {
-  date = "</head><date>1066-10-14</date>"  // In the head, one inside a field wouldn't count.
+  date = "</head><date>1966-10-14</date>"  // In the head, one inside a field wouldn't count.
   var ending = concat([" ></script></style>!>", date])
   for tag in page.split('<') {
     name = tag.split_where(it => it <= ' ' or it is '/' | '=' | '"' | '>')[0]

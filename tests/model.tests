@@ -417,7 +417,7 @@ fn date_in(raw: Str) -> Date? {
   text = raw.lower_ascii().words().list().join(" ")
   numbers =
     text.bytes.split_where(byte => not byte.is_digit()).filter_map(it => it.parse_digits(10))
-  for year in numbers.first_items(2) {
+  for year in numbers.first_items(2).filter(it => 1900 <= it <= 2099) {
     for day in numbers.first_items(3) {
       for month in 1..=12 {
         date = Date.of(year, month, day) else continue

@@ -121,7 +121,8 @@ pub fn pick(edit rng: Rng, choices: [Text]) -> Text { choices[rng.below(choices.
 
 // A date in one of its three forms. About half are spoiled, or aren't real days.
 pub fn date_text(edit rng: Rng) -> Text {
-  year = pick(edit rng, ["2027", "2028", "1900", "2000", "0000", "0012", "9999", "27", "20271"])
+  bad_year = pick(edit rng, ["0000", "0012", "1899", "2100", "9999", "27", "20271"])
+  year = pick(edit rng, ["2027", "2028", "1900", "2000", "2099", bad_year, bad_year])
   day = [rng.below(33), 28 + rng.below(4)][rng.below(2)].zero_pad([1, 2, 2, 2, 3][rng.below(5)])
   name = pick(edit rng, month_names).first_bytes(2 + rng.below(9))
     + pick(edit rng, ["", "", "", ".", ".", "o"])
