@@ -1,6 +1,7 @@
 // Blocks that show nothing. These tests know which those are because they wrote them.
 import random { Rng }
 import teaser { Limits, TextField }
+import ./examples { scan, story, story_teaser }
 import ./model { is_invisible_mark }
 import ./pages { download, pick, visible_page }
 
@@ -56,4 +57,38 @@ test "of the characters around the marks, each that isn't a space is still a tex
       if is_invisible_mark(char) { expect found is none } else { expect found == expected }
     }
   }
+}
+
+test "a declared headline of one invisible mark doesn't beat the story's" {
+  code = each(
+    0x34F,
+    0x115F,
+    0x1160,
+    0x17B4,
+    0x17B5,
+    0x180B,
+    0x180F,
+    0x206A,
+    0x206F,
+    0x3164,
+    0xFE00,
+    0xFE0F,
+    0xFFA0,
+    0xFFF0,
+    0xFFF8,
+    0x1BCA0,
+    0x1BCA3,
+    0x1D173,
+    0x1D17A,
+    0xE0000,
+    0xE0FFF,
+  )
+
+  mark = each("{Char.of(u32(code)) else never}", "&#{code};", "&#x{code.hex(4)};")
+  expect scan("<head><headline>{mark}</headline></head>{story}") == story_teaser
+}
+
+test "an emoji keeps its variation selector" {
+  expect scan("<head><headline>&#x2764;&#xFE0F;</headline></head>{story}").headline
+    == TextField { text: "\u{2764}\u{FE0F}", source: :metadata }
 }
