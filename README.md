@@ -113,7 +113,7 @@ A block is the text between two block tags, which are all the named ones but `da
 | `:body` | In no story or aside |
 | `:aside` | In an aside |
 
-A block of nothing but spaces and invisible marks is empty: it's no candidate, and gives its story no paragraph. Those are U+061C, U+200C to U+200F, U+202A to U+202E and U+2060 to U+2069, written plainly or as escapes. A block with anything else in it keeps them, and they count toward its length.
+A block of nothing but spaces and invisible marks is empty: it's no candidate, and gives its story no paragraph. The marks are Unicode's default ignorable code points, written plainly or as escapes: U+034F, U+061C, U+115F, U+1160, U+17B4, U+17B5, U+180B to U+180F, U+200C to U+200F, U+202A to U+202E, U+2060 to U+206F, U+3164, U+FE00 to U+FE0F, U+FFA0, U+FFF0 to U+FFF8, U+1BCA0 to U+1BCA3, U+1D173 to U+1D17A and U+E0000 to U+E0FFF. A block with anything else in it keeps them, and they count toward its length. The other three, U+00AD, U+200B and U+FEFF, are always dropped.
 
 Of the blocks that stand directly in one para, summary, headline or title, or in a box that's pinned as one, only the first that isn't empty can be a candidate. So `<para>It is not true <aside>Photo</aside> that the mayor took money.</para>` gives "It is not true". The later blocks give their story no paragraph, but dates in them still count. A page doesn't say where its sentences end, so this rule has limits:
 - A teaser can end in the middle of a sentence, as that one does. It doesn't count as shortened, and gets no ellipsis.

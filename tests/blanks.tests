@@ -2,15 +2,15 @@
 import random { Rng }
 import teaser { Limits, TextField }
 import ./examples { scan, story, story_teaser }
-import ./model { is_invisible_mark }
+import ./model { is_invisible_mark, mark_ranges }
 import ./pages { download, pick, visible_page }
 
 // Spaces and marks, written plainly or as escapes, with tags that don't end a block between them.
 fn blank_text(edit rng: Rng) -> Text {
   var text = ""
   for _ in 0..1 + rng.below(20) {
-    (first, count) = [(0x61C, 1), (0x200C, 4), (0x202A, 5), (0x2060, 10)][rng.below(4)]
-    code = first + rng.below(count)
+    (first, last) = mark_ranges[rng.below(mark_ranges.size)]
+    code = first + rng.below(last - first + 1)
     mark = Char.of(u32(code)) else never
     text.add(pick(edit rng, ["{mark}", "&#{code};", "&#x{code.hex(4)};"]))
     text.add(pick(edit rng, ["", "", "", " ", "\n", "&nbsp;", "\u{200B}", "<br>", "<em>"]))

@@ -261,8 +261,31 @@ fn escaped(name: Str) -> Char? {
   Char.of(u32(min(number, 0x110000))) else '\u{FFFD}'
 }
 
+// The first and last code point of each run of invisible marks.
+pub const mark_ranges: List<(Int, Int)> = [
+  (0x34F, 0x34F),
+  (0x61C, 0x61C),
+  (0x115F, 0x1160),
+  (0x17B4, 0x17B5),
+  (0x180B, 0x180F),
+  (0x200C, 0x200F),
+  (0x202A, 0x202E),
+  (0x2060, 0x206F),
+  (0x3164, 0x3164),
+  (0xFE00, 0xFE0F),
+  (0xFFA0, 0xFFA0),
+  (0xFFF0, 0xFFF8),
+  (0x1BCA0, 0x1BCA3),
+  (0x1D173, 0x1D17A),
+  (0xE0000, 0xE0FFF),
+]
+
 pub fn is_invisible_mark(char: Char) -> Bool {
-  Int(char) is 0x61C | 0x200C..=0x200F | 0x202A..=0x202E | 0x2060..=0x2069
+  mark_ranges.any(((first, last)) => first <= Int(char) <= last)
+}
+
+fn shows_nothing(text: Str) -> Bool {
+  text.char_list().all(char => char == ' ' or is_invisible_mark(char))
 }
 
 data Candidate { text: Text, source: Source, marks: Int }
@@ -377,7 +400,7 @@ fn Walk.end_block(edit self) {
   }
 
   @letters = []
-  if text.char_list().all(char => char == ' ' or is_invisible_mark(char)) { return }
+  if shows_nothing(text) { return }
   if edit @in_field.last() is some(parent) {
     parent.block_count += 1
     if parent.block_count > 1 and (field_names + ["para"]).has(parent.counts_as) { return }
