@@ -96,8 +96,14 @@ test "a text that's left empty gets no ellipsis" {
   expect paragraph(opening, 4) == shortened("T…")
 }
 
-test "an invisible mark that's left alone gets the ellipsis" {
-  expect paragraph("\u{200E}Harbor", 6) == shortened("\u{200E}…")
+test "the part of a word starts the text if only marks and spaces come before it" {
+  expect paragraph("&#x200F; Harbor bridge", 10) == shortened("\u{200F} Har…")
+}
+
+test "a text that's left with only marks and spaces is empty, if the ellipsis is on" {
+  expect paragraph("\u{200E}Harbor", 6) == shortened("")
+  expect paragraph("&#x200E;🇳🇿🇳🇿 wins", 9) == shortened("")
+  expect paragraph("&#x200E;🇳🇿🇳🇿 wins", 9, ellipsis: false) == shortened("\u{200E}")
 }
 
 test "a space ends a word, even if Unicode joins it to a sign or an accent" {
