@@ -1,5 +1,6 @@
 // Ends a shortened text at a word, with an ellipsis.
 import unicode
+import ./blanks
 
 const ellipsis = "…"
 
@@ -31,20 +32,27 @@ pub spec fn has_single_spaces(text: [u8]) -> Bool {
   every at in 1..text.size { text[at - 1] != ' ' or text[at] != ' ' }
 }
 
-// The text is the first words of the whole and an ellipsis, or else nothing at all.
+// The text is the first words of the whole, which show something, and an ellipsis. Or else it's
+// empty, and no word that shows anything would have fit.
 pub spec fn is_shortened_from(text: [u8], whole: [u8], limit: Size) -> Bool {
-  if text == [] { return are_first_words([], whole, limit - 3) }
+  if text == [] {
+    return every at in 0..=limit - 3 { whole.get(at) != ' ' or blanks.is_blank(whole[..at]) }
+  }
+
   text.size > 3
     and text[text.size - 3..] == [0xE2, 0x80, 0xA6]
     and are_first_words(text[..text.size - 3], whole, limit - 3)
+    and not blanks.is_blank(text[..text.size - 3])
 }
 
-// No later word ends within the room. If they end inside one, it starts the text, or they have over
-// 40 bytes of it.
+// No later word ends within the room. If they end inside one, nothing shows before it, or they have
+// over 40 bytes of it.
 spec fn are_first_words(words: [u8], whole: [u8], room: Int) -> Bool {
   words.is_prefix_of(whole)
     and words.last() != ' '
     and not is_continuation_byte(whole, words.size)
     and every at in words.size + 1..=room { whole.get(at) != ' ' }
-    and (whole.get(words.size) == ' ' or not words[max(0, words.size - 41)..].has(' '))
+    and (whole.get(words.size) == ' ' or every at in max(0, words.size - 41)..words.size {
+      words[at] != ' ' or blanks.is_blank(words[..at])
+    })
 }

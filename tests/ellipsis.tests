@@ -3,7 +3,7 @@ import random
 import teaser { DateField, Limits, Scanner, SiteRules, Teaser, TextField }
 import time { Date }
 import unicode
-import ./pages { classed_page, pinning_classes, rules_of, site_lists, spoiled, worded_text }
+import ./pages { classed_page, pick, pinning_classes, rules_of, site_lists, spoiled, worded_text }
 
 const opening = "The harbor bridge opened at dawn on Friday, after two years of repairs and delays."
 
@@ -150,5 +150,27 @@ test "a text fits with its ellipsis, and the rest is whole characters from the b
     expect whole.starts_with(kept)
     expect whole[kept.size] == ' '
       or unicode.graphemes(whole).list().starts_with(unicode.graphemes(kept).list())
+  }
+}
+
+fn can_be_seen(text: Str) -> Bool {
+  text.char_list().any(char => char != ' ' and not unicode.is_default_ignorable(char))
+}
+
+test "a text shows something before its ellipsis if that fits, and is otherwise empty" (seed: u32) {
+  var rng = random.new(seed), whole = ""
+  for _ in 0..rng.below(4) {
+    whole.add(pick(edit rng, ["\u{200F}", "\u{34F}", "\u{3164}", "\u{FE0F}", "\u{E0067}"]))
+    whole.add(pick(edit rng, ["", " "]))
+  }
+
+  whole.add("{worded_text(edit rng)} end")
+  for limit in 3..min(whole.size, 40) {
+    text = paragraph(whole, limit)?.text else never
+    if can_be_seen(paragraph(whole, limit - 3, ellipsis: false)?.text else never) {
+      expect text.strip_suffix("…") is some(kept) and can_be_seen(kept)
+    } else {
+      expect text == ""
+    }
   }
 }
