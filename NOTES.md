@@ -2,7 +2,6 @@
 
 ## Open questions about the spec
 - Should a lost `'` give the page up when it swallows only a `hidden` or a class? In `<box a='b hidden c='d'>secret</box>`, the `hidden` is in a value, the last `'` opens nothing, and no `<` or `>` is in quotes. For now the tag is read as it's spelled, so its text is shown. With double quotes, that page is given up.
-- Is a shortened text "left empty" if only invisible marks are left of it? For now it isn't, so it gets the ellipsis, which is then all that a reader sees.
 
 ## Rules that must always hold
 1. With any site rules, stopping at the signal gives the same teaser as reading the whole page.
@@ -19,6 +18,7 @@
 12. The ellipsis setting never changes which blocks are chosen, their sources, the date, or where the signal comes.
 13. But for its ellipsis, a text is always the start of the chosen block.
 14. A value that holds no quote means the same in single quotes as in double.
+15. The ellipsis is only added after something that a reader can see.
 
 ## Other rules
 - The markup is the one that README.md defines. It isn't HTML.
@@ -31,8 +31,8 @@
 - A slip that spells other markup is read as it's spelled, and rule 2 is about the page as it's spelled. README.md lists the slips that show hidden text or lose a teaser.
 - Whitespace and control characters become single spaces, and none is left at either end of a text. Soft hyphens, zero-width spaces and byte-order marks are dropped.
 - Broken UTF-8, and an escape for a number that's no character, become U+FFFD. An unknown escape, or one of over 12 bytes before its semicolon, stays as it's written.
-- What's kept of a shortened text never ends in a space, even one that Unicode joins to the sign before it. It's empty if its first character doesn't fit, and is only invisible marks if no more than those fit.
-- With the ellipsis on, a text that's over its limit is cut 3 bytes short of it, and ends in "…" unless it's left empty. The part of a word at the cut is dropped, unless it starts the text or is over 40 bytes.
+- What's kept of a shortened text never ends in a space, even one that Unicode joins to the sign before it. It's empty if its first character doesn't fit. If only invisible marks fit, it's those with the ellipsis off, and empty with it on.
+- With the ellipsis on, a text that's over its limit is cut 3 bytes short of it, and ends in "…" unless it's left empty. The part of a word at the cut is dropped, unless only marks and spaces come before it, or it's over 40 bytes. After something visible, a word of only marks is kept like any other, so the ellipsis can follow it.
 - Every space ends a word, even one that Unicode joins to a sign or an accent beside it. A word's own "…" is punctuation, so a text that's cut after one ends in two.
 - In a tag, a space is any byte up to 0x20. Any `"` outside quotes opens a value. A `'` that opens none is an ordinary character of the name or value that it's in, so `<box 'hidden'>` is shown.
 - `hidden` hides whatever its value. The text on either side of a hidden element, a script or a comment joins up, while a menu ends the block.
@@ -41,7 +41,7 @@
 - Only `/>` makes an element empty. A value without quotes runs up to a space or the end of the tag, and a slash or an `=` at its end belongs to it. So `<script src=/js/>` opens a script, and `<script src=/js/ />` and `<script src=a?b= />` don't. Likewise `<img hidden src=a.png/>` stays open.
 - Spaces may follow an attribute's own `=`. So `<img hidden src= />` stays open, and `<script a= src= /js/>` is empty.
 - The end of the page ends an open block or date, and drops an unfinished tag.
-- The head ends at `</head>`, at a tag of a story or an aside, or at that of a box, a para or a menu that's outside any field. A declared field that holds several blocks gives its first. Loose text in the head is ignored, and so is a date inside another field there.
+- The head ends at `</head>`, at a tag of a story or an aside, or at that of a box, a para or a menu that's outside any field. A stray `</box>`, `</para>` or `</menu>` inside a field ends it too. A declared field that holds several blocks gives its first. Loose text in the head is ignored, and so is a date inside another field there.
 - A date ends at `</date>`, the next `<date>` or the end of its block. It has to be a real day from 1900 to 2099. A time or a zone after it is ignored, and a month's name is English, and may be cut to three letters or more.
 - Links don't nest, and one can span blocks. A space counts as linked if the character after it is. A date counts as linked if it opens in a link, and not if it only holds one.
 - A block belongs to the nearest headline, title, summary or para around it, unless a story opens between them. One of those that isn't closed ends with the block element around it. Within one, the 32nd level of block tags starts afresh, as if it were in none.

@@ -60,8 +60,8 @@ fn main() {
 
 - The ellipsis takes 3 of the limit's bytes, and has no space before it. The text keeps as many whole words as fit in the rest.
 - Words are split at the spaces in the text as it's shown, which include `&nbsp;` and `<br>`. Punctuation stays with its word.
-- The part of a word that's left at the cut is dropped. It stays, up to its last whole character, if it starts the text or is itself over 40 bytes. So a language with few spaces keeps its teaser.
-- A text that's left empty gets no ellipsis.
+- The part of a word that's left at the cut is dropped. It stays, up to its last whole character, if it starts the text or is itself over 40 bytes. So a language with few spaces keeps its teaser. It starts the text if only spaces and [invisible marks](#how-the-fields-are-chosen) come before it.
+- A shortened text that's left with nothing but marks and spaces is empty, and gets no ellipsis. With the ellipsis off, it keeps the marks that fit.
 - The same texts count as shortened with the setting on or off, and the others are left as they are. A page's own text may end in "…", so go by `is_shortened`.
 - The setting never changes which blocks are chosen, their sources, the date, or where the signal comes.
 
@@ -206,6 +206,7 @@ These lose their teaser, or part of it:
 | A link that isn't closed | `<link to=/feed/>` | Each paragraph up to the next `</link>` |
 | An aside that isn't closed | `Welcome<aside>Ad<story><para>The story` | The story, to any text before the aside |
 | A story that's closed too soon | `<story>By Ann</story><para>The story</para></story>` | The rest of the story |
+| A stray `</para>`, `</box>` or `</menu>` in a declared field, which ends the head | `<head><summary>Sum</para></summary><headline>Declared</headline></head>` | The declarations after it, which count only as guesses |
 | A space between an `=` and a value that has `hidden` in it | `<link to= /a/hidden/b>the report</link>` | The element's text |
 | A `<` in text, before a letter | `<para>If a<b then stop</para>` | The text up to the next `<` or `>` |
 
@@ -240,7 +241,7 @@ The rules on what hides are in proved.stet. They're about tags that stand outsid
 - The headline and the paragraph are never over their byte limits, counting any ellipsis, and are always valid UTF-8.
 - But for its ellipsis, each is the start of the chosen block, and all of it if that fits. `is_shortened` says which.
 - With the ellipsis off, a shortened text ends just before the first character that doesn't fit, less any final space. The `unicode` library says where that character starts. That it never splits an accent, a flag or a joined emoji is only tested, with the ellipsis on or off.
-- With the ellipsis on, a shortened text is either empty, or ends in "…" straight after some text. It has every whole word that fits with the ellipsis. If it has part of another, that part starts the text or is over 40 bytes. That such a part does stay, and how much of it, is only tested.
+- With the ellipsis on, a shortened text is empty only if no whole word that a reader can see fits with the ellipsis. One that isn't empty has something besides spaces and invisible marks, and then "…" with no space before it. It then has every whole word that fits. If it has part of another, that part has only marks and spaces before it, or is over 40 bytes. That such a part does stay, and how much of it, is only tested.
 
 **The choice**
 - A new candidate replaces the one that a field holds exactly if it has a better source, or the same source and more marks. So the first of equals stays. That nothing else clears or replaces a field is only tested.

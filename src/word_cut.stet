@@ -15,7 +15,7 @@ pub fn shortened(start: Str, limit: Size) -> Text {
 
   room = Size.of(limit - ellipsis.size) else return ""
   words = first_words(start, room)
-  if words.is_empty() { "" } else { words + ellipsis }
+  if blanks.is_all_blank(words) { "" } else { words + ellipsis }
 }
 
 fn first_words(start: Str, room: Size) -> Str {
@@ -25,7 +25,8 @@ fn first_words(start: Str, room: Size) -> Str {
 
   // A space just past the room ends a word that fills it.
   space = start.bytes[..=room].find_last(' ') else return start[..cut]
-  if cut - (space + 1) > max_dropped_size { start[..cut] } else { start[..space] }
+  starts_text = blanks.is_all_blank(start[..space])
+  if starts_text or cut - (space + 1) > max_dropped_size { start[..cut] } else { start[..space] }
 }
 
 pub spec fn has_single_spaces(text: [u8]) -> Bool {

@@ -1,5 +1,6 @@
 // The examples in README.md of broken pages that go wrong with no report.
 import teaser { Scanner, SiteRules }
+import ./examples
 
 fn unreported_paragraph(page: Str, rules: SiteRules = SiteRules()) -> Text? {
   var scanner = Scanner(rules: rules)
@@ -59,6 +60,12 @@ test "an aside that isn't closed lets other text beat the story" {
 
 test "a story that's closed too soon loses its rest" {
   expect unreported_paragraph("<story>By Ann</story><para>The story</para></story>") == "By Ann"
+}
+
+test "a stray closing tag in a declared field makes guesses of the later ones" {
+  name = each("para", "box", "menu")
+  page = "<head><summary>Sum</{name}></summary><headline>Declared</headline></head>"
+  expect examples.scan(page).headline?.source == :body
 }
 
 test "a space after an = lets an address hide its link" {

@@ -167,7 +167,11 @@ test "a text shows something before its ellipsis if that fits, and is otherwise 
   whole.add("{worded_text(edit rng)} end")
   for limit in 3..min(whole.size, 40) {
     text = paragraph(whole, limit)?.text else never
-    if can_be_seen(paragraph(whole, limit - 3, ellipsis: false)?.text else never) {
+    characters = paragraph(whole, limit - 3, ellipsis: false)?.text else never
+
+    // A word can fit though its last character doesn't, if Unicode joins that to the next space.
+    words = whole[..whole.bytes[..=limit - 3].find_last(' ') else 0]
+    if can_be_seen(characters) or can_be_seen(words) {
       expect text.strip_suffix("…") is some(kept) and can_be_seen(kept)
     } else {
       expect text == ""

@@ -511,10 +511,11 @@ fn with_ellipsis(whole: Str, limit: Int) -> Text {
   }
 
   up_to_cut = first_characters(whole, limit - "…".size)
-  if up_to_cut.split(' ').get(kept.size) is some(part) and (kept.is_empty() or part.size > 40) {
+  if up_to_cut.split(' ').get(kept.size) is some(part)
+      and (shows_nothing(kept.join(" ")) or part.size > 40) {
     kept.push(part)
   }
 
   text = kept.join(" ")
-  if text == "" { "" } else { "{text}…" }
+  if shows_nothing(text) { "" } else { "{text}…" }
 }
