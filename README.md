@@ -229,7 +229,7 @@ The rules on what hides are in proved.stet. They're about tags that stand outsid
 - Where one of those is inside another, only the outer one is covered. Its closing tag ends both, even if that comes too soon.
 - Outside them, any other opening tag that ends in `>` hides nothing. Unless the page is given up at it, what follows shows just what it would on its own.
 - The same goes for any tag that closes itself with `/>`, whatever its name and attributes. A slash that's part of a value closes nothing.
-- In an opening tag, a value that holds no quote means the same in single quotes as in double. The page shows the same text, tags and pins, and is given up or not alike.
+- In an opening tag, a value that holds no quote means the same in single quotes as in double. Either way, the page shows the same text, tags and pins, and if one form is given up, so is the other.
 - A block holds nothing but spaces and the decoded text that it's given, and a field's text can only be a block's.
 
 **Site rules**
@@ -267,7 +267,7 @@ Random pages, many of them broken, are fed in random chunks up to the signal, an
 - A block of spaces and invisible marks changes a teaser no more than an empty one does, and the limits don't affect which block is chosen.
 - Skipping a class gives the same teaser, and gives up the same pages, as writing `hidden` on each element that has it. No pin changes a declared field, or brings out what's in a script, a menu, or a hidden or skipped element. Those tests don't use the model.
 - `<x/>` leaves nothing open, for each kind of element.
-- Well-formed attributes that mean nothing change no teaser. That test draws their values, and doesn't use the model.
+- But for the slips above, well-formed attributes that mean nothing change no teaser. That test draws their values, and doesn't use the model.
 - The cut is also at a character's end in the whole text, or just before a space, so an accent, a flag or a joined emoji isn't split.
 - Turning the ellipsis on changes nothing but the shortened texts. That test compares two scans of each page, signal included, and doesn't use the model.
 - The signal isn't late, with or without pins: after a block ends without it, some rest of the page would still change the teaser. On a broken page, it has come by the next `>` if nothing more could be read.
@@ -275,7 +275,7 @@ Random pages, many of them broken, are fed in random chunks up to the signal, an
 - The vector code does pass over ordinary input, and doesn't leave it all to the slow path.
 
 ## Speed
-bench/main.stet scans 5,000 made-up pages of 100 KB, from memory, in chunks of 16 KB. On one x86-64 core that takes about 10 ms, and the signal saves two thirds of the bytes. Scripts go by at about 50 GB/s, menus at 15 GB/s, and visible text at 1 GB/s. The slowest page that was tried, all stray `<`, goes at 40 MB/s. A menu that's full of `'` takes about a third longer. Site rules add a pass over each tag's attributes, which a scanner with no rules doesn't make.
+bench/main.stet scans 5,000 made-up pages of 100 KB, from memory, in chunks of 16 KB. On one x86-64 core that takes about 10 ms, and the signal saves two thirds of the bytes. Scripts go by at about 50 GB/s, menus at 15 GB/s, and visible text at 1 GB/s. The slowest page that was tried, all stray `<`, goes at 40 MB/s. A menu that's full of `'` takes about a third longer. A tag in a menu goes no faster than a visible one if a value in single quotes holds a `"`, or ends in `=` or a space. Site rules add a pass over each tag's attributes, which a scanner with no rules doesn't make.
 
     stet build bench/main.stet -o tmp/bench
     tmp/bench

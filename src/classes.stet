@@ -29,10 +29,9 @@ spec fn Progress.is_at(self, state: attributes.State, rules: SiteRules) -> Bool 
     :after_name(is_class) => @part is :after_name and @is_class == is_class and @holds([])
     :before_value(is_class) => @part is :before_value and @is_class == is_class and @holds([])
     :bare_value(is_class, word) => @part is :bare_value and @is_class == is_class and @holds(word)
-    :quoted_value(is_class, word, quote) => (@part, quote) is (:double_quoted, '"')
-        | (:single_quoted, '\'')
-      and @is_class == is_class
+    :quoted_value(is_class, word, quote) => @is_class == is_class
       and @holds(word)
+      and (@part, quote) is (:double_quoted, '"') | (:single_quoted, '\'')
   }
 }
 

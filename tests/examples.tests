@@ -2,7 +2,8 @@
 import teaser { DateField, Scanner, SiteRules, Teaser, TextField }
 import time { Date }
 
-pub const story = "<story><headline>Bridge reopens</headline><date>2027-01-08</date><para>It is open.</para></story>"
+pub const story = "<story><headline>Bridge reopens</headline><date>2027-01-08</date>"
+  + "<para>It is open.</para></story>"
 
 pub const story_day = Date { year: 2027, month: 1, day: 8 }
 
