@@ -1,3 +1,5 @@
+import ./tests/helpers { nothing, only_paragraph, outcome_of, scan }
+
 const opening = "The harbor bridge opened at dawn, after two years of repairs."
 
 const longer =
@@ -15,12 +17,6 @@ const story_teaser = Teaser {
   paragraph: TextField { text: story_paragraph, source: :story },
 }
 
-fn scan(page: [u8], limits: Limits = Limits {}) -> Teaser {
-  var scanner = Scanner(limits)
-  _ = scanner.feed(page)
-  scanner.finish()
-}
-
 fn headline(page: Str) -> Text { shown(scan(page).headline) }
 fn paragraph(page: Str) -> Text { shown(scan(page).paragraph) }
 fn shown(field: TextField?) -> Text { field.map(it => "{it.source.name}: {it.text}") else "none" }
@@ -29,7 +25,7 @@ fn date(page: Str) -> Text {
   scan(page).date.map(it => "{it.source.name}: {it.day}") else "none"
 }
 
-expect scan("") == Teaser { headline: none, date: none, paragraph: none }
+expect scan("") == nothing
 
 test "declared metadata beats the best guesses, however short it is" {
   page = """
@@ -58,7 +54,7 @@ test "a story whose only paragraph shows nothing doesn't end the page" {
 test "a text that shows something keeps its marks, even if only they fit" {
   page = "<head><headline>&#x200F;Bridge</headline></head>{story}"
   expect scan(page).headline == TextField { text: "\u{200F}Bridge", source: :metadata }
-  expect scan(page, Limits { headline: 3 }).headline
+  expect scan(page, limits: Limits { headline: 3 }).headline
     == TextField { text: "\u{200F}", source: :metadata, is_shortened: true }
 }
 
@@ -118,7 +114,7 @@ test "a value without quotes doesn't hide its element" {
 test "hidden still hides after a space or a quote, and before an =" {
   page = "<box a=b hidden>One</box><box a= hidden>Two</box>"
     + `<box a="b"hidden>Three</box><box hidden=hidden>Four</box>`
-  expect scan(page) == Teaser { headline: none, date: none, paragraph: none }
+  expect scan(page) == nothing
 }
 
 test "a headline or a paragraph goes on through a block inside it" {
@@ -158,8 +154,11 @@ test "a menu, a script or a hidden block isn't chosen even when there's nothing 
 }
 
 test "each text is shortened to its own limit" {
-  teaser =
-    scan("<headline>Café crème</headline><para>{opening}", Limits { headline: 4, paragraph: 61 })
+  teaser = scan("<headline>Café crème</headline><para>{opening}", limits: Limits {
+    headline: 4,
+    paragraph: 61,
+  })
+
   expect teaser.headline == TextField { text: "Caf", source: :body, is_shortened: true }
   expect teaser.paragraph == TextField { text: opening, source: :body }
 }
@@ -199,7 +198,7 @@ test "with a weak or missing field, the signal comes at the end of the story" {
 test "the signal comes at a tag that has lost a quote, and what came before it is kept" {
   start = `<para>Shown<link to="/a><script>say("1 >`
   expect_signal(start, ` secret")</script>`)
-  expect paragraph("{start}<para>{opening}") == "body: Shown"
+  expect outcome_of("{start}<para>{opening}").found == only_paragraph("Shown")
 }
 
 test "the signal comes after a lost quote, though each later tag then seems to be in a value" {
@@ -244,12 +243,12 @@ test "a page isn't given up at a tag that comes after the signal" {
 test "a page that's given up at a hidden element's long name says so" {
   var scanner = Scanner()
   expect scanner.feed("<{"x".repeat(33)} hidden>{story}") is :can_stop and scanner.is_given_up
-  expect scanner.finish() == Teaser { headline: none, date: none, paragraph: none }
+  expect scanner.finish() == nothing
 }
 
 test "a page that merely ends with something open isn't given up" {
   var scanner = Scanner()
   page = each("<menu>Home", "<box hidden>a", "<script>a", "<! a", "<box", `<link to="/a>Home`)
   expect scanner.feed(page) is :needs_more and not scanner.is_given_up
-  expect scanner.finish() == Teaser { headline: none, date: none, paragraph: none }
+  expect scanner.finish() == nothing
 }

@@ -1,7 +1,7 @@
 // Blocks that show nothing. These tests know which those are because they wrote them.
 import random { Rng }
 import teaser { Limits, TextField }
-import ./examples { scan, story, story_teaser }
+import ./helpers { scan, story, story_teaser }
 import ./model { is_invisible_mark, mark_ranges }
 import ./pages { download, pick, visible_page }
 

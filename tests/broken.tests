@@ -1,13 +1,6 @@
 // The examples in README.md of broken pages that go wrong with no report.
-import teaser { Scanner, SiteRules }
-import ./examples
-
-fn unreported_paragraph(page: Str, rules: SiteRules = SiteRules()) -> Text? {
-  var scanner = Scanner(rules: rules)
-  _ = scanner.feed(page)
-  expect not scanner.is_given_up
-  scanner.finish().paragraph?.text
-}
+import teaser { SiteRules }
+import ./helpers { scan }
 
 test "these slips show text that was meant to be hidden" {
   page = each(
@@ -25,12 +18,12 @@ test "these slips show text that was meant to be hidden" {
     `<box hidden a= to= /b/>secret</box>`,
   )
 
-  expect (unreported_paragraph(page) else "").starts_with("secret")
+  expect (scan(page).paragraph?.text else "").starts_with("secret")
 }
 
 test "these slips show text that was meant to be skipped" {
   page = each(`<box class=ad/>secret</box>`, `<box a= class=ad>secret</box>`)
-  expect unreported_paragraph(page, SiteRules(skip: ["ad"])) == "secret"
+  expect scan(page, SiteRules(skip: ["ad"])).paragraph?.text == "secret"
 }
 
 test "these slips lose the story that follows" {
@@ -46,33 +39,33 @@ test "these slips lose the story that follows" {
     `<link to=/feed/>`,
   )
 
-  expect unreported_paragraph(story) == "The story"
-  expect unreported_paragraph("{slip}{story}") is none
+  expect scan(story).paragraph?.text == "The story"
+  expect scan("{slip}{story}").paragraph is none
 }
 
 test "two stray quotes lose what's between them" {
-  expect unreported_paragraph(`<box a="><story><para>The story</para></story>">`) is none
+  expect scan(`<box a="><story><para>The story</para></story>">`).paragraph is none
 }
 
 test "an aside that isn't closed lets other text beat the story" {
-  expect unreported_paragraph("Welcome<aside>Ad<story><para>The story") == "Welcome"
+  expect scan("Welcome<aside>Ad<story><para>The story").paragraph?.text == "Welcome"
 }
 
 test "a story that's closed too soon loses its rest" {
-  expect unreported_paragraph("<story>By Ann</story><para>The story</para></story>") == "By Ann"
+  expect scan("<story>By Ann</story><para>The story</para></story>").paragraph?.text == "By Ann"
 }
 
 test "a stray closing tag in a declared field makes guesses of the later ones" {
   name = each("para", "box", "menu")
   page = "<head><summary>Sum</{name}></summary><headline>Declared</headline></head>"
-  expect examples.scan(page).headline?.source == :body
+  expect scan(page).headline?.source == :body
 }
 
 test "a space after an = lets an address hide its link" {
-  expect unreported_paragraph("Read <link to= /a/hidden/b>the report</link> today.")
+  expect scan("Read <link to= /a/hidden/b>the report</link> today.").paragraph?.text
     == "Read today."
 }
 
 test "a < before a letter swallows the text after it" {
-  expect unreported_paragraph("<para>If a<b then stop</para>") == "If a"
+  expect scan("<para>If a<b then stop</para>").paragraph?.text == "If a"
 }

@@ -3,32 +3,13 @@ import random
 import teaser { DateField, Limits, Scanner, SiteRules, Teaser, TextField }
 import time { Date }
 import unicode
+import ./helpers { outcome_in_chunks, outcome_of, scan }
 import ./pages { classed_page, pick, pinning_classes, rules_of, site_lists, spoiled, worded_text }
 
 const opening = "The harbor bridge opened at dawn on Friday, after two years of repairs and delays."
 
-data Outcome { found: Teaser, signal_at: Size?, is_given_up: Bool }
-
-fn scan_in_chunks(take scanner: Scanner, page: [u8], chunk_size: Int) -> Outcome {
-  var signal_at: Size? = none
-  for chunk in page.chunks(chunk_size) {
-    if scanner.feed(chunk) is :can_stop { signal_at = scanner.bytes_scanned }
-  }
-
-  is_given_up = scanner.is_given_up
-  Outcome { found: scanner.finish(), signal_at, is_given_up }
-}
-
-// The outcome has to be the same whether the page is fed whole or a byte at a time.
-fn scan(scanner: Scanner, page: [u8]) -> Outcome {
-  whole = scan_in_chunks(scanner, page, page.size + 1)
-  expect scan_in_chunks(scanner, page, 1) == whole
-  whole
-}
-
 fn paragraph(text: Str, limit: Size, ellipsis: Bool = true) -> TextField? {
-  scanner = Scanner(Limits { paragraph: limit }, ellipsis: ellipsis)
-  scan(scanner, "<para>{text}</para>").found.paragraph
+  scan("<para>{text}</para>", limits: Limits { paragraph: limit }, ellipsis: ellipsis).paragraph
 }
 
 fn shortened(text: Str) -> TextField { TextField { text, source: :body, is_shortened: true } }
@@ -37,7 +18,8 @@ test "the part of a word at the cut gives way to the ellipsis, only if that's tu
   expect paragraph(opening, 22) == shortened("The harbor bridge…")
   expect paragraph(opening, 22, ellipsis: false) == shortened("The harbor bridge open")
 
-  by_default = scan(Scanner(Limits { paragraph: 22 }), "<para>{opening}</para>")
+  page = "<para>{opening}</para>"
+  by_default = outcome_in_chunks(Scanner(Limits { paragraph: 22 }), page, each(1, page.size))
   expect by_default.found.paragraph == shortened("The harbor bridge open")
 }
 
@@ -62,7 +44,7 @@ test "a declared headline gets the ellipsis, and the signal comes where it did" 
   page = "<head><headline>Harbor bridge reopens</headline><date>2027-01-08</date>"
     + "<summary>It is open.</summary></head>"
   limits = Limits { headline: 18 }
-  outcome = scan(Scanner(limits, ellipsis: true), page)
+  outcome = outcome_of(page, limits: limits, ellipsis: true)
   expect outcome.found == Teaser {
     headline: TextField { text: "Harbor bridge…", source: :metadata, is_shortened: true },
     date: DateField { day: Date { year: 2027, month: 1, day: 8 }, source: :metadata },
@@ -70,13 +52,17 @@ test "a declared headline gets the ellipsis, and the signal comes where it did" 
   }
 
   expect outcome.signal_at == 101
-  expect scan(Scanner(limits), page).signal_at == 101
+  expect outcome_of(page, limits: limits).signal_at == 101
 }
 
 test "words are split at the spaces that are shown, in a pinned text too" {
-  scanner = Scanner(Limits { paragraph: 20 }, SiteRules(paragraph: ["lead"]), ellipsis: true)
-  expect scan(scanner, `<para class="lead">Мост&nbsp;в<br>гавани открыт</para>`).found.paragraph
-    == TextField { text: "Мост в…", source: :site, is_shortened: true }
+  page = `<para class="lead">Мост&nbsp;в<br>гавани открыт</para>`
+  expect scan(
+    page,
+    SiteRules(paragraph: ["lead"]),
+    Limits { paragraph: 20 },
+    ellipsis: true,
+  ).paragraph == TextField { text: "Мост в…", source: :site, is_shortened: true }
 }
 
 test "the part of a word stays if it starts the text" {
@@ -117,8 +103,8 @@ test "the setting changes nothing but the shortened texts" (seed: u32) {
   rules = rules_of(site_lists(edit rng))
   limits = Limits { headline: rng.below(30), paragraph: rng.below(100) }
   for page in [copy pieces.join("").bytes, spoiled(pieces, edit rng)] {
-    off = scan(Scanner(limits, rules), page)
-    on = scan(Scanner(limits, rules, ellipsis: true), page)
+    off = outcome_of(page, rules, limits)
+    on = outcome_of(page, rules, limits, ellipsis: true)
     expect on.signal_at == off.signal_at and on.is_given_up == off.is_given_up
     expect on.found.date == off.found.date
     expect_same_block(on.found.headline, off.found.headline)

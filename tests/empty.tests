@@ -1,16 +1,6 @@
 // An element that's written <x/> is closed. Each page here has one whose teaser would change if it
 // were left open.
-import teaser { Scanner }
-
-fn fields(page: Str) -> Text {
-  var scanner = Scanner(), lines = List<Text>()
-  _ = scanner.feed(page)
-  found = scanner.finish()
-  if found.headline is some(it) { lines.push("{it.source.name} headline {it.text}") }
-  if found.date is some(it) { lines.push("{it.source.name} date {it.day}") }
-  if found.paragraph is some(it) { lines.push("{it.source.name} paragraph {it.text}") }
-  lines.join(", ")
-}
+import ./helpers { fields }
 
 test fields {
   "<head/><headline>A"        => "body headline A"

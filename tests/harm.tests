@@ -2,16 +2,11 @@
 import random { Rng }
 import teaser { Limits, Scanner, Teaser }
 import unicode
+import ./helpers { outcome_in_one_chunk, outcome_of, scan }
 import ./model { Lists, whole_page_teaser }
 import ./pages {
   class_attribute, classed_page, download, messy_page, pick, pinning_classes, rules_of, site_lists,
   spoiled, visible_page, with_attributes,
-}
-
-fn teaser_of(page: [u8], limits: Limits = Limits {}, lists: Lists = Lists {}) -> Teaser {
-  var scanner = Scanner(limits, rules_of(lists))
-  _ = scanner.feed(page)
-  scanner.finish()
 }
 
 // No random page has these texts or this date, and each would get full marks.
@@ -76,7 +71,7 @@ test "what's in a menu, a script or a hidden block makes no difference" (seed: u
     filled.add(piece)
   }
 
-  expect download(filled, Limits {}, edit rng).0 == teaser_of(empty)
+  expect download(filled, Limits {}, edit rng).0 == outcome_in_one_chunk(empty).found
 }
 
 test "no pin brings out what's in a menu, a script, or a hidden or skipped element" (seed: u32) {
@@ -97,7 +92,8 @@ test "no pin brings out what's in a menu, a script, or a hidden or skipped eleme
     filled.add(piece)
   }
 
-  expect download(filled, Limits {}, edit rng, lists).0 == teaser_of(empty, lists: lists)
+  expect download(filled, Limits {}, edit rng, lists).0
+    == outcome_in_one_chunk(empty, rules_of(lists)).found
 }
 
 test "no pin changes what a page declares" (seed: u32) {
@@ -107,7 +103,7 @@ test "no pin changes what a page declares" (seed: u32) {
     pieces = classed_page(edit rng, pinning_classes)
     page = pick(edit rng, ["", "<head>", "<date class=pub>1 May 2027<head>"]) + pieces.join("")
     found = download(page, Limits {}, edit rng, lists).0
-    expect declared_in(found) == declared_in(teaser_of(page))
+    expect declared_in(found) == declared_in(outcome_in_one_chunk(page).found)
   }
 }
 
@@ -119,12 +115,10 @@ fn declared_in(found: Teaser) -> Teaser {
   }
 }
 
-// The teaser, and whether the page was given up.
-fn outcome_of(page: [u8], lists: Lists) -> (Teaser, Bool) {
-  var scanner = Scanner(rules: rules_of(lists))
-  _ = scanner.feed(page)
-  is_given_up = scanner.is_given_up
-  (scanner.finish(), is_given_up)
+// This leaves out the signal, whose place depends on how the tags are spelled.
+fn teaser_and_given_up(page: [u8], lists: Lists) -> (Teaser, Bool) {
+  outcome = outcome_in_one_chunk(page, rules_of(lists))
+  (outcome.found, outcome.is_given_up)
 }
 
 test "skipping a class is the same as writing hidden on each element that has it" (seed: u32) {
@@ -141,12 +135,13 @@ test "skipping a class is the same as writing hidden on each element that has it
 
     lists = site_lists(edit rng)
     (with_skip, without_skip) = (Lists { ..lists, skip: ["ad"] }, Lists { ..lists, skip: [] })
-    expect outcome_of(skipped.join(""), with_skip) == outcome_of(hidden.join(""), without_skip)
+    expect teaser_and_given_up(skipped.join(""), with_skip)
+      == teaser_and_given_up(hidden.join(""), without_skip)
 
     // Both pages are broken in the same places.
     var twin = copy rng
-    expect outcome_of(spoiled(skipped, edit rng), with_skip)
-      == outcome_of(spoiled(hidden, edit twin), without_skip)
+    expect teaser_and_given_up(spoiled(skipped, edit rng), with_skip)
+      == teaser_and_given_up(spoiled(hidden, edit twin), without_skip)
   }
 }
 
@@ -210,7 +205,7 @@ fn ends_in_free_slash(attributes: [Text]) -> Bool {
 // This knows which text is secret because it wrote it, and not by reading any tag.
 test "a broken tag doesn't reveal a menu, a script or a hidden block" (seed: u32) {
   var rng = random.new(seed)
-  expected = teaser_of("<para>Shown</para>")
+  expected = scan("<para>Shown</para>")
   quote = each(`"`, "'")
   for _ in 0..50 {
     var page = "<para>Shown</para>"
@@ -238,8 +233,8 @@ test "a shortened text is within its limit, and is whole characters of the full 
   var rng = random.new(seed)
   page = messy_page(edit rng)
   limit = rng.below(40)
-  full = teaser_of(page, Limits { headline: 10_000, paragraph: 10_000 })
-  short = teaser_of(page, Limits { headline: limit, paragraph: limit })
+  full = outcome_of(page, limits: Limits { headline: 10_000, paragraph: 10_000 }).found
+  short = outcome_of(page, limits: Limits { headline: limit, paragraph: limit }).found
   for (full_field, short_field) in [
     (full.headline, short.headline),
     (full.paragraph, short.paragraph),
@@ -267,7 +262,8 @@ test "with any pins, the signal has come exactly if no ending would change the t
 }
 
 fn expect_timely_signal(pieces: [Text], lists: Lists) {
-  var scanner = Scanner(rules: rules_of(lists)), page = ""
+  rules = rules_of(lists)
+  var scanner = Scanner(rules: rules), page = ""
   way_out = "</link>" + "</aside>".repeat(80)
   endings = ["<head>", "{way_out}<story>"].map(start => with_pins("{start}{tempting_fields}"))
   for piece in pieces {
@@ -277,8 +273,9 @@ fn expect_timely_signal(pieces: [Text], lists: Lists) {
       continue
     }
 
-    so_far = teaser_of(page, lists: lists)
-    could_change = endings.any(ending => teaser_of("{page}{ending}", lists: lists) != so_far)
+    so_far = outcome_in_one_chunk(page, rules).found
+    could_change =
+      endings.any(ending => outcome_in_one_chunk("{page}{ending}", rules).found != so_far)
     expect could_change == (progress is :needs_more)
   }
 }
@@ -315,7 +312,7 @@ test "the download can be cut off anywhere" {
   page = "<head><title>Café &amp; 語</title></head><!a!><menu a=\"b\">x</menu><script>y</script>"
     + "<story><box hidden>z</box><date>8 Jan 2027</date><para>&#x1F980;<link>é</link><br/></story>"
   for size in 0..=page.size {
-    headline = teaser_of(page.bytes[..size]).headline?.text else ""
+    headline = outcome_in_one_chunk(page.bytes[..size]).found.headline?.text else ""
     if page.bytes[..size].contains("語") { expect headline == "Café & 語" }
   }
 }

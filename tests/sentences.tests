@@ -1,7 +1,7 @@
 // Fields whose text is split by other blocks.
 import random { Rng }
 import teaser { DateField, SiteRules, Teaser }
-import ./examples { only_paragraph, scan, story, story_day, story_teaser }
+import ./helpers { only_paragraph, scan, story, story_day, story_teaser }
 import ./pages { pick }
 
 test "a teaser doesn't start after a block that splits its para" {

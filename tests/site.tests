@@ -1,6 +1,7 @@
 // Pages that are scanned with a site's rules.
-import teaser { DateField, Limits, Scanner, SiteRules, Teaser, TextField }
+import teaser { DateField, Limits, SiteRules, Teaser, TextField }
 import time { Date }
+import ./helpers { Outcome, fields, nothing, outcome_of, scan }
 
 const top = "<headline>Harbor bridge reopens</headline><date>2027-01-08</date>"
 
@@ -8,7 +9,6 @@ const opening = "The harbor bridge opened at dawn on Friday, after two years of 
 
 const para = "<para>{opening}</para>"
 const day = Date { year: 2027, month: 1, day: 8 }
-const nothing = Teaser { headline: none, date: none, paragraph: none }
 
 const story_teaser = Teaser {
   headline: TextField { text: "Harbor bridge reopens", source: :story },
@@ -16,30 +16,11 @@ const story_teaser = Teaser {
   paragraph: TextField { text: opening, source: :story },
 }
 
-data Outcome { found: Teaser, signal_at: Size?, is_given_up: Bool = false }
-
-fn scan_in_chunks(page: Str, rules: SiteRules, limits: Limits, chunk_size: Int) -> Outcome {
-  var scanner = Scanner(limits, rules), signal_at: Size? = none
-  for chunk in page.bytes.chunks(chunk_size) {
-    if scanner.feed(chunk) is :can_stop { signal_at = scanner.bytes_scanned }
-  }
-
-  is_given_up = scanner.is_given_up
-  Outcome { found: scanner.finish(), signal_at, is_given_up }
-}
-
-// The outcome has to be the same whether the page is fed whole or a byte at a time.
-fn scan(page: Str, rules: SiteRules, limits: Limits = Limits {}) -> Outcome {
-  whole = scan_in_chunks(page, rules, limits, page.size)
-  expect scan_in_chunks(page, rules, limits, 1) == whole
-  whole
-}
-
 const byline = "By our transport correspondent, with reporting from the harbor desk"
 
 fn with_byline(attributes: Str) -> Teaser {
   page = "<story>{top}<para {attributes}>{byline}</para>{para}</story>"
-  scan(page, SiteRules(skip: ["byline"])).found
+  scan(page, SiteRules(skip: ["byline"]))
 }
 
 test "a byline is skipped by its class" {
@@ -61,21 +42,21 @@ test "what only looks like the class skips nothing" {
 }
 
 test "what follows an attribute's = and a space is its value, and gives no class" {
-  found = scan("<box a= class=ad>Shown</box>", SiteRules(skip: ["ad"])).found
+  found = scan("<box a= class=ad>Shown</box>", SiteRules(skip: ["ad"]))
   expect found.paragraph == TextField { text: "Shown", source: :body }
 }
 
 test "a skipped story doesn't end the page" {
   needed = `<story class="promo"><para>Subscribe now</para></story><story>` + top + para
-  expect scan("{needed}</story>", SiteRules(skip: ["promo"]))
+  expect outcome_of("{needed}</story>", SiteRules(skip: ["promo"]))
     == Outcome { found: story_teaser, signal_at: needed.size }
-  expect scan("{needed}</story>", SiteRules()).found
+  expect scan("{needed}</story>", SiteRules())
     == Teaser { ..nothing, paragraph: TextField { text: "Subscribe now", source: :story } }
 }
 
 test "a class is skipped in the head too" {
   page = "<head><headline class=ad>A</headline><date class=ad>2020-02-02</date></head>"
-  expect scan(page, SiteRules(skip: ["ad"])).found == nothing
+  expect scan(page, SiteRules(skip: ["ad"])) == nothing
 }
 
 test "the text on either side of a skipped element joins up" {
@@ -88,12 +69,12 @@ test "the text on either side of a skipped element joins up" {
     "</em class=ad>",
   )
 
-  expect scan("<para>a{element}b", SiteRules(skip: ["ad"])).found.paragraph?.text == "ab"
+  expect scan("<para>a{element}b", SiteRules(skip: ["ad"])).paragraph?.text == "ab"
 }
 
 test "a skipped element whose name is too long gives the page up" {
   tag = "<{"x".repeat(33)} class=ad>"
-  expect scan("{tag}{para}", SiteRules(skip: ["ad"]))
+  expect outcome_of("{tag}{para}", SiteRules(skip: ["ad"]))
     == Outcome { found: nothing, signal_at: tag.size, is_given_up: true }
 }
 
@@ -102,7 +83,7 @@ fn pinned(text: Str) -> TextField { TextField { text, source: :site } }
 test "a short pinned paragraph beats a full guess, and the signal waits for it" {
   page = "<story>{top}{para}"
     + `<box class="lead"><aside>Photo</aside><para>It is open.</para></box></story>`
-  expect scan(page, SiteRules(paragraph: ["lead"])) == Outcome {
+  expect outcome_of(page, SiteRules(paragraph: ["lead"])) == Outcome {
     found: Teaser { ..story_teaser, paragraph: pinned("It is open.") },
     signal_at: 229,
   }
@@ -118,25 +99,25 @@ test "a pinned headline and date settle their fields, and the paragraph settles 
     date: DateField { day, source: :site },
   }
 
-  expect scan(page, SiteRules(headline: ["top"], date: ["pub"]))
+  expect outcome_of(page, SiteRules(headline: ["top"], date: ["pub"]))
     == Outcome { found, signal_at: 245 }
 }
 
 test "a headline class pins only outside the head, and never beats a declared headline" {
   rules = SiteRules(headline: ["top"])
   declared = `<head><headline>Declared</headline></head><headline class="top">Pinned</headline>`
-  expect scan(declared, rules).found.headline == TextField { text: "Declared", source: :metadata }
-  expect scan(`<head><title class="top">The Gazette</title></head>`, rules).found.headline
+  expect scan(declared, rules).headline == TextField { text: "Declared", source: :metadata }
+  expect scan(`<head><title class="top">The Gazette</title></head>`, rules).headline
     == TextField { text: "The Gazette", source: :title }
-  expect scan(`<para class="top">Pinned</para>`, rules).found
+  expect scan(`<para class="top">Pinned</para>`, rules)
     == Teaser { ..nothing, headline: pinned("Pinned") }
 }
 
 test "no pin counts after the story" {
   page = "<story>{top}{para}</story><para class=\"lead\">Late</para>"
-  expect scan(page, SiteRules(paragraph: ["lead"]))
+  expect outcome_of(page, SiteRules(paragraph: ["lead"]))
     == Outcome { found: story_teaser, signal_at: 175 }
-  expect scan(page, SiteRules()) == Outcome { found: story_teaser, signal_at: 167 }
+  expect outcome_of(page, SiteRules()) == Outcome { found: story_teaser, signal_at: 167 }
 }
 
 test "the first pinned paragraph that's shown and isn't all links is chosen" {
@@ -144,32 +125,27 @@ test "the first pinned paragraph that's shown and isn't all links is chosen" {
     + `<para class="lead"><link>Three</link></para><para class="lead">Four five</para>`
     + `<para class="lead">A later and longer one</para>`
   paragraph = TextField { text: "Four", source: :site, is_shortened: true }
-  expect scan(page, SiteRules(skip: ["ad"], paragraph: ["lead"]), Limits { paragraph: 4 })
+  expect outcome_of(page, SiteRules(skip: ["ad"], paragraph: ["lead"]), Limits { paragraph: 4 })
     == Outcome { found: Teaser { ..nothing, paragraph }, signal_at: none }
 }
 
-fn fields(page: Str) -> Text {
-  found = scan(page, SiteRules(headline: ["top"], date: ["pub"], paragraph: ["lead"])).found
-  var lines = List<Text>()
-  if found.headline is some(it) { lines.push("{it.source.name} headline {it.text}") }
-  if found.date is some(it) { lines.push("{it.source.name} date {it.day}") }
-  if found.paragraph is some(it) { lines.push("{it.source.name} paragraph {it.text}") }
-  lines.join(", ")
+fn pinned_fields(page: Str) -> Text {
+  fields(page, SiteRules(headline: ["top"], date: ["pub"], paragraph: ["lead"]))
 }
 
 test "five tags can be pinned as a headline or a paragraph" {
   name = each("box", "para", "summary", "headline", "title")
-  expect fields("<{name} class=top>A</{name}>B") == "site headline A, body paragraph B"
-  expect fields("<{name} class=lead>A") == "site paragraph A"
-  expect fields("<{name} class=lead class=top>A") == "site headline A"
+  expect pinned_fields("<{name} class=top>A</{name}>B") == "site headline A, body paragraph B"
+  expect pinned_fields("<{name} class=lead>A") == "site paragraph A"
+  expect pinned_fields("<{name} class=lead class=top>A") == "site headline A"
 }
 
 test "on any other tag, a pinning class means nothing" {
   name = each("head", "story", "aside", "date", "link", "menu", "br", "em")
-  expect fields("<{name} class=\"top lead\">A<box>B") == fields("<{name}>A<box>B")
+  expect pinned_fields("<{name} class=\"top lead\">A<box>B") == pinned_fields("<{name}>A<box>B")
 }
 
-test fields {
+test pinned_fields {
   "<box class=lead><headline>A</headline>B"  => "body headline A, site paragraph B"
   "<box class=top><para>A</para><title>B"    => "site headline B, body paragraph A"
   "<box class=lead><box class=top><para>A"   => "site paragraph A"
@@ -192,16 +168,19 @@ test fields {
 
 test "a pinned paragraph gives its story one only where a guess would" {
   rest = "</story><headline>B"
-  expect fields("<story><box class=lead>A</box>{rest}") == "site paragraph A"
-  expect fields("<para class=lead>A</para><story><para class=lead>C{rest}") == "site paragraph A"
-  expect fields("<story><aside><para class=lead>A</aside>{rest}")
+  expect pinned_fields("<story><box class=lead>A</box>{rest}") == "site paragraph A"
+  expect pinned_fields("<para class=lead>A</para><story><para class=lead>C{rest}")
+    == "site paragraph A"
+  expect pinned_fields("<story><aside><para class=lead>A</aside>{rest}")
     == "body headline B, site paragraph A"
-  expect fields("<story><para class=top>A{rest}<para>C") == "site headline A, body paragraph C"
+  expect pinned_fields("<story><para class=top>A{rest}<para>C")
+    == "site headline A, body paragraph C"
 }
 
 test "a date that's pinned before the head isn't settled until the head has ended" {
   start = "<date class=pub>1 May 2027</date><head><headline>A</headline><summary>B</summary>"
-  expect fields("{start}<date>2027-01-08")
+  expect pinned_fields("{start}<date>2027-01-08")
     == "metadata headline A, metadata date 2027-01-08, metadata paragraph B"
-  expect scan("{start}</head>{para}", SiteRules(date: ["pub"])).signal_at == "{start}</head>".size
+  expect outcome_of("{start}</head>{para}", SiteRules(date: ["pub"])).signal_at
+    == "{start}</head>".size
 }

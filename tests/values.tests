@@ -1,7 +1,7 @@
 // Where an attribute's value starts and ends.
 import random { Rng }
 import teaser { Limits, SiteRules }
-import ./examples { nothing, only_paragraph, scan, story, story_teaser }
+import ./helpers { nothing, only_paragraph, outcome_of, scan, story, story_teaser }
 import ./pages { download, pick, site_lists, visible_page, with_attributes }
 
 test "a value without quotes ends at a space, even if it ends in =" {
@@ -28,9 +28,14 @@ test "a slash that starts or ends a value leaves its element open" {
   expect scan(each("<img hidden src= />", "<img hidden src=/pixel?id=/>") + story) == nothing
 }
 
+fn expect_given_up(page: Str) {
+  outcome = outcome_of(page)
+  expect outcome.is_given_up and outcome.found == nothing
+}
+
 test "a value in quotes may come straight after an = in another value, but not after its end" {
   expect scan(`<em to=/find?q="1 > 0">` + story) == story_teaser
-  expect scan(`<em to=/find?q= "1 > 0">` + story, is_given_up: true) == nothing
+  expect_given_up(`<em to=/find?q= "1 > 0">` + story)
 }
 
 test "a ' opens a value in quotes only at the start of an attribute's value" {
@@ -53,13 +58,13 @@ test "a lost single quote gives the page up" {
     `<link to='/a>Home</link><script>gap = ' '; if (a > secret) go()</script>`,
   )
 
-  expect scan(start + story, is_given_up: true) == nothing
+  expect_given_up(start + story)
 }
 
 test "a ' that opens nothing makes its tag look broken, unless it's in a value" {
   for start in ["em'", "/em'", "em '", "em it's", "em a=b '", "em a='b''", "em/'"] {
     expect scan("<{start}>{story}") == story_teaser
-    expect scan("<{start} b='>'>{story}", is_given_up: true) == nothing
+    expect_given_up("<{start} b='>'>{story}")
   }
 
   for start in ["em a=it's", "em a= b'", "em a=b='", "em a=/'", `em a="'"`] {

@@ -1,7 +1,7 @@
 // Which years a date can have.
 import teaser { DateField, SiteRules, Teaser }
 import time { Date }
-import ./examples { scan, story, story_teaser }
+import ./helpers { scan, story, story_teaser }
 
 test "a declared or pinned date with an impossible year doesn't beat the story's" {
   text = each("0001-01-01", "1899-12-31", "2100-01-01", "8 Jan 1430 GMT")
