@@ -1,21 +1,9 @@
-import ./tests/helpers { nothing, only_paragraph, outcome_of, scan }
-
-const opening = "The harbor bridge opened at dawn, after two years of repairs."
+import ./tests/helpers {
+  full_story, full_teaser, nothing, only_paragraph, opening, outcome_of, scan,
+}
 
 const longer =
   "Engineers replaced all of the cables, and most of the deck, at twice the planned cost."
-
-const story_paragraph =
-  "The harbor bridge opened at dawn on Friday, after two years of repairs and delays."
-
-const story = "<story><headline>Harbor bridge reopens</headline><date>2027-01-08</date>"
-  + "<para>{story_paragraph}</para></story>"
-
-const story_teaser = Teaser {
-  headline: TextField { text: "Harbor bridge reopens", source: :story },
-  date: DateField { day: Date { year: 2027, month: 1, day: 8 }, source: :story },
-  paragraph: TextField { text: story_paragraph, source: :story },
-}
 
 fn headline(page: Str) -> Text { shown(scan(page).headline) }
 fn paragraph(page: Str) -> Text { shown(scan(page).paragraph) }
@@ -44,15 +32,15 @@ test "empty or invalid metadata leaves the field to the guesses" {
 
 test "a declared field that shows nothing leaves it to the story" {
   head = "<head><headline>&#x200E;</headline><summary>&#x202B; &#x202C;</summary></head>"
-  expect scan(head + story) == story_teaser
+  expect scan(head + full_story) == full_teaser
 }
 
 test "a story whose only paragraph shows nothing doesn't end the page" {
-  expect scan("<story><para>&#x200F;</para></story>{story}") == story_teaser
+  expect scan("<story><para>&#x200F;</para></story>{full_story}") == full_teaser
 }
 
 test "a text that shows something keeps its marks, even if only they fit" {
-  page = "<head><headline>&#x200F;Bridge</headline></head>{story}"
+  page = "<head><headline>&#x200F;Bridge</headline></head>{full_story}"
   expect scan(page).headline == TextField { text: "\u{200F}Bridge", source: :metadata }
   expect scan(page, limits: Limits { headline: 3 }).headline
     == TextField { text: "\u{200F}", source: :metadata, is_shortened: true }
@@ -131,7 +119,7 @@ test "a headline that isn't closed ends with what's around it, and doesn't reach
 }
 
 test "an empty element doesn't take in what follows it" {
-  expect scan(`<link to="/feed"/><aside/>` + story) == story_teaser
+  expect scan(`<link to="/feed"/><aside/>` + full_story) == full_teaser
   expect paragraph("<story/><para>Shown</para>") == "body: Shown"
 }
 
@@ -221,7 +209,7 @@ test "a page with no story has to be read to its end" {
 const misquoted_link = `<link to="/a"title="News > Local">`
 
 test "a page that's given up at a lost quote says so, and keeps what came before" {
-  page = "<head><title>The Gazette</title></head>{misquoted_link}{story}"
+  page = "<head><title>The Gazette</title></head>{misquoted_link}{full_story}"
   var scanner = Scanner(), progress = Progress.needs_more
   expect not scanner.is_given_up
   for chunk in page.bytes.chunks(each(1, page.size)) { progress = scanner.feed(chunk) }
@@ -235,14 +223,14 @@ test "a page that's given up at a lost quote says so, and keeps what came before
 
 test "a page isn't given up at a tag that comes after the signal" {
   var scanner = Scanner()
-  expect scanner.feed("{story}{misquoted_link}") is :can_stop and not scanner.is_given_up
+  expect scanner.feed("{full_story}{misquoted_link}") is :can_stop and not scanner.is_given_up
   expect scanner.feed(misquoted_link) is :can_stop and not scanner.is_given_up
-  expect scanner.finish() == story_teaser
+  expect scanner.finish() == full_teaser
 }
 
 test "a page that's given up at a hidden element's long name says so" {
   var scanner = Scanner()
-  expect scanner.feed("<{"x".repeat(33)} hidden>{story}") is :can_stop and scanner.is_given_up
+  expect scanner.feed("<{"x".repeat(33)} hidden>{full_story}") is :can_stop and scanner.is_given_up
   expect scanner.finish() == nothing
 }
 

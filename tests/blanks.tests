@@ -1,7 +1,7 @@
 // Blocks that show nothing. These tests know which those are because they wrote them.
 import random { Rng }
 import teaser { Limits, TextField }
-import ./helpers { scan, story, story_teaser }
+import ./helpers { brief_story, brief_teaser, scan }
 import ./model { is_invisible_mark, mark_ranges }
 import ./pages { download, pick, visible_page }
 
@@ -85,10 +85,10 @@ test "a declared headline of one invisible mark doesn't beat the story's" {
   )
 
   mark = each("{Char.of(u32(code)) else never}", "&#{code};", "&#x{code.hex(4)};")
-  expect scan("<head><headline>{mark}</headline></head>{story}") == story_teaser
+  expect scan("<head><headline>{mark}</headline></head>{brief_story}") == brief_teaser
 }
 
 test "an emoji keeps its variation selector" {
-  expect scan("<head><headline>&#x2764;&#xFE0F;</headline></head>{story}").headline
+  expect scan("<head><headline>&#x2764;&#xFE0F;</headline></head>{brief_story}").headline
     == TextField { text: "\u{2764}\u{FE0F}", source: :metadata }
 }

@@ -1,12 +1,9 @@
 // Texts that are shortened with the ellipsis on.
 import random
 import teaser { DateField, Limits, Scanner, SiteRules, Teaser, TextField }
-import time { Date }
 import unicode
-import ./helpers { outcome_in_chunks, outcome_of, scan }
+import ./helpers { long_opening, outcome_in_chunks, outcome_of, scan, story_day }
 import ./pages { classed_page, pick, pinning_classes, rules_of, site_lists, spoiled, worded_text }
-
-const opening = "The harbor bridge opened at dawn on Friday, after two years of repairs and delays."
 
 fn paragraph(text: Str, limit: Size, ellipsis: Bool = true) -> TextField? {
   scan("<para>{text}</para>", limits: Limits { paragraph: limit }, ellipsis: ellipsis).paragraph
@@ -15,27 +12,27 @@ fn paragraph(text: Str, limit: Size, ellipsis: Bool = true) -> TextField? {
 fn shortened(text: Str) -> TextField { TextField { text, source: :body, is_shortened: true } }
 
 test "the part of a word at the cut gives way to the ellipsis, only if that's turned on" {
-  expect paragraph(opening, 22) == shortened("The harbor bridge…")
-  expect paragraph(opening, 22, ellipsis: false) == shortened("The harbor bridge open")
+  expect paragraph(long_opening, 22) == shortened("The harbor bridge…")
+  expect paragraph(long_opening, 22, ellipsis: false) == shortened("The harbor bridge open")
 
-  page = "<para>{opening}</para>"
+  page = "<para>{long_opening}</para>"
   by_default = outcome_in_chunks(Scanner(Limits { paragraph: 22 }), page, each(1, page.size))
   expect by_default.found.paragraph == shortened("The harbor bridge open")
 }
 
 test "a word is kept if it just fits with the ellipsis" {
-  expect paragraph(opening, 19) == shortened("The harbor…")
-  expect paragraph(opening, each(20, 21)) == shortened("The harbor bridge…")
+  expect paragraph(long_opening, 19) == shortened("The harbor…")
+  expect paragraph(long_opening, each(20, 21)) == shortened("The harbor bridge…")
 }
 
 test "punctuation stays with its word" {
-  expect paragraph(opening, 47) == shortened("The harbor bridge opened at dawn on Friday,…")
-  expect paragraph(opening, 45) == shortened("The harbor bridge opened at dawn on…")
+  expect paragraph(long_opening, 47) == shortened("The harbor bridge opened at dawn on Friday,…")
+  expect paragraph(long_opening, 45) == shortened("The harbor bridge opened at dawn on…")
   expect paragraph("Wait… for it", 10) == shortened("Wait……")
 }
 
 test "a text that fits is left as it is" {
-  text = each(opening, "Wait for it…")
+  text = each(long_opening, "Wait for it…")
   limit = each(Limits {}.paragraph, text.size)
   expect paragraph(text, limit) == TextField { text, source: :body }
 }
@@ -47,7 +44,7 @@ test "a declared headline gets the ellipsis, and the signal comes where it did" 
   outcome = outcome_of(page, limits: limits, ellipsis: true)
   expect outcome.found == Teaser {
     headline: TextField { text: "Harbor bridge…", source: :metadata, is_shortened: true },
-    date: DateField { day: Date { year: 2027, month: 1, day: 8 }, source: :metadata },
+    date: DateField { day: story_day, source: :metadata },
     paragraph: TextField { text: "It is open.", source: :metadata },
   }
 
@@ -78,8 +75,8 @@ test "the part of a word stays if it's over 40 bytes" {
 
 test "a text that's left empty gets no ellipsis" {
   expect paragraph("🇳🇿 wins", 7) == shortened("")
-  expect paragraph(opening, each(0..=3)) == shortened("")
-  expect paragraph(opening, 4) == shortened("T…")
+  expect paragraph(long_opening, each(0..=3)) == shortened("")
+  expect paragraph(long_opening, 4) == shortened("T…")
 }
 
 test "the part of a word starts the text if only marks and spaces come before it" {

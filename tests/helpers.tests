@@ -2,15 +2,34 @@
 import teaser { DateField, Limits, Scanner, SiteRules, Teaser, TextField }
 import time { Date }
 
-pub const story = "<story><headline>Bridge reopens</headline><date>2027-01-08</date>"
-  + "<para>It is open.</para></story>"
+// Both of these get full marks as a paragraph. The first has 61 bytes, and only just does.
+pub const opening = "The harbor bridge opened at dawn, after two years of repairs."
+
+pub const long_opening =
+  "The harbor bridge opened at dawn on Friday, after two years of repairs and delays."
 
 pub const story_day = Date { year: 2027, month: 1, day: 8 }
 
-pub const story_teaser = Teaser {
+// Its texts are too short for full marks, so the signal comes at its end.
+pub const brief_story = "<story><headline>Bridge reopens</headline><date>2027-01-08</date>"
+  + "<para>It is open.</para></story>"
+
+pub const brief_teaser = Teaser {
   headline: TextField { text: "Bridge reopens", source: :story },
   date: DateField { day: story_day, source: :story },
   paragraph: TextField { text: "It is open.", source: :story },
+}
+
+// Each of its fields gets full marks, so no other guess could better it.
+pub const full_story = "<story>{full_fields}</story>"
+
+pub const full_fields =
+  "<headline>Harbor bridge reopens</headline><date>2027-01-08</date><para>{long_opening}</para>"
+
+pub const full_teaser = Teaser {
+  headline: TextField { text: "Harbor bridge reopens", source: :story },
+  date: DateField { day: story_day, source: :story },
+  paragraph: TextField { text: long_opening, source: :story },
 }
 
 pub const nothing = Teaser { headline: none, date: none, paragraph: none }

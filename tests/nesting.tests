@@ -2,11 +2,10 @@
 // reading any tag.
 import random { Rng }
 import teaser { Limits, Source, TextField }
+import ./helpers { opening }
 import ./pages { download, pick }
 
-const full = "The harbor bridge opened at dawn, after two years of repairs."
-
-// As a paragraph, this beats the full one only if that's loose text.
+// As a paragraph, this beats `opening` only if that's loose text.
 const rival = "Engineers replaced all of the old cables."
 
 // Elements that may hold others, but no text.
@@ -35,7 +34,7 @@ test "a text counts as what encloses it, whatever has opened and closed beside i
   names: List<Text> = ["headline", "title", "para", "summary", "story", "aside", "box", "em"]
   for _ in 0..10 {
     path = List.filled_by(rng.below(8), _ => pick(edit rng, names))
-    page = wrapped(edit rng, "<para>{rival}</para>{full}", path, names)
+    page = wrapped(edit rng, "<para>{rival}</para>{opening}", path, names)
     nearest = path.last_where(name => name is not "aside" | "box" | "em") else "story"
     source: Source = if path.has("aside") {
       :aside
@@ -46,10 +45,10 @@ test "a text counts as what encloses it, whatever has opened and closed beside i
     }
 
     found = download(page, Limits {}, edit rng).0
-    paragraph = if nearest is "para" | "summary" { full } else { rival }
+    paragraph = if nearest is "para" | "summary" { opening } else { rival }
     expect found.paragraph == TextField { text: paragraph, source }
     if nearest is "headline" | "title" {
-      expect found.headline == TextField { text: full, source }
+      expect found.headline == TextField { text: opening, source }
     } else {
       expect found.headline is none
     }
@@ -69,7 +68,7 @@ test "what the head declares is chosen, however each field is laid out inside" (
   ]
   rng.shuffle(edit fields)
 
-  story = "<story><headline>{rival}</headline><date>2020-02-02</date><para>{full}</para></story>"
+  story = "<story><headline>{rival}</headline><date>2020-02-02</date><para>{opening}</para></story>"
   found = download("<head>{fields.join("")}</head>{story}", Limits {}, edit rng).0
   expect found.headline == TextField { text: "A", source: :metadata }
   expect found.paragraph == TextField { text: "B", source: :metadata }

@@ -1,7 +1,7 @@
 // Fields whose text is split by other blocks.
 import random { Rng }
 import teaser { DateField, SiteRules, Teaser }
-import ./helpers { only_paragraph, scan, story, story_day, story_teaser }
+import ./helpers { brief_story, brief_teaser, only_paragraph, scan, story_day }
 import ./pages { pick }
 
 test "a teaser doesn't start after a block that splits its para" {
@@ -23,7 +23,7 @@ test "a date in a para's later block still counts" {
 test "a para's later block gives its story no paragraph, though the first is all links" {
   start =
     "<story><para><link>It is not true</link><aside/> that the mayor took money.</para></story>"
-  expect scan(start + story) == story_teaser
+  expect scan(start + brief_story) == brief_teaser
 }
 
 // README.md lists these limits.

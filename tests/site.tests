@@ -1,32 +1,22 @@
 // Pages that are scanned with a site's rules.
 import teaser { DateField, Limits, SiteRules, Teaser, TextField }
-import time { Date }
-import ./helpers { Outcome, fields, nothing, outcome_of, scan }
-
-const top = "<headline>Harbor bridge reopens</headline><date>2027-01-08</date>"
-
-const opening = "The harbor bridge opened at dawn on Friday, after two years of repairs and delays."
-
-const para = "<para>{opening}</para>"
-const day = Date { year: 2027, month: 1, day: 8 }
-
-const story_teaser = Teaser {
-  headline: TextField { text: "Harbor bridge reopens", source: :story },
-  date: DateField { day, source: :story },
-  paragraph: TextField { text: opening, source: :story },
+import ./helpers {
+  Outcome, fields, full_fields, full_story, full_teaser, long_opening, nothing, outcome_of, scan,
+  story_day,
 }
 
+const para = "<para>{long_opening}</para>"
 const byline = "By our transport correspondent, with reporting from the harbor desk"
 
 fn with_byline(attributes: Str) -> Teaser {
-  page = "<story>{top}<para {attributes}>{byline}</para>{para}</story>"
+  page = full_story.replace("<para>", "<para {attributes}>{byline}</para><para>")
   scan(page, SiteRules(skip: ["byline"]))
 }
 
 test "a byline is skipped by its class" {
   attributes =
     each(`class="meta byline"`, `CLASS=byline`, `class = "byline"`, `class="meta" class="byline"`)
-  expect with_byline(attributes) == story_teaser
+  expect with_byline(attributes) == full_teaser
 }
 
 test "what only looks like the class skips nothing" {
@@ -47,9 +37,9 @@ test "what follows an attribute's = and a space is its value, and gives no class
 }
 
 test "a skipped story doesn't end the page" {
-  needed = `<story class="promo"><para>Subscribe now</para></story><story>` + top + para
+  needed = `<story class="promo"><para>Subscribe now</para></story><story>` + full_fields
   expect outcome_of("{needed}</story>", SiteRules(skip: ["promo"]))
-    == Outcome { found: story_teaser, signal_at: needed.size }
+    == Outcome { found: full_teaser, signal_at: needed.size }
   expect scan("{needed}</story>", SiteRules())
     == Teaser { ..nothing, paragraph: TextField { text: "Subscribe now", source: :story } }
 }
@@ -81,12 +71,10 @@ test "a skipped element whose name is too long gives the page up" {
 fn pinned(text: Str) -> TextField { TextField { text, source: :site } }
 
 test "a short pinned paragraph beats a full guess, and the signal waits for it" {
-  page = "<story>{top}{para}"
+  page = "<story>{full_fields}"
     + `<box class="lead"><aside>Photo</aside><para>It is open.</para></box></story>`
-  expect outcome_of(page, SiteRules(paragraph: ["lead"])) == Outcome {
-    found: Teaser { ..story_teaser, paragraph: pinned("It is open.") },
-    signal_at: 229,
-  }
+  expect outcome_of(page, SiteRules(paragraph: ["lead"]))
+    == Outcome { found: Teaser { ..full_teaser, paragraph: pinned("It is open.") }, signal_at: 229 }
 }
 
 test "a pinned headline and date settle their fields, and the paragraph settles as before" {
@@ -94,9 +82,9 @@ test "a pinned headline and date settle their fields, and the paragraph settles 
     + `<aside><date class="pub">8 January 2027</date></aside><story><date>2027-01-01</date>`
     + "{para}{para}</story>"
   found = Teaser {
-    ..story_teaser,
+    ..full_teaser,
     headline: pinned("Open"),
-    date: DateField { day, source: :site },
+    date: DateField { day: story_day, source: :site },
   }
 
   expect outcome_of(page, SiteRules(headline: ["top"], date: ["pub"]))
@@ -114,10 +102,10 @@ test "a headline class pins only outside the head, and never beats a declared he
 }
 
 test "no pin counts after the story" {
-  page = "<story>{top}{para}</story><para class=\"lead\">Late</para>"
+  page = "{full_story}<para class=\"lead\">Late</para>"
   expect outcome_of(page, SiteRules(paragraph: ["lead"]))
-    == Outcome { found: story_teaser, signal_at: 175 }
-  expect outcome_of(page, SiteRules()) == Outcome { found: story_teaser, signal_at: 167 }
+    == Outcome { found: full_teaser, signal_at: 175 }
+  expect outcome_of(page, SiteRules()) == Outcome { found: full_teaser, signal_at: 167 }
 }
 
 test "the first pinned paragraph that's shown and isn't all links is chosen" {

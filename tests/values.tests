@@ -1,7 +1,7 @@
 // Where an attribute's value starts and ends.
 import random { Rng }
 import teaser { Limits, SiteRules }
-import ./helpers { nothing, only_paragraph, outcome_of, scan, story, story_teaser }
+import ./helpers { brief_story, brief_teaser, nothing, only_paragraph, outcome_of, scan }
 import ./pages { download, pick, site_lists, visible_page, with_attributes }
 
 test "a value without quotes ends at a space, even if it ends in =" {
@@ -16,7 +16,7 @@ test "a value without quotes ends at a space, even if it ends in =" {
     "<script a= src= /js/>",
   )
 
-  expect scan(tag + story, SiteRules(skip: ["ad"])) == story_teaser
+  expect scan(tag + brief_story, SiteRules(skip: ["ad"])) == brief_teaser
 }
 
 test "an empty script doesn't swallow the start of a menu or a hidden block" {
@@ -25,7 +25,7 @@ test "an empty script doesn't swallow the start of a menu or a hidden block" {
 }
 
 test "a slash that starts or ends a value leaves its element open" {
-  expect scan(each("<img hidden src= />", "<img hidden src=/pixel?id=/>") + story) == nothing
+  expect scan(each("<img hidden src= />", "<img hidden src=/pixel?id=/>") + brief_story) == nothing
 }
 
 fn expect_given_up(page: Str) {
@@ -34,8 +34,8 @@ fn expect_given_up(page: Str) {
 }
 
 test "a value in quotes may come straight after an = in another value, but not after its end" {
-  expect scan(`<em to=/find?q="1 > 0">` + story) == story_teaser
-  expect_given_up(`<em to=/find?q= "1 > 0">` + story)
+  expect scan(`<em to=/find?q="1 > 0">` + brief_story) == brief_teaser
+  expect_given_up(`<em to=/find?q= "1 > 0">` + brief_story)
 }
 
 test "a ' opens a value in quotes only at the start of an attribute's value" {
@@ -58,17 +58,17 @@ test "a lost single quote gives the page up" {
     `<link to='/a>Home</link><script>gap = ' '; if (a > secret) go()</script>`,
   )
 
-  expect_given_up(start + story)
+  expect_given_up(start + brief_story)
 }
 
 test "a ' that opens nothing makes its tag look broken, unless it's in a value" {
   for start in ["em'", "/em'", "em '", "em it's", "em a=b '", "em a='b''", "em/'"] {
-    expect scan("<{start}>{story}") == story_teaser
-    expect_given_up("<{start} b='>'>{story}")
+    expect scan("<{start}>{brief_story}") == brief_teaser
+    expect_given_up("<{start} b='>'>{brief_story}")
   }
 
   for start in ["em a=it's", "em a= b'", "em a=b='", "em a=/'", `em a="'"`] {
-    expect scan("<{start} b='>'>{story}") == story_teaser
+    expect scan("<{start} b='>'>{brief_story}") == brief_teaser
   }
 }
 
@@ -98,7 +98,7 @@ test "a tag means the same with any well-formed attributes that mean nothing" (s
     for ending in [">", " />", " async/>"] {
       attribute = pick(edit rng, ["", "", " hidden", " class=ad"])
       attributes = idle_attributes(edit rng) + attribute + idle_attributes(edit rng)
-      rest = "{ending}{story}</{name}>After"
+      rest = "{ending}{brief_story}</{name}>After"
       expect scan("<{name}{attributes}{rest}", rules) == scan("<{name}{attribute}{rest}", rules)
     }
   }

@@ -1,12 +1,13 @@
 // Which years a date can have.
 import teaser { DateField, SiteRules, Teaser }
 import time { Date }
-import ./helpers { scan, story, story_teaser }
+import ./helpers { brief_story, brief_teaser, scan }
 
 test "a declared or pinned date with an impossible year doesn't beat the story's" {
   text = each("0001-01-01", "1899-12-31", "2100-01-01", "8 Jan 1430 GMT")
-  expect scan("<head><date>{text}</date></head>{story}") == story_teaser
-  expect scan("<date class=pub>9999-12-31</date>{story}", SiteRules(date: ["pub"])) == story_teaser
+  expect scan("<head><date>{text}</date></head>{brief_story}") == brief_teaser
+  expect scan("<date class=pub>9999-12-31</date>{brief_story}", SiteRules(date: ["pub"]))
+    == brief_teaser
 }
 
 test "a date from 1900 to 2099 counts, even if it's a placeholder or its year is a time" {
@@ -17,6 +18,6 @@ test "a date from 1900 to 2099 counts, even if it's a placeholder or its year is
     ("8 Jan 1930 GMT", Date { year: 1930, month: 1, day: 8 }),
   )
 
-  expect scan("<head><date>{text}</date></head>{story}")
-    == Teaser { ..story_teaser, date: DateField { day, source: :metadata } }
+  expect scan("<head><date>{text}</date></head>{brief_story}")
+    == Teaser { ..brief_teaser, date: DateField { day, source: :metadata } }
 }
