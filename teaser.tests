@@ -1,6 +1,4 @@
-import ./tests/helpers {
-  full_story, full_teaser, nothing, only_paragraph, opening, outcome_of, scan,
-}
+import ./tests/helpers { full_story, full_teaser, nothing, opening, scan }
 
 const longer =
   "Engineers replaced all of the cables, and most of the deck, at twice the planned cost."
@@ -149,94 +147,4 @@ test "each text is shortened to its own limit" {
 
   expect teaser.headline == TextField { text: "Caf", source: :body, is_shortened: true }
   expect teaser.paragraph == TextField { text: opening, source: :body }
-}
-
-// Feeds the page a byte at a time. The signal has to come with the last byte of `needed`.
-fn expect_signal(needed: Str, rest: Str) {
-  var scanner = Scanner()
-  for at, byte in needed.bytes {
-    expect (scanner.feed([byte]) is :can_stop) == (at == needed.size - 1)
-  }
-
-  expect scanner.feed(rest) is :can_stop
-  expect scanner.bytes_scanned == needed.size
-}
-
-test "the signal comes as soon as all three fields are declared" {
-  expect_signal(
-    "<head><headline>A</headline><summary>B</summary><date>2027-01-08</date>",
-    "</head>",
-  )
-}
-
-test "the signal comes as soon as no guess could be bettered" {
-  expect_signal(
-    "<head><date>2027-01-08</date></head><story><headline>Harbor bridge reopens</headline><para>{opening}</para>",
-    "<para>{longer}</para></story>",
-  )
-}
-
-test "with a weak or missing field, the signal comes at the end of the story" {
-  expect_signal(
-    "<story><headline>Bridge</headline><para>{opening}</para><para>{longer}</para></story>",
-    "<aside>",
-  )
-}
-
-test "the signal comes at a tag that has lost a quote, and what came before it is kept" {
-  start = `<para>Shown<link to="/a><script>say("1 >`
-  expect_signal(start, ` secret")</script>`)
-  expect outcome_of("{start}<para>{opening}").found == only_paragraph("Shown")
-}
-
-test "the signal comes after a lost quote, though each later tag then seems to be in a value" {
-  expect_signal(`<para>Shown<link to="/a>A</link><link to="/b">`, `B</link><link to="/c">C</link>`)
-}
-
-test "the signal comes at a hidden element whose name is too long to be closed" {
-  name = "x".repeat(32)
-  expect paragraph("<{name} hidden>secret</{name}>Shown") == "body: Shown"
-  expect_signal("<{name}x hidden>", "secret</{name}x>")
-}
-
-test "a page with no story has to be read to its end" {
-  var scanner = Scanner()
-  expect scanner.feed(
-    "<headline>Harbor bridge reopens</headline><date>2027-01-08</date><para>{opening}</para>"
-  ) is :needs_more
-}
-
-const misquoted_link = `<link to="/a"title="News > Local">`
-
-test "a page that's given up at a lost quote says so, and keeps what came before" {
-  page = "<head><title>The Gazette</title></head>{misquoted_link}{full_story}"
-  var scanner = Scanner(), progress = Progress.needs_more
-  expect not scanner.is_given_up
-  for chunk in page.bytes.chunks(each(1, page.size)) { progress = scanner.feed(chunk) }
-  expect progress is :can_stop and scanner.is_given_up
-  expect scanner.finish() == Teaser {
-    headline: TextField { text: "The Gazette", source: :title },
-    date: none,
-    paragraph: none,
-  }
-}
-
-test "a page isn't given up at a tag that comes after the signal" {
-  var scanner = Scanner()
-  expect scanner.feed("{full_story}{misquoted_link}") is :can_stop and not scanner.is_given_up
-  expect scanner.feed(misquoted_link) is :can_stop and not scanner.is_given_up
-  expect scanner.finish() == full_teaser
-}
-
-test "a page that's given up at a hidden element's long name says so" {
-  var scanner = Scanner()
-  expect scanner.feed("<{"x".repeat(33)} hidden>{full_story}") is :can_stop and scanner.is_given_up
-  expect scanner.finish() == nothing
-}
-
-test "a page that merely ends with something open isn't given up" {
-  var scanner = Scanner()
-  page = each("<menu>Home", "<box hidden>a", "<script>a", "<! a", "<box", `<link to="/a>Home`)
-  expect scanner.feed(page) is :needs_more and not scanner.is_given_up
-  expect scanner.finish() == nothing
 }

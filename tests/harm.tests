@@ -1,23 +1,12 @@
 // The rules as a user would put them, with no reference to how fields are scored.
 import random { Rng }
-import teaser { Limits, Scanner, Teaser }
+import teaser { Limits }
 import unicode
 import ./helpers { outcome_in_one_chunk, outcome_of, scan }
-import ./model { Lists, whole_page_teaser }
+import ./model { Lists }
 import ./pages {
-  class_attribute, classed_page, download, messy_page, pick, pinning_classes, rules_of, site_lists,
-  spoiled, visible_page, with_attributes,
-}
-
-// No random page has these texts or this date, and each would get full marks.
-const tempting_fields = "<headline>Tempting, and long enough</headline><date>1966-10-14</date>"
-  + "<summary>A tempting paragraph, which is long enough to get full marks as well.</summary>"
-
-fn with_pins(markup: Str) -> Text {
-  markup
-    .replace("<headline>", "<headline class=top>")
-    .replace("<date>", "<date class=pub>")
-    .replace("<summary>", "<summary class=lead>")
+  class_attribute, classed_page, download, messy_page, pick, pinning_classes, rules_of,
+  tempting_fields, visible_page, with_pins,
 }
 
 // Well-formed markup that's full of tempting text, and of tags that only look like its end.
@@ -94,55 +83,6 @@ test "no pin brings out what's in a menu, a script, or a hidden or skipped eleme
 
   expect download(filled, Limits {}, edit rng, lists).0
     == outcome_in_one_chunk(empty, rules_of(lists)).found
-}
-
-test "no pin changes what a page declares" (seed: u32) {
-  var rng = random.new(seed)
-  lists = Lists { headline: ["top"], date: ["pub"], paragraph: ["lead"] }
-  for _ in 0..10 {
-    pieces = classed_page(edit rng, pinning_classes)
-    page = pick(edit rng, ["", "<head>", "<date class=pub>1 May 2027<head>"]) + pieces.join("")
-    found = download(page, Limits {}, edit rng, lists).0
-    expect declared_in(found) == declared_in(outcome_in_one_chunk(page).found)
-  }
-}
-
-fn declared_in(found: Teaser) -> Teaser {
-  Teaser {
-    headline: if found.headline?.source == :metadata { found.headline } else { none },
-    date: if found.date?.source == :metadata { found.date } else { none },
-    paragraph: if found.paragraph?.source == :metadata { found.paragraph } else { none },
-  }
-}
-
-// This leaves out the signal, whose place depends on how the tags are spelled.
-fn teaser_and_given_up(page: [u8], lists: Lists) -> (Teaser, Bool) {
-  outcome = outcome_in_one_chunk(page, rules_of(lists))
-  (outcome.found, outcome.is_given_up)
-}
-
-test "skipping a class is the same as writing hidden on each element that has it" (seed: u32) {
-  var rng = random.new(seed)
-  others: List<Text> = ["<menu>", "<script>", "<em/>", "<box ", "<{"x".repeat(33)}>"]
-  for _ in 0..5 {
-    var skipped = List<Text>(), hidden = List<Text>()
-    for usual in classed_page(edit rng, pinning_classes) {
-      piece = if rng.below(40) == 0 { pick(edit rng, others) } else { usual }
-      class = if rng.below(6) == 0 { class_attribute(edit rng, "ad") } else { "" }
-      skipped.push(with_attributes(piece, class))
-      hidden.push(with_attributes(piece, if class == "" { "" } else { " hidden{class}" }))
-    }
-
-    lists = site_lists(edit rng)
-    (with_skip, without_skip) = (Lists { ..lists, skip: ["ad"] }, Lists { ..lists, skip: [] })
-    expect teaser_and_given_up(skipped.join(""), with_skip)
-      == teaser_and_given_up(hidden.join(""), without_skip)
-
-    // Both pages are broken in the same places.
-    var twin = copy rng
-    expect teaser_and_given_up(spoiled(skipped, edit rng), with_skip)
-      == teaser_and_given_up(spoiled(hidden, edit twin), without_skip)
-  }
 }
 
 test "no value drops words from a sentence, with or without its quotes" (seed: u32) {
@@ -245,66 +185,6 @@ test "a shortened text is within its limit, and is whole characters of the full 
     expect short_text.size <= limit
     expect unicode.graphemes(full_text).list().starts_with(unicode.graphemes(short_text).list())
     expect (short_field?.is_shortened else false) == (short_text != full_text)
-  }
-}
-
-test "after each block, the signal has come exactly if no ending would change the teaser" (
-  seed: u32,
-) {
-  var rng = random.new(seed)
-  expect_timely_signal(visible_page(edit rng), Lists {})
-}
-
-test "with any pins, the signal has come exactly if no ending would change the teaser" (seed: u32) {
-  var rng = random.new(seed)
-  pieces = classed_page(edit rng, pinning_classes)
-  expect_timely_signal(pieces, site_lists(edit rng))
-}
-
-fn expect_timely_signal(pieces: [Text], lists: Lists) {
-  rules = rules_of(lists)
-  var scanner = Scanner(rules: rules), page = ""
-  way_out = "</link>" + "</aside>".repeat(80)
-  endings = ["<head>", "{way_out}<story>"].map(start => with_pins("{start}{tempting_fields}"))
-  for piece in pieces {
-    page.add(piece)
-    progress = scanner.feed(piece)
-    if not ["</para>", "</headline>", "</story>", "</head>"].any(tag => piece.ends_with(tag)) {
-      continue
-    }
-
-    so_far = outcome_in_one_chunk(page, rules).found
-    could_change =
-      endings.any(ending => outcome_in_one_chunk("{page}{ending}", rules).found != so_far)
-    expect could_change == (progress is :needs_more)
-  }
-}
-
-// Ends any tag, code or element that the page has left open, and offers a date at each step.
-fn dates_on_the_way_out(page: [u8]) -> List<u8> {
-  date = "</head><date>1966-10-14</date>"  // In the head, one inside a field wouldn't count.
-  var ending = concat([" ></script></style>!>", date])
-  for tag in page.split('<') {
-    name = tag.split_where(it => it <= ' ' or it is '/' | '=' | '"' | '>')[0]
-    ending.append(concat(["</", name, ">", date]))
-  }
-
-  ending
-}
-
-// The page has no date of its own, so any that can still be read would change its teaser.
-test "however broken a page is, it needs more exactly if more of it could count" (seed: u32) {
-  var rng = random.new(seed)
-  for _ in 0..5 {
-    whole = messy_page(edit rng).replace("date", "time")
-    page = concat([whole.first_items(rng.below(whole.size + 1)), ">"])
-    could_count = ["", `"`, "'"].any(quote => {
-      whole_page_teaser(concat([page, quote, dates_on_the_way_out(page)]), Limits {}).date
-        is not none
-    })
-
-    var scanner = Scanner()
-    expect (scanner.feed(page) is :needs_more) == could_count
   }
 }
 

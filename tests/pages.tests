@@ -207,6 +207,17 @@ pub fn classed_page(edit rng: Rng, classes: [Text]) -> List<Text> {
   pieces
 }
 
+// No random page has these texts or this date, and each would get full marks.
+pub const tempting_fields = "<headline>Tempting, and long enough</headline><date>1966-10-14</date>"
+  + "<summary>A tempting paragraph, which is long enough to get full marks as well.</summary>"
+
+pub fn with_pins(markup: Str) -> Text {
+  markup
+    .replace("<headline>", "<headline class=top>")
+    .replace("<date>", "<date class=pub>")
+    .replace("<summary>", "<summary class=lead>")
+}
+
 pub fn messy_page(edit rng: Rng) -> List<u8> { spoiled(visible_page(edit rng), edit rng) }
 
 pub fn spoiled(pieces: [Text], edit rng: Rng) -> List<u8> {

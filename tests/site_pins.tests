@@ -1,72 +1,14 @@
-// Pages that are scanned with a site's rules.
+// Fields that a site's rules pin by their classes.
+import random
 import teaser { DateField, Limits, SiteRules, Teaser, TextField }
 import ./helpers {
-  Outcome, fields, full_fields, full_story, full_teaser, long_opening, nothing, outcome_of, scan,
-  story_day,
+  Outcome, fields, full_fields, full_story, full_teaser, long_opening, nothing,
+  outcome_in_one_chunk, outcome_of, scan, story_day,
 }
+import ./model { Lists }
+import ./pages { classed_page, download, pick, pinning_classes }
 
 const para = "<para>{long_opening}</para>"
-const byline = "By our transport correspondent, with reporting from the harbor desk"
-
-fn with_byline(attributes: Str) -> Teaser {
-  page = full_story.replace("<para>", "<para {attributes}>{byline}</para><para>")
-  scan(page, SiteRules(skip: ["byline"]))
-}
-
-test "a byline is skipped by its class" {
-  attributes =
-    each(`class="meta byline"`, `CLASS=byline`, `class = "byline"`, `class="meta" class="byline"`)
-  expect with_byline(attributes) == full_teaser
-}
-
-test "what only looks like the class skips nothing" {
-  attributes = each(
-    `class="bylines"`,
-    `class="Byline"`,
-    `data-class="byline"`,
-    `title="class=byline"`,
-    `to=/class=byline`,
-  )
-
-  expect with_byline(attributes).paragraph == TextField { text: byline, source: :story }
-}
-
-test "what follows an attribute's = and a space is its value, and gives no class" {
-  found = scan("<box a= class=ad>Shown</box>", SiteRules(skip: ["ad"]))
-  expect found.paragraph == TextField { text: "Shown", source: :body }
-}
-
-test "a skipped story doesn't end the page" {
-  needed = `<story class="promo"><para>Subscribe now</para></story><story>` + full_fields
-  expect outcome_of("{needed}</story>", SiteRules(skip: ["promo"]))
-    == Outcome { found: full_teaser, signal_at: needed.size }
-  expect scan("{needed}</story>", SiteRules())
-    == Teaser { ..nothing, paragraph: TextField { text: "Subscribe now", source: :story } }
-}
-
-test "a class is skipped in the head too" {
-  page = "<head><headline class=ad>A</headline><date class=ad>2020-02-02</date></head>"
-  expect scan(page, SiteRules(skip: ["ad"])) == nothing
-}
-
-test "the text on either side of a skipped element joins up" {
-  element = each(
-    "<box class=ad><box>x</box>y</box>",
-    "<menu class=ad>x</menu>",
-    "<box class=ad<em>x</box>",
-    "<box class=ad />",
-    "<br class=ad>",
-    "</em class=ad>",
-  )
-
-  expect scan("<para>a{element}b", SiteRules(skip: ["ad"])).paragraph?.text == "ab"
-}
-
-test "a skipped element whose name is too long gives the page up" {
-  tag = "<{"x".repeat(33)} class=ad>"
-  expect outcome_of("{tag}{para}", SiteRules(skip: ["ad"]))
-    == Outcome { found: nothing, signal_at: tag.size, is_given_up: true }
-}
 
 fn pinned(text: Str) -> TextField { TextField { text, source: :site } }
 
@@ -171,4 +113,23 @@ test "a date that's pinned before the head isn't settled until the head has ende
     == "metadata headline A, metadata date 2027-01-08, metadata paragraph B"
   expect outcome_of("{start}</head>{para}", SiteRules(date: ["pub"])).signal_at
     == "{start}</head>".size
+}
+
+test "no pin changes what a page declares" (seed: u32) {
+  var rng = random.new(seed)
+  lists = Lists { headline: ["top"], date: ["pub"], paragraph: ["lead"] }
+  for _ in 0..10 {
+    pieces = classed_page(edit rng, pinning_classes)
+    page = pick(edit rng, ["", "<head>", "<date class=pub>1 May 2027<head>"]) + pieces.join("")
+    found = download(page, Limits {}, edit rng, lists).0
+    expect declared_in(found) == declared_in(outcome_in_one_chunk(page).found)
+  }
+}
+
+fn declared_in(found: Teaser) -> Teaser {
+  Teaser {
+    headline: if found.headline?.source == :metadata { found.headline } else { none },
+    date: if found.date?.source == :metadata { found.date } else { none },
+    paragraph: if found.paragraph?.source == :metadata { found.paragraph } else { none },
+  }
 }

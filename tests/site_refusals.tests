@@ -1,4 +1,4 @@
-// Which site rules can be made.
+// Which site rules are refused, and why.
 import teaser { RulesError, SiteRules }
 
 fn numbered(count: Int, size: Int = 2) -> List<Text> {
