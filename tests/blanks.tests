@@ -1,9 +1,25 @@
 // Blocks that show nothing. These tests know which those are because they wrote them.
 import random { Rng }
 import teaser { Limits, TextField }
-import ./helpers { brief_story, brief_teaser, scan }
+import ./helpers { brief_story, brief_teaser, full_story, full_teaser, scan }
 import ./model { is_invisible_mark, mark_ranges }
 import ./pages { download, pick, visible_page }
+
+test "a declared field that shows nothing leaves it to the story" {
+  head = "<head><headline>&#x200E;</headline><summary>&#x202B; &#x202C;</summary></head>"
+  expect scan(head + full_story) == full_teaser
+}
+
+test "a story whose only paragraph shows nothing doesn't end the page" {
+  expect scan("<story><para>&#x200F;</para></story>{full_story}") == full_teaser
+}
+
+test "a text that shows something keeps its marks, even if only they fit" {
+  page = "<head><headline>&#x200F;Bridge</headline></head>{full_story}"
+  expect scan(page).headline == TextField { text: "\u{200F}Bridge", source: :metadata }
+  expect scan(page, limits: Limits { headline: 3 }).headline
+    == TextField { text: "\u{200F}", source: :metadata, is_shortened: true }
+}
 
 // Spaces and marks, written plainly or as escapes, with tags that don't end a block between them.
 fn blank_text(edit rng: Rng) -> Text {

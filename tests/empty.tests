@@ -1,6 +1,6 @@
 // An element that's written <x/> is closed. Each page here has one whose teaser would change if it
 // were left open.
-import ./helpers { fields }
+import ./helpers { fields, full_story, full_teaser, only_paragraph, scan }
 
 test fields {
   "<head/><headline>A"        => "body headline A"
@@ -23,4 +23,9 @@ test fields {
 test "any number of empty elements leave the field around them as it was" {
   name = each("head", "title", "headline", "summary", "story", "aside", "box", "para", "menu")
   expect fields("<headline>{"<{name}/>".repeat(each(1..=40))}A") == "body headline A"
+}
+
+test "an empty element doesn't take in what follows it" {
+  expect scan(`<link to="/feed"/><aside/>` + full_story) == full_teaser
+  expect scan("<story/><para>Shown</para>") == only_paragraph("Shown")
 }

@@ -19,6 +19,18 @@ test "a value without quotes ends at a space, even if it ends in =" {
   expect scan(tag + brief_story, SiteRules(skip: ["ad"])) == brief_teaser
 }
 
+test "a value without quotes doesn't hide its element" {
+  expect scan("<para>Read <link to=/a/hidden/b>the report</link> today.</para>")
+    == only_paragraph("Read the report today.")
+  expect scan("<para class=hidden>Shown</para>") == only_paragraph("Shown")
+}
+
+test "hidden still hides after a space or a quote, and before an =" {
+  page = "<box a=b hidden>One</box><box a= hidden>Two</box>"
+    + `<box a="b"hidden>Three</box><box hidden=hidden>Four</box>`
+  expect scan(page) == nothing
+}
+
 test "an empty script doesn't swallow the start of a menu or a hidden block" {
   rest = each("<menu><script></script>secret</menu>", "<box hidden><script></script>secret</box>")
   expect scan("<script src=a.js?v=YQ== />{rest}") == nothing
@@ -69,6 +81,21 @@ test "a ' that opens nothing makes its tag look broken, unless it's in a value" 
 
   for start in ["em a=it's", "em a= b'", "em a=b='", "em a=/'", `em a="'"`] {
     expect scan("<{start} b='>'>{brief_story}") == brief_teaser
+  }
+}
+
+test "no value drops words from a sentence, with or without its quotes" (seed: u32) {
+  var rng = random.new(seed)
+  for _ in 0..20 {
+    var tag = "<link"
+    for _ in 0..1 + rng.below(3) {
+      parts = List.filled_by(1 + rng.below(5), _ => pick(edit rng, ["hidden", "/", "=", "?a"]))
+      quote = pick(edit rng, ["", `"`, "'"])
+      tag.add(" to={quote}{parts.join("")}{quote}")
+    }
+
+    found = download("<para>Read {tag}>the report</link> today.", Limits {}, edit rng).0
+    expect found.paragraph?.text == "Read the report today."
   }
 }
 

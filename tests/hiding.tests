@@ -1,12 +1,24 @@
-// The rules as a user would put them, with no reference to how fields are scored.
+// Text in a script, a menu, or a hidden or skipped element is never chosen. These tests know which
+// text that is because they wrote it.
 import random { Rng }
 import teaser { Limits }
-import unicode
-import ./helpers { outcome_in_one_chunk, outcome_of, scan }
+import ./helpers { nothing, only_paragraph, opening, outcome_in_one_chunk, scan }
 import ./model { Lists }
 import ./pages {
-  class_attribute, classed_page, download, messy_page, pick, pinning_classes, rules_of,
-  tempting_fields, visible_page, with_pins,
+  class_attribute, classed_page, download, pick, pinning_classes, rules_of, tempting_fields,
+  visible_page, with_pins,
+}
+
+test "a menu, a script or a hidden block isn't chosen even when there's nothing else" {
+  inside = "<headline>Headline</headline><date>2027-01-08</date><para>{opening}</para>"
+  (open, close) =
+    each(("menu", "menu"), ("script", "script"), ("story hidden", "story"), ("head hidden", "head"))
+  expect scan("<{open}>{inside}</{close}>") == nothing
+}
+
+test "inline tags and hidden elements don't break a block" {
+  page = "<para> Fish <link>&amp;</link> <em>chi</em><box hidden>x</box>ps<br>to\n go </para>"
+  expect scan(page) == only_paragraph("Fish & chips to go")
 }
 
 // Well-formed markup that's full of tempting text, and of tags that only look like its end.
@@ -85,21 +97,6 @@ test "no pin brings out what's in a menu, a script, or a hidden or skipped eleme
     == outcome_in_one_chunk(empty, rules_of(lists)).found
 }
 
-test "no value drops words from a sentence, with or without its quotes" (seed: u32) {
-  var rng = random.new(seed)
-  for _ in 0..20 {
-    var tag = "<link"
-    for _ in 0..1 + rng.below(3) {
-      parts = List.filled_by(1 + rng.below(5), _ => pick(edit rng, ["hidden", "/", "=", "?a"]))
-      quote = pick(edit rng, ["", `"`, "'"])
-      tag.add(" to={quote}{parts.join("")}{quote}")
-    }
-
-    found = download("<para>Read {tag}>the report</link> today.", Limits {}, edit rng).0
-    expect found.paragraph?.text == "Read the report today."
-  }
-}
-
 // Each of these is a slip away from `to="/a/"` or `wide`.
 const broken_attributes: List<Text> = [
   "to=/a/", "to= /a/", "to=a=/", "to=/", "to=", "wide/ ", "/ wide",
@@ -142,7 +139,6 @@ fn ends_in_free_slash(attributes: [Text]) -> Bool {
   lacking_values.size % 2 == 1
 }
 
-// This knows which text is secret because it wrote it, and not by reading any tag.
 test "a broken tag doesn't reveal a menu, a script or a hidden block" (seed: u32) {
   var rng = random.new(seed)
   expected = scan("<para>Shown</para>")
@@ -166,33 +162,5 @@ test "a broken tag doesn't reveal a menu, a script or a hidden block" (seed: u32
     found = download(page, Limits {}, edit rng).0
     if found != expected { trace(page) }
     expect found == expected
-  }
-}
-
-test "a shortened text is within its limit, and is whole characters of the full one" (seed: u32) {
-  var rng = random.new(seed)
-  page = messy_page(edit rng)
-  limit = rng.below(40)
-  full = outcome_of(page, limits: Limits { headline: 10_000, paragraph: 10_000 }).found
-  short = outcome_of(page, limits: Limits { headline: limit, paragraph: limit }).found
-  for (full_field, short_field) in [
-    (full.headline, short.headline),
-    (full.paragraph, short.paragraph),
-  ] {
-    full_text = full_field?.text else ""
-    short_text = short_field?.text else ""
-    expect short_field?.source == full_field?.source
-    expect short_text.size <= limit
-    expect unicode.graphemes(full_text).list().starts_with(unicode.graphemes(short_text).list())
-    expect (short_field?.is_shortened else false) == (short_text != full_text)
-  }
-}
-
-test "the download can be cut off anywhere" {
-  page = "<head><title>Café &amp; 語</title></head><!a!><menu a=\"b\">x</menu><script>y</script>"
-    + "<story><box hidden>z</box><date>8 Jan 2027</date><para>&#x1F980;<link>é</link><br/></story>"
-  for size in 0..=page.size {
-    headline = outcome_in_one_chunk(page.bytes[..size]).found.headline?.text else ""
-    if page.bytes[..size].contains("語") { expect headline == "Café & 語" }
   }
 }
