@@ -1,5 +1,5 @@
 // How a page's fields are chosen. Each other subject has its own file in tests/.
-import ./tests/helpers { nothing, opening, outcome_in_one_chunk, scan }
+import ./tests/helpers { fields, nothing, only_paragraph, opening, outcome_in_one_chunk, scan }
 
 const longer =
   "Engineers replaced all of the cables, and most of the deck, at twice the planned cost."
@@ -43,6 +43,11 @@ test "a block inside a declared field doesn't end the head" {
   expect date(page) == "metadata: 2027-01-08"
 }
 
+test "a declared field gives its first block" {
+  expect fields("<head><summary><para>One</para><para>Two and more</para></summary></head>")
+    == "metadata paragraph One"
+}
+
 test "a story or an aside is never declared, though a field and the head are left open" {
   name = each("story", "aside")
   expect paragraph("<head><summary><{name}><para>A") == "{name}: A"
@@ -84,9 +89,26 @@ test "a headline that isn't closed ends with what's around it, and doesn't reach
   expect headline(start + opening) == "body: Gazette"
 }
 
+test "a stray closing tag ends a field, but no story or aside" {
+  (name, stray) = each(("story", "aside"), ("aside", "story"))
+  expect fields("<{name}><headline>Bridge</{stray}>It is open.")
+    == "{name} headline Bridge, {name} paragraph It is open."
+}
+
 test "a page's own date beats one in a link, and a dateline isn't a paragraph" {
   page = "<link><date>2020-02-02</date></link><para>On <date>Jan 8, 2027</date></para>"
   expect date(page) == "body: 2027-01-08" and paragraph(page) == "none"
+}
+
+test "a link can span blocks, and links don't nest" {
+  expect scan("<link><para>One</para><para>Two more</para></link><para>Hi</para>")
+    == only_paragraph("Hi")
+  expect scan("<para><link><link>It</link> is open.</link></para>") == only_paragraph("It is open.")
+}
+
+test "a date that only holds a link isn't linked" {
+  expect fields("<date><link>8 Jan 2027</link></date><date>2020-02-02</date>")
+    == "body date 2027-01-08"
 }
 
 test "nothing counts after a story that had a paragraph" {

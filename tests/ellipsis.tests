@@ -2,7 +2,7 @@
 import random
 import teaser { DateField, Limits, Scanner, SiteRules, Teaser, TextField }
 import unicode
-import ./helpers { long_opening, outcome_in_chunks, outcome_of, scan, story_day }
+import ./helpers { long_opening, nothing, outcome_in_chunks, outcome_of, scan, story_day }
 import ./pages { classed_page, pick, pinning_classes, rules_of, site_lists, spoiled, worded_text }
 
 fn paragraph(text: Str, limit: Size, ellipsis: Bool = true) -> TextField? {
@@ -50,6 +50,13 @@ test "a declared headline gets the ellipsis, and the signal comes where it did" 
 
   expect outcome.signal_at == 101
   expect outcome_of(page, limits: limits).signal_at == 101
+}
+
+test "a title gets the ellipsis" {
+  page = "<head><title>Bridge reopens | The Gazette</title></head>"
+  headline = TextField { text: "Bridge reopens…", source: :title, is_shortened: true }
+  expect scan(page, limits: Limits { headline: 18 }, ellipsis: true)
+    == Teaser { ..nothing, headline }
 }
 
 test "words are split at the spaces that are shown, in a pinned text too" {

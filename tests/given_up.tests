@@ -1,6 +1,6 @@
 // Whether a scanner says that it gave the page up.
 import teaser { Progress, Scanner, Teaser, TextField }
-import ./helpers { full_story, full_teaser, nothing }
+import ./helpers { Outcome, full_story, full_teaser, nothing, only_paragraph, outcome_of }
 
 const misquoted_link = `<link to="/a"title="News > Local">`
 
@@ -15,6 +15,12 @@ test "a page that's given up at a lost quote says so, and keeps what came before
     date: none,
     paragraph: none,
   }
+}
+
+test "a page that's given up at a tag that lacks its > is scanned up to the next tag's <" {
+  quote = each("'", `"`)
+  expect outcome_of("<para>Shown<link to={quote}a>b{quote} <para>Lost and longer")
+    == Outcome { found: only_paragraph("Shown"), signal_at: 26, is_given_up: true }
 }
 
 test "a page isn't given up at a tag that comes after the signal" {

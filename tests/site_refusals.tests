@@ -17,6 +17,12 @@ test "a class that's at fault is refused by name" {
   expect SiteRules(paragraph: [""]) fails :empty_class
 }
 
+test "rules with several faults are refused for the first" {
+  expect SiteRules(skip: ["a b"], headline: [".top"]) fails :bad_character("a b")
+  expect SiteRules(headline: [".top"], date: [""]) fails :bad_character(".top")
+  expect SiteRules(date: [""], paragraph: [".lead"]) fails :empty_class
+}
+
 fn refusal(skip: [Text], date: [Text] = []) -> Text {
   _ = SiteRules(skip: skip, date: date) catch e { return "{e}" }
   "accepted"

@@ -40,8 +40,8 @@ test "a slash that starts or ends a value leaves its element open" {
   expect scan(each("<img hidden src= />", "<img hidden src=/pixel?id=/>") + brief_story) == nothing
 }
 
-fn expect_given_up(page: Str) {
-  outcome = outcome_of(page)
+fn expect_given_up(page: Str, rules: SiteRules = SiteRules()) {
+  outcome = outcome_of(page, rules)
   expect outcome.is_given_up and outcome.found == nothing
 }
 
@@ -82,6 +82,16 @@ test "a ' that opens nothing makes its tag look broken, unless it's in a value" 
   for start in ["em a=it's", "em a= b'", "em a=b='", "em a=/'", `em a="'"`] {
     expect scan("<{start} b='>'>{brief_story}") == brief_teaser
   }
+}
+
+test "a stray or lost ' that swallows no < or > is read as it's spelled" {
+  page = each("<box 'hidden'>Shown</box>", "<box id='a class='ad'>Shown</box>")
+  expect scan(page, SiteRules(skip: ["ad"])) == only_paragraph("Shown")
+}
+
+test "a lost double quote that pairs up with the next one in its tag gives the page up" {
+  page = each(`<box a="b hidden c="d">secret</box>`, `<box id="a class="ad">secret</box>`)
+  expect_given_up(page, SiteRules(skip: ["ad"]))
 }
 
 test "no value drops words from a sentence, with or without its quotes" (seed: u32) {
