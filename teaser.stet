@@ -166,8 +166,8 @@ spec fn shows(field: TextField?, pick: TextPick, limit: Size, ellipsis: Bool) ->
 }
 
 spec fn is_text_of(text: [u8], whole: [u8], limit: Size, ellipsis: Bool) -> Bool {
-  if ellipsis and whole.size > limit { return word_cut.is_shortened_from(text, whole, limit) }
-  excerpt.is_cut_from(text, whole, limit)
+  if ellipsis and whole.size > limit { return word_cut.is_ellipsis_cut_of(text, whole, limit) }
+  excerpt.is_plain_cut_of(text, whole, limit)
 }
 
 fn Scanner.final_picks(take self) -> Picks {

@@ -6,8 +6,8 @@ import ./site { Roles, SiteRules, max_class_size }
 // What the latest byte was part of. A value is bare if it has no quotes.
 type Part = gap | name | after_name | before_value | bare_value | double_quoted | single_quoted
 
-// How far a tag's attributes have been read.
-type Progress {
+// How far one tag has been searched for classes, and the roles of those that were found.
+type ClassSearch {
   part: Part = :gap,
   is_class: Bool = false,  // the latest attribute's name
   word: [u8; max_class_size] = [0; max_class_size],
@@ -17,12 +17,12 @@ type Progress {
 
 pub type ClassReader {
   pub readonly rules: SiteRules,
-  progress: Progress = Progress {},
+  search: ClassSearch = ClassSearch {},
   pub readonly given: ProofOnly<List<u8>> = proof_only([]),  // since the last tag ended
 }
-  claim @rules.is_empty() or @progress.is_at(attributes.read(@given), @rules)
+  claim @rules.is_empty() or @search.is_at(attributes.read(@given), @rules)
 
-spec fn Progress.is_at(self, state: attributes.State, rules: SiteRules) -> Bool {
+spec fn ClassSearch.is_at(self, state: attributes.State, rules: SiteRules) -> Bool {
   @found == rules.roles_of(state.classes) and match state.place {
     :gap => @part is :gap and not @is_class and @holds([])
     :name(name) => @part is :name and @holds(name)
@@ -35,7 +35,7 @@ spec fn Progress.is_at(self, state: attributes.State, rules: SiteRules) -> Bool 
   }
 }
 
-spec fn Progress.holds(self, word: [u8]) -> Bool {
+spec fn ClassSearch.holds(self, word: [u8]) -> Bool {
   @word_size == word.size
     and every at in 0..min(word.size, max_class_size) { @word[at] == word[at] }
 }
@@ -46,7 +46,7 @@ pub fn ClassReader.new(take rules: SiteRules) -> ClassReader { ClassReader { rul
 pub inline fn ClassReader.read(edit self, bytes: [u8]) {
   claim @given == old @given + bytes and identical(@rules, old @rules)
 
-  if not @rules.is_empty() { @progress.read(bytes, @rules, @given) }
+  if not @rules.is_empty() { @search.read(bytes, @rules, @given) }
   @given = proof_only(@given + bytes)
 }
 
@@ -57,15 +57,15 @@ pub inline fn ClassReader.end_tag(edit self) -> Roles {
 
   var found = Roles {}
   if not @rules.is_empty() {
-    @progress.read(" ", @rules, @given)
-    found = replace(edit @progress, Progress {}).found
+    @search.read(" ", @rules, @given)
+    found = replace(edit @search, ClassSearch {}).found
   }
 
   @given = proof_only([])
   found
 }
 
-fn Progress.read(edit self, bytes: [u8], rules: SiteRules, before: ProofOnly<List<u8>>) {
+fn ClassSearch.read(edit self, bytes: [u8], rules: SiteRules, before: ProofOnly<List<u8>>) {
   proved require @is_at(attributes.read(before), rules)
   claim @is_at(attributes.read(before + bytes), rules)
 
@@ -74,7 +74,12 @@ fn Progress.read(edit self, bytes: [u8], rules: SiteRules, before: ProofOnly<Lis
   }
 }
 
-inline fn Progress.step(edit self, byte: u8, rules: SiteRules, state: ProofOnly<attributes.State>) {
+inline fn ClassSearch.step(
+  edit self,
+  byte: u8,
+  rules: SiteRules,
+  state: ProofOnly<attributes.State>,
+) {
   proved require @is_at(state, rules)
   claim @is_at(attributes.step(state, byte), rules)
 
@@ -91,7 +96,7 @@ inline fn Progress.step(edit self, byte: u8, rules: SiteRules, state: ProofOnly<
   @part = next
 }
 
-fn Progress.end_word(edit self, next_byte: u8, rules: SiteRules) {
+fn ClassSearch.end_word(edit self, next_byte: u8, rules: SiteRules) {
   size = replace(edit @word_size, 0)
   if @part is :name {
     @is_class = size == 5 and @word[..5].equals_no_case_ascii("class")

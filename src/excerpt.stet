@@ -108,7 +108,7 @@ pub fn Excerpt.is_shortened(self) -> Bool {
 // As much of the text as fits in the limit without splitting a character that a reader sees.
 pub fn Excerpt.text(self) -> Str {
   claim result.size <= @limit()
-  claim is_cut_from(result.bytes, @whole, @limit())
+  claim is_plain_cut_of(result.bytes, @whole, @limit())
   claim never panics
 
   kept = @known_text()
@@ -120,7 +120,7 @@ pub fn Excerpt.text(self) -> Str {
 pub fn Excerpt.text_with_ellipsis(self) -> Text {
   claim result.size <= @limit()
   claim if @whole.size > @limit() {
-    word_cut.is_shortened_from(result.bytes, @whole, @limit())
+    word_cut.is_ellipsis_cut_of(result.bytes, @whole, @limit())
   } else {
     result.bytes == @whole
   }
@@ -149,7 +149,7 @@ fn Excerpt.whole_code_points(self) -> [u8] {
 }
 
 // The text is the start of the whole, up to the end of a code point, and is all of it if that fits.
-pub spec fn is_cut_from(text: [u8], whole: [u8], limit: Size) -> Bool {
+pub spec fn is_plain_cut_of(text: [u8], whole: [u8], limit: Size) -> Bool {
   if whole.size <= limit { return text == whole }
   text.is_prefix_of(whole)
     and not is_continuation_byte(whole, text.size)

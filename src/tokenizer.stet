@@ -41,12 +41,13 @@ pub type Tokenizer {
   classes: ClassReader,
   raw_text: RawText = RawText(:comment),
 
-  // The menu or hidden element that's being skipped, and how many of that name are open. Counting
-  // them finds its end without a stack, so there's no limit on nesting.
-  skipped_name: Name = Name(),
-  skipped_depth: Size = 0,
+  // The cover is the outermost open menu, hidden element or skipped one. These are its name, and
+  // how many of that name are open. Counting them finds its end without a stack, so there's no
+  // limit on nesting.
+  cover_name: Name = Name(),
+  cover_depth: Size = 0,
 }
-  claim if @skipped_depth > 0 { 0 < @skipped_name.size <= names.max_name_size }
+  claim if @cover_depth > 0 { 0 < @cover_name.size <= names.max_name_size }
   claim if @mode is :tag_name | :attributes | :quoted_value {
     @tag.is_closing or @tag.name.size > 0
   }
@@ -81,15 +82,15 @@ pub inline fn Tokenizer.next(edit self, chunk: [u8], edit at: Size) -> Token? {
 
     match @mode {
       :text => {
-        if @skipped_depth > 0 {
-          at = skim.skip_other_tags(chunk, at, @skipped_name, proof_only(@rules()))
+        if @cover_depth > 0 {
+          at = skim.skip_other_tags(chunk, at, @cover_name, proof_only(@rules()))
         }
 
         prove @reading_of(chunk, at) == reading
         start = at
         at += chunk[at..].find_or_end('<')
         proof reads_text(@rules(), @cover(), chunk, start, at)
-        if at > start and @skipped_depth == 0 { return :text(chunk[start..at]) }
+        if at > start and @cover_depth == 0 { return :text(chunk[start..at]) }
         if at == chunk.size { break }
         at += 1
         @mode = :after_angle
@@ -107,7 +108,7 @@ pub inline fn Tokenizer.next(edit self, chunk: [u8], edit at: Size) -> Token? {
           @mode = :raw_text
         } else {
           @mode = :text
-          if @skipped_depth == 0 { return :text("<") }
+          if @cover_depth == 0 { return :text("<") }
         }
       }
       :tag_name | :attributes => {  // One arm saves each tag a trip around the loop.
@@ -138,7 +139,7 @@ pub inline fn Tokenizer.next(edit self, chunk: [u8], edit at: Size) -> Token? {
         at += 1
 
         // This can't wait for the tag to end. With its quotes reversed, it may never.
-        if @mode is :quoted_value and @tag.looks_misquoted { return @end_page() }
+        if @mode is :quoted_value and @tag.looks_misquoted { return @give_up() }
       }
       :raw_text => {
         proof reads_code(@rules(), @raw_text.kind, @raw_text.matched, @cover(), chunk, at)
@@ -185,9 +186,7 @@ pub spec fn Tokenizer.state(self) -> State {
   State { place, cover: @cover() }
 }
 
-spec fn Tokenizer.cover(self) -> Cover {
-  Cover { name: @skipped_name.spelling, depth: @skipped_depth }
-}
+spec fn Tokenizer.cover(self) -> Cover { Cover { name: @cover_name.spelling, depth: @cover_depth } }
 
 pub spec fn Tokenizer.rules(self) -> SiteRules { @classes.rules }
 
@@ -344,7 +343,7 @@ fn Tokenizer.end_tag(edit self) -> Token? {
 
   // The value may have swallowed the start of a script, a menu or a hidden block. There's no
   // telling where that ends, so nothing more is safe to show.
-  if @tag.has_angle_in_value and @tag.looks_misquoted { return @end_page() }
+  if @tag.has_angle_in_value and @tag.looks_misquoted { return @give_up() }
 
   @mode = :text
   tag = @tag.name.tag()
@@ -360,9 +359,9 @@ fn Tokenizer.end_tag(edit self) -> Token? {
     return none
   }
 
-  if @skipped_depth > 0 {
-    if @tag.name.matches(@skipped_name) {
-      if @tag.is_closing { @skipped_depth -= 1 } else if not is_empty { @skipped_depth += 1 }
+  if @cover_depth > 0 {
+    if @tag.name.matches(@cover_name) {
+      if @tag.is_closing { @cover_depth -= 1 } else if not is_empty { @cover_depth += 1 }
     }
 
     return none
@@ -372,16 +371,16 @@ fn Tokenizer.end_tag(edit self) -> Token? {
   is_hidden = @tag.is_hidden or roles.skip
   if (is_hidden or tag is :menu) and not is_empty {
     // No closing tag could match this name.
-    if @tag.name.size > names.max_name_size { return @end_page() }
-    @skipped_name = @tag.name
-    @skipped_depth = 1
+    if @tag.name.size > names.max_name_size { return @give_up() }
+    @cover_name = @tag.name
+    @cover_depth = 1
   }
 
   // A menu takes up room on the page, so it still separates the text on either side.
   if is_hidden { none } else if is_empty or tag is :menu { :empty(tag) } else { :open(tag, roles) }
 }
 
-fn Tokenizer.end_page(edit self) -> Token {
+fn Tokenizer.give_up(edit self) -> Token {
   @mode = :ended
   :end
 }

@@ -11,7 +11,7 @@ const max_dropped_size = 40
 pub fn shortened(start: Str, limit: Size) -> Text {
   require start.size > limit
   claim result.size <= limit
-  claim if has_single_spaces(start) { is_shortened_from(result.bytes, start, limit) }
+  claim if has_single_spaces(start) { is_ellipsis_cut_of(result.bytes, start, limit) }
 
   room = Size.of(limit - ellipsis.size) else return ""
   words = first_words(start, room)
@@ -35,7 +35,7 @@ pub spec fn has_single_spaces(text: [u8]) -> Bool {
 
 // The text is the first words of the whole, which show something, and an ellipsis. Or else it's
 // empty, and no word that shows anything would have fit.
-pub spec fn is_shortened_from(text: [u8], whole: [u8], limit: Size) -> Bool {
+pub spec fn is_ellipsis_cut_of(text: [u8], whole: [u8], limit: Size) -> Bool {
   if text == [] {
     return every at in 0..=limit - 3 { whole.get(at) != ' ' or blanks.is_blank(whole[..at]) }
   }
