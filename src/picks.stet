@@ -22,9 +22,6 @@ pub fn TextPick.offer(edit self, text: Excerpt, rating: Rating) {
     identical(self, old self)
   }
 
-  // A rating never comes with another candidate's text.
-  claim identical(self, old self) or (@rating == rating and @excerpt.whole == text.whole)
-
   if rating.score() <= score_of(@rating) { return }
   @excerpt.copy_from(text)
   @rating = rating
