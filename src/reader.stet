@@ -2,7 +2,7 @@
 import ./dates
 import ./excerpt { Excerpt, without_spaces }
 import ./names { Tag }
-import ./nest { Block, Nest }
+import ./nest { Nest, Pin }
 import ./picks { DatePick, Picks, TextPick }
 import ./scoring { Measure, Rating, Source }
 import ./site { Roles, SiteRules }
@@ -105,7 +105,8 @@ pub fn Reader.open(edit self, tag: Tag, roles: Roles) {
       if @stage is :start { @stage = :head }
     }
     :title | :headline | :summary | :para | :story | :aside | :box | :menu => {
-      @cross_block_tag(tag, is_in_field: not @nest.is_empty())
+      @end_block()
+      @advance_stage(tag, is_in_field: not @nest.is_empty())
       @nest.open(tag, pin: if @stage is :head { none } else { pin_of(tag, roles) })
       if tag is :story { @story_depth += 1 }
       if tag is :aside { @aside_depth += 1 }
@@ -117,7 +118,7 @@ pub fn Reader.open(edit self, tag: Tag, roles: Roles) {
   }
 }
 
-fn pin_of(tag: Tag, roles: Roles) -> Block? {
+fn pin_of(tag: Tag, roles: Roles) -> Pin? {
   if tag is not :box | :para | :summary | :headline | :title { return none }
   if roles.headline { :headline } else if roles.paragraph { :paragraph } else { none }
 }
@@ -128,8 +129,9 @@ pub fn Reader.close(edit self, tag: Tag) {
 
   match tag {
     :head | :title | :headline | :summary | :para | :story | :aside | :box | :menu => {
-      @cross_block_tag(tag, is_in_field: @nest.has(tag))
-      @nest.close(tag)
+      @end_block()
+      is_in_field = @nest.close(tag)
+      @advance_stage(tag, is_in_field)
       if tag is :story { @leave_story() }
       if tag is :aside and @aside_depth > 0 { @aside_depth -= 1 }
     }
@@ -148,8 +150,7 @@ pub fn Reader.end_page(edit self) {
   @stage = :over
 }
 
-fn Reader.cross_block_tag(edit self, tag: Tag, is_in_field: Bool) {
-  @end_block()
+fn Reader.advance_stage(edit self, tag: Tag, is_in_field: Bool) {
   if @stage is :start or (@stage is :head and ends_head(tag, is_in_field)) { @stage = :body }
 }
 
@@ -203,8 +204,12 @@ fn Reader.end_date(edit self) {
 
 fn Reader.end_block(edit self) {
   @end_date()
-  if not @text.is_blank and @nest.admit_block() and @source() is some(source) {
-    if source is :metadata { @offer_declared() } else { @offer_undeclared(source) }
+  if not @text.is_blank {
+    if not @nest.is_later_block() and @source() is some(source) {
+      if source is :metadata { @offer_declared() } else { @offer_undeclared(source) }
+    }
+
+    @nest.note_block()
   }
 
   @text.clear()
