@@ -4,7 +4,6 @@ import time { Date }
 import ./blanks
 import ./excerpt { Excerpt }
 import ./scoring { Rating }
-import ./site { Roles }
 
 pub type TextPick { pub readonly excerpt: Excerpt, pub readonly rating: Rating? = none }
   claim @rating is none or not blanks.is_blank(@excerpt.whole)
@@ -22,9 +21,14 @@ pub fn TextPick.offer(edit self, text: Excerpt, rating: Rating) {
     identical(self, old self)
   }
 
-  if rating.score() <= score_of(@rating) { return }
+  if rating.score() <= @score() { return }
   @excerpt.copy_from(text)
   @rating = rating
+}
+
+// A field with no candidate scores 0, which any candidate beats.
+pub fn TextPick.score(self) -> Int {
+  if @rating is some(rating) { rating.score() } else { 0 }
 }
 
 pub type DatePick { pub readonly best: (Date, Rating)? = none }
@@ -45,12 +49,8 @@ pub fn DatePick.offer(edit self, date: Date, rating: Rating) {
   if rating.score() > @score() { @best = (date, rating) }
 }
 
-fn DatePick.score(self) -> Int {
+pub fn DatePick.score(self) -> Int {
   if @best is some((_, rating)) { rating.score() } else { 0 }
-}
-
-fn score_of(rating: Rating?) -> Int {
-  if rating is some(known) { known.score() } else { 0 }
 }
 
 spec fn is_declared(rating: Rating?) -> Bool { rating is some(known) and known.source is :metadata }
@@ -63,18 +63,3 @@ spec fn beats(rating: Rating, other: Rating?) -> Bool {
 }
 
 pub data Picks { headline: TextPick, date: DatePick, paragraph: TextPick }
-
-// Whether each field would turn away a candidate with this score.
-pub fn Picks.all_reach(self, score: Int) -> Bool {
-  score_of(@headline.rating) >= score
-    and @date.score() >= score
-    and score_of(@paragraph.rating) >= score
-}
-
-// Whether a pin could still win one of these fields.
-pub fn Picks.awaits_pin(self, fields: Roles) -> Bool {
-  pinned = Rating { source: :site }.score()
-  (fields.headline and score_of(@headline.rating) < pinned)
-    or (fields.date and @date.score() < pinned)
-    or (fields.paragraph and score_of(@paragraph.rating) < pinned)
-}

@@ -4,7 +4,7 @@ import ./excerpt { Excerpt, without_spaces }
 import ./names { Tag }
 import ./nest { Nest, Pin }
 import ./picks { DatePick, Picks, TextPick }
-import ./scoring { Measure, Rating, Source }
+import ./scoring { Marks, Measure, Rating, Source }
 import ./site { Roles, SiteRules }
 
 // A page only moves forward through these. It's over after its story, or at its end.
@@ -34,10 +34,7 @@ pub type Reader {
 }
   claim @text.limit() >= max(@picks.headline.excerpt.limit(), @picks.paragraph.excerpt.limit())
   claim @linked_size <= @text.size
-  claim if @open_date is some(rating) {
-    rating.score() <= best_score_left(@stage)
-      or (rating.source is :site and @can_pin.date and @stage is not :over)
-  }
+  claim if @open_date is some(rating) { rating.score() <= best_score_left(@stage, @can_pin.date) }
   claim if @story_has_paragraph {
     @picks.paragraph.rating is some(rating) and rating.source is :story | :site | :metadata
   }
@@ -57,14 +54,17 @@ pub fn Reader.new(headline_limit: Size, paragraph_limit: Size, rules: SiteRules)
 
 // Whether the rest of the page, whatever it holds, would leave the picks as they are.
 pub fn Reader.is_settled(self) -> Bool {
-  @picks.all_reach(best_score_left(@stage)) and (@stage is :over or not @picks.awaits_pin(@can_pin))
+  @picks.headline.score() >= best_score_left(@stage, @can_pin.headline)
+    and @picks.date.score() >= best_score_left(@stage, @can_pin.date)
+    and @picks.paragraph.score() >= best_score_left(@stage, @can_pin.paragraph)
 }
 
-// This leaves out pins.
-table best_score_left(stage: Stage) -> Int {
-  :start or :head => Rating { source: :metadata }.score()
-  :body           => Rating { source: :story }.score()
-  :over           => 0
+// The highest score that a field's later candidate could have.
+table best_score_left(stage: Stage, can_pin: Bool) -> Int {
+  :start or :head | _     => Rating { source: :metadata }.score()
+  :body           | true  => Rating { source: :site }.score()
+  :body           | false => Rating { source: :story }.score()
+  :over           | _     => 0
 }
 
 pub spec fn Reader.stays_settled(self, before: Reader) -> Bool {
@@ -111,7 +111,7 @@ pub fn Reader.open(edit self, tag: Tag, roles: Roles) {
       if tag is :story { @story_depth += 1 }
       if tag is :aside { @aside_depth += 1 }
     }
-    :date => @start_date(is_pinned: @can_pin.date and roles.date)
+    :date => @start_date(roles)
     :link => @is_in_link = true
     :br => @add_text(" ")
     :script | :style | :other => {}
@@ -151,6 +151,8 @@ pub fn Reader.end_page(edit self) {
 }
 
 fn Reader.advance_stage(edit self, tag: Tag, is_in_field: Bool) {
+  proved require @open_date is none
+
   if @stage is :start or (@stage is :head and ends_head(tag, is_in_field)) { @stage = :body }
 }
 
@@ -184,14 +186,12 @@ fn Reader.source(self) -> Source? {
   }
 }
 
-fn Reader.start_date(edit self, is_pinned: Bool) {
-  proved require @can_pin.date or not is_pinned
-
+fn Reader.start_date(edit self, roles: Roles) {
   @end_date()
   source = @source() else return
   @date_text.clear()
   if source is not :metadata {
-    @open_date = rated(source, scoring.date_marks(@is_in_link), is_pinned)
+    @open_date = @rated(:date(roles), source, scoring.date_marks(@is_in_link))
   } else if @nest.is_empty() {  // A date that a summary only mentions isn't declared.
     @open_date = Rating { source }
   }
@@ -235,19 +235,28 @@ fn Reader.offer_undeclared(edit self, source: Source) {
   match block {
     :headline | :title => {
       marks = scoring.headline_marks(measure) else return
-      is_pinned = @can_pin.headline and @nest.is_pinned_to(:headline)
-      @picks.headline.offer(@text, rated(source, marks, is_pinned))
+      @picks.headline.offer(@text, @rated(:headline, source, marks))
     }
     :paragraph | :loose => {
       marks = scoring.paragraph_marks(measure, is_loose: block is :loose) else return
-      is_pinned = @can_pin.paragraph and @nest.is_pinned_to(:paragraph)
-      @picks.paragraph.offer(@text, rated(source, marks, is_pinned))
+      @picks.paragraph.offer(@text, @rated(:paragraph, source, marks))
       if source is :story { @story_has_paragraph = true }
     }
   }
 }
 
+// A date is pinned by its own tag's roles, and a text by those of the elements around it.
+type Candidate = headline | date(Roles) | paragraph
+
 // Every pinned candidate has full marks, so the first one stays.
-fn rated(source: Source, marks: scoring.Marks, is_pinned: Bool) -> Rating {
+inline fn Reader.rated(self, candidate: Candidate, source: Source, marks: Marks) -> Rating {
+  // Asking `can_pin` changes no answer, since no tag has the role of an empty list. But it spares
+  // most pages a search of the nest, and is what proves that no rating beats `best_score_left`.
+  is_pinned = match candidate {
+    :headline => @can_pin.headline and @nest.is_pinned_to(:headline)
+    :date(roles) => @can_pin.date and roles.date
+    :paragraph => @can_pin.paragraph and @nest.is_pinned_to(:paragraph)
+  }
+
   if is_pinned { Rating { source: :site } } else { Rating { source, marks } }
 }
