@@ -1,14 +1,13 @@
 // Finds the classes among a tag's attributes, and what the site's rules make of them. It keeps one
 // word at a time, so a tag can have any number of classes, of any length.
 import ./attributes
+import ./parts { Part, part_after }
 import ./site { Roles, SiteRules, max_class_size }
-
-// What the latest byte was part of. A value is bare if it has no quotes.
-type Part = gap | name | after_name | before_value | bare_value | double_quoted | single_quoted
 
 // How far one tag has been searched for classes, and the roles of those that were found.
 type ClassSearch {
   part: Part = :gap,
+  quote: u8? = none,       // the one that's open
   is_class: Bool = false,  // the latest attribute's name
   word: [u8; max_class_size] = [0; max_class_size],
   word_size: Size = 0,  // of the whole word, and not only of the part that's kept
@@ -24,19 +23,20 @@ pub type ClassReader {
 
 spec fn ClassSearch.is_at(self, state: attributes.State, rules: SiteRules) -> Bool {
   @found == rules.roles_of(state.classes) and match state.place {
-    :gap => @part is :gap and not @is_class and @holds([])
-    :name(name) => @part is :name and @holds(name)
-    :after_name(is_class) => @part is :after_name and @is_class == is_class and @holds([])
-    :before_value(is_class) => @part is :before_value and @is_class == is_class and @holds([])
-    :bare_value(is_class, word) => @part is :bare_value and @is_class == is_class and @holds(word)
-    :quoted_value(is_class, word, quote) => @is_class == is_class
-      and @holds(word)
-      and (@part, quote) is (:double_quoted, '"') | (:single_quoted, '\'')
+    :gap => @part is :gap | :slash | :quoted_value and not @is_class and @holds([], none)
+    :name(name) => @part is :name and @holds(name, none)
+    :after_name(is_class) => @part is :after_name and @is_class == is_class and @holds([], none)
+    :before_value(is_class) => @part is :before_value and @is_class == is_class and @holds([], none)
+    :bare_value(is_class, word) =>
+      @part is :bare_value | :bare_equals and @is_class == is_class and @holds(word, none)
+    :quoted_value(is_class, word, quote) =>
+      @part is :quoted_value and @is_class == is_class and @holds(word, quote)
   }
 }
 
-spec fn ClassSearch.holds(self, word: [u8]) -> Bool {
-  @word_size == word.size
+spec fn ClassSearch.holds(self, word: [u8], quote: u8?) -> Bool {
+  @quote == quote
+    and @word_size == word.size
     and every at in 0..min(word.size, max_class_size) { @word[at] == word[at] }
 }
 
@@ -83,17 +83,27 @@ inline fn ClassSearch.step(
   proved require @is_at(state, rules)
   claim @is_at(attributes.step(state, byte), rules)
 
+  if @quote is some(quote) {
+    if byte > ' ' and byte != quote { @add_to_word(byte) } else { @end_word(byte, rules) }
+    if byte == quote { (@quote, @is_class) = (none, false) }
+    return
+  }
+
   next = part_after(@part, byte)
-  is_in_quotes = next == @part and next is :double_quoted | :single_quoted
-  if next is :name | :bare_value or (is_in_quotes and byte > ' ') {
-    if @word_size < max_class_size { @word[@word_size] = byte }
-    @word_size += 1
+  if next is :name | :bare_value | :bare_equals {
+    @add_to_word(byte)
   } else {
     @end_word(byte, rules)
-    if next is :gap or (byte == '"' and @part is not :before_value) { @is_class = false }
+    if next is :gap | :slash or (byte == '"' and @part is not :before_value) { @is_class = false }
+    if next is :quoted_value { @quote = byte }
   }
 
   @part = next
+}
+
+inline fn ClassSearch.add_to_word(edit self, byte: u8) {
+  if @word_size < max_class_size { @word[@word_size] = byte }
+  @word_size += 1
 }
 
 fn ClassSearch.end_word(edit self, next_byte: u8, rules: SiteRules) {
@@ -104,24 +114,8 @@ fn ClassSearch.end_word(edit self, next_byte: u8, rules: SiteRules) {
   }
 
   // A bare value that runs into a quote hasn't ended, so this isn't its whole word.
-  if @part is :bare_value and next_byte == '"' { return }
+  if @part is :bare_value | :bare_equals and next_byte == '"' { return }
   if @is_class and 0 < size <= max_class_size and rules.role_of(@word[..size]) is some(role) {
     @found.add(role)
   }
-}
-
-// A bare value ends at any space, even after an =, as in `to=/a?b= c`.
-table part_after(part: Part, byte: u8) -> Part {
-  :double_quoted                   | '"'     => :gap
-  :single_quoted                   | '\''    => :gap
-  :double_quoted or :single_quoted | _       => part
-  _                                | '"'     => :double_quoted
-  :before_value                    | '\''    => :single_quoted
-  :before_value                    | 0..=' ' => :before_value
-  :name or :after_name             | 0..=' ' => :after_name
-  _                                | 0..=' ' => :gap
-  :before_value or :bare_value     | _       => :bare_value
-  _                                | '='     => :before_value
-  _                                | '/'     => :gap
-  _                                | _       => :name
 }

@@ -10,14 +10,7 @@ pub spec type Mark = byte(u8) | open(Tag, Roles) | close(Tag) | empty(Tag) | end
 
 // What a tag's latest byte was part of. A value is bare if it has no quotes. :equals is an
 // attribute's own = and any spaces after it, while :bare_equals is an = in a bare value.
-pub table Latest | leads_into_value: Bool {
-  other          | false
-  equals         | true
-  bare_value     | true
-  bare_equals    | true
-  quoted_value   | false
-  slash          | false
-}
+pub spec type Latest = other | equals | bare_value | bare_equals | quoted_value | slash
 
 pub spec data OpenTag {
   name: List<u8>,
@@ -162,7 +155,7 @@ spec fn opens_value(tag: OpenTag, byte: u8) -> Bool {
 
 // The tag after one more byte that's outside quotes.
 pub spec fn tag_after(tag: OpenTag, byte: u8) -> OpenTag {
-  is_in_value = tag.latest.leads_into_value
+  is_in_value = tag.latest is :equals | :bare_value | :bare_equals
   if is_in_name(byte) and not opens_value(tag, byte) {
     return OpenTag {
       ..tag,

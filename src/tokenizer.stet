@@ -7,6 +7,7 @@ part proofs/tokenizer
 import ./classes { ClassReader }
 import ./markup { Cover, Latest, Mark, OpenTag, Place, Reading, State, preceded, read_from }
 import ./names { Name, Tag }
+import ./parts { Part, part_after }
 import ./raw_text { RawText }
 import ./site { Roles, SiteRules }
 import ./skim
@@ -23,7 +24,7 @@ type PartialTag {
   attribute: Name = Name(),
   is_closing: Bool = false,
   is_hidden: Bool = false,
-  latest: Latest = :other,
+  part: Part = :name,
   quote: u8 = '"',  // the one that opened the latest value in quotes
 
   // There's been an =, and no space or value in quotes since. A bare value can also start after a
@@ -197,11 +198,22 @@ spec fn Tokenizer.open_tag(self) -> OpenTag {
     after_name: @classes.given,
     attribute: @tag.attribute.spelling,
     is_hidden: @tag.is_hidden,
-    latest: @tag.latest,
+    latest: latest_of(@tag.part),
     quote: @tag.quote,
     is_after_equals: @tag.is_after_equals,
     has_angle_in_value: @tag.has_angle_in_value,
     looks_misquoted: @tag.looks_misquoted,
+  }
+}
+
+spec fn latest_of(part: Part) -> Latest {
+  match part {
+    :gap | :name | :after_name => :other
+    :before_value => :equals
+    :bare_value => :bare_value
+    :bare_equals => :bare_equals
+    :quoted_value => :quoted_value
+    :slash => :slash
   }
 }
 
@@ -267,14 +279,14 @@ inline fn Tokenizer.read_attributes(edit self, chunk: [u8], edit at: Size) -> Bo
     if at > start {
       proof reads_attribute(@rules(), before, @cover(), chunk, start, at)
       @classes.read(chunk[start..at])
-      if @tag.latest is :quoted_value | :slash { @tag.looks_misquoted = true }
-      @tag.latest = if @tag.latest.leads_into_value { :bare_value } else { :other }
+      if @tag.part is :quoted_value | :slash { @tag.looks_misquoted = true }
+      @tag.part = if @tag.part.leads_into_value { :bare_value } else { :name }
     }
 
     prove @reading_of(chunk, at) == reading
     if at == chunk.size { return false }
     byte = chunk[at]
-    if byte == '\'' and @tag.latest is not :equals {
+    if byte == '\'' and @tag.part is not :before_value {
       @read_apostrophe()
       at += 1
       continue
@@ -288,7 +300,7 @@ inline fn Tokenizer.read_attributes(edit self, chunk: [u8], edit at: Size) -> Bo
     // A tag that lacks its > mustn't swallow the next one, which could be a script's. Nor is it
     // taken for empty, which would reveal what's in it.
     if byte == '<' {
-      @tag.latest = :other
+      @tag.part = :gap
       @tag.looks_misquoted = true
       return true
     }
@@ -296,8 +308,8 @@ inline fn Tokenizer.read_attributes(edit self, chunk: [u8], edit at: Size) -> Bo
     at += 1
     if byte == '>' { return true }
     @classes.read(chunk[at - 1..at])
-    if byte == '"' and @tag.latest is not :equals | :bare_equals { @tag.looks_misquoted = true }
-    @tag.latest = after_separator(@tag.latest, byte)
+    if byte == '"' and @tag.part is not :before_value | :bare_equals { @tag.looks_misquoted = true }
+    @tag.part = part_after(@tag.part, byte)
     if byte != '/' { @tag.is_after_equals = byte == '=' }
     if byte is '"' | '\'' {
       @tag.quote = byte
@@ -313,24 +325,12 @@ fn Tokenizer.read_apostrophe(edit self) {
 
   @tag.attribute.push('\'')
   @classes.read("'")
-  if @tag.latest.leads_into_value {
-    @tag.latest = :bare_value
+  if @tag.part.leads_into_value {
+    @tag.part = :bare_value
   } else {
-    @tag.latest = :other
+    @tag.part = :name
     @tag.looks_misquoted = true
   }
-}
-
-// A slash or an = in a bare value is the value's. So <script src=/js/> stays open, and
-// <script src=a?b= /> is empty.
-table after_separator(latest: Latest, separator: u8) -> Latest {
-  _                                      | '"' or '\'' => :quoted_value
-  :equals or :bare_value or :bare_equals | '='         => :bare_equals
-  _                                      | '='         => :equals
-  :equals or :bare_value or :bare_equals | '/'         => :bare_value
-  _                                      | '/'         => :slash
-  :equals                                | _           => :equals
-  _                                      | _           => :other
 }
 
 fn Tokenizer.end_tag(edit self) -> Token? {
@@ -347,7 +347,7 @@ fn Tokenizer.end_tag(edit self) -> Token? {
 
   @mode = :text
   tag = @tag.name.tag()
-  is_empty = @tag.latest is :slash or tag is :br
+  is_empty = @tag.part is :slash or tag is :br
 
   // This goes for a script in a menu too, since its code could spell the menu's closing tag.
   if tag is :script | :style and not @tag.is_closing {
