@@ -7,7 +7,8 @@ part proofs/tokenizer
 import ./classes { ClassReader }
 import ./markup { Cover, Latest, Mark, OpenTag, Place, Reading, State, preceded, read_from }
 import ./names { Name, Tag }
-import ./parts { Part, part_after }
+import ./parts { Part }
+import ./quoting { Quoting }
 import ./raw_text { RawText }
 import ./site { Roles, SiteRules }
 import ./skim
@@ -24,16 +25,12 @@ type PartialTag {
   attribute: Name = Name(),
   is_closing: Bool = false,
   is_hidden: Bool = false,
-  part: Part = :name,
+  quoting: Quoting = Quoting(),
   quote: u8 = '"',  // the one that opened the latest value in quotes
 
   // There's been an =, and no space or value in quotes since. A bare value can also start after a
   // space, but `a= hidden` may be a hidden that follows an empty value.
   is_after_equals: Bool = false,
-
-  // Together, these suggest that a quote is missing, and that a value has run on past its tag.
-  has_angle_in_value: Bool = false,
-  looks_misquoted: Bool = false,
 }
 
 pub type Tokenizer {
@@ -53,6 +50,7 @@ pub type Tokenizer {
     @tag.is_closing or @tag.name.size > 0
   }
   claim if @mode is :text | :after_angle | :tag_name | :raw_text { @classes.given == [] }
+  claim if @mode is :tag_name { @tag.quoting.part is :name }
   claim @tag.quote is '"' | '\''
 
 pub fn Tokenizer.new(take rules: SiteRules) -> Tokenizer {
@@ -115,16 +113,9 @@ pub inline fn Tokenizer.next(edit self, chunk: [u8], edit at: Size) -> Token? {
       :tag_name | :attributes => {  // One arm saves each tag a trip around the loop.
         if @mode is :tag_name {
           spec (start, before) = (at, @open_tag())
-          read_name(chunk, edit at, edit @tag.name)
+          read_word(chunk, edit at, edit @tag.name, edit @tag.quoting)
           proof reads_name(@rules(), before, @cover(), chunk, start, at)
           if at == chunk.size { break }
-          if chunk[at] == '\'' {
-            @tag.name.push('\'')
-            @tag.looks_misquoted = true
-            at += 1
-            continue
-          }
-
           @mode = :attributes
         }
 
@@ -136,11 +127,11 @@ pub inline fn Tokenizer.next(edit self, chunk: [u8], edit at: Size) -> Token? {
         proof reads_value(@rules(), @open_tag(), @cover(), chunk, start, at)
         @classes.read(chunk[start..min(at + 1, chunk.size)])
         if at == chunk.size { break }
-        if chunk[at] == @tag.quote { @mode = :attributes } else { @tag.has_angle_in_value = true }
+        if chunk[at] == @tag.quote { @mode = :attributes } else { @tag.quoting.add_quoted_angle() }
         at += 1
 
         // This can't wait for the tag to end. With its quotes reversed, it may never.
-        if @mode is :quoted_value and @tag.looks_misquoted { return @give_up() }
+        if @mode is :quoted_value and @tag.quoting.has_lost_quote() { return @give_up() }
       }
       :raw_text => {
         proof reads_code(@rules(), @raw_text.kind, @raw_text.matched, @cover(), chunk, at)
@@ -198,11 +189,11 @@ spec fn Tokenizer.open_tag(self) -> OpenTag {
     after_name: @classes.given,
     attribute: @tag.attribute.spelling,
     is_hidden: @tag.is_hidden,
-    latest: latest_of(@tag.part),
+    latest: latest_of(@tag.quoting.part),
     quote: @tag.quote,
     is_after_equals: @tag.is_after_equals,
-    has_angle_in_value: @tag.has_angle_in_value,
-    looks_misquoted: @tag.looks_misquoted,
+    has_angle_in_value: @tag.quoting.has_angle_in_value,
+    looks_misquoted: @tag.quoting.looks_misquoted,
   }
 }
 
@@ -235,20 +226,29 @@ inline fn find_quote_or_angle(bytes: [u8], quote: u8) -> Size {
   bytes.find_in_or_end(single_quote_or_angle)
 }
 
-const name_stops =
-  ascii_set_where(byte => byte <= ' ' or byte is '/' | '=' | '"' | '\'' | '<' | '>')
+// The first test is the quicker, and lets every letter through.
+inline fn is_in_word(byte: u8) -> Bool {
+  byte > '>' or byte is not 0..=' ' | '/' | '=' | '"' | '<' | '>'
+}
 
-// This also stops at a ', since only the caller can tell whether that's part of the name.
-inline fn read_name(chunk: [u8], edit at: Size, edit name: Name) {
+// A word is a name, or a stretch of a bare value between separators. `quoting` has to know that
+// the word has started, after which only a ' can change it.
+inline fn read_word(chunk: [u8], edit at: Size, edit word: Name, edit quoting: Quoting) {
   require at <= chunk.size
+  proved require quoting.part is :name | :bare_value
   claim old at <= at <= chunk.size
-  claim every i in old at..at { is_always_in_name(chunk[i]) }
-  claim at == chunk.size or not is_always_in_name(chunk[at])
-  claim name.spelling == (old name).spelling + lowered(chunk[old at..at])
+  claim every i in old at..at { markup.is_in_name(chunk[i]) }
+  claim at == chunk.size or not markup.is_in_name(chunk[at])
+  claim word.spelling == (old word).spelling + lowered(chunk[old at..at])
+  claim quoting.part == old quoting.part
+    and quoting.has_angle_in_value == old quoting.has_angle_in_value
+  claim quoting.looks_misquoted
+    == (old quoting.looks_misquoted
+      or (quoting.part is :name and has_apostrophe(chunk, old at, at)))
 
-  // The first test is the quicker, and lets every letter through.
-  while at < chunk.size and (chunk[at] > '>' or not name_stops.has(chunk[at])) {
-    name.push(chunk[at])
+  while at < chunk.size and is_in_word(chunk[at]) {
+    if chunk[at] == '\'' { quoting.add('\'') }
+    word.push(chunk[at])
     at += 1
   }
 }
@@ -269,68 +269,74 @@ inline fn Tokenizer.read_attributes(edit self, chunk: [u8], edit at: Size) -> Bo
     reading == @reading_of(chunk, at)
   }
 
-  loop {
+  while at < chunk.size {
     invariant at <= chunk.size and @mode is :attributes and @reading_of(chunk, at) == reading
     invariant identical(@rules(), (old self).rules())
 
-    start = at
-    spec before = @open_tag()
-    read_name(chunk, edit at, edit @tag.attribute)
-    if at > start {
-      proof reads_attribute(@rules(), before, @cover(), chunk, start, at)
-      @classes.read(chunk[start..at])
-      if @tag.part is :quoted_value | :slash { @tag.looks_misquoted = true }
-      @tag.part = if @tag.part.leads_into_value { :bare_value } else { :name }
-    }
-
-    prove @reading_of(chunk, at) == reading
-    if at == chunk.size { return false }
     byte = chunk[at]
-    if byte == '\'' and @tag.part is not :before_value {
-      @read_apostrophe()
-      at += 1
-      continue
-    }
+    if byte is '<' | '>' {
+      @tag.end_word()
 
-    if @tag.attribute.size > 0 {
-      if @tag.attribute.is_hidden_attribute() and not @tag.is_after_equals { @tag.is_hidden = true }
-      @tag.attribute = Name()
-    }
-
-    // A tag that lacks its > mustn't swallow the next one, which could be a script's. Nor is it
-    // taken for empty, which would reveal what's in it.
-    if byte == '<' {
-      @tag.part = :gap
-      @tag.looks_misquoted = true
+      // A tag that lacks its > mustn't swallow the next one, which could be a script's. Nor is it
+      // taken for empty, which would reveal what's in it, so the < counts as its latest byte.
+      if byte == '<' { @tag.quoting.add(byte) } else { at += 1 }
       return true
     }
 
-    at += 1
-    if byte == '>' { return true }
-    @classes.read(chunk[at - 1..at])
-    if byte == '"' and @tag.part is not :before_value | :bare_equals { @tag.looks_misquoted = true }
-    @tag.part = part_after(@tag.part, byte)
-    if byte != '/' { @tag.is_after_equals = byte == '=' }
-    if byte is '"' | '\'' {
-      @tag.quote = byte
-      @mode = :quoted_value
-      return false
+    if @tag.starts_word(byte) {
+      @read_attribute_word(chunk, edit at)
+    } else {
+      @read_separator(chunk, edit at)
+      if @mode is :quoted_value { return false }
     }
+  }
+
+  false
+}
+
+// Where a value is due, a ' opens it.
+inline fn PartialTag.starts_word(self, byte: u8) -> Bool {
+  is_in_word(byte) and not (byte == '\'' and @quoting.part is :before_value)
+}
+
+inline fn Tokenizer.read_attribute_word(edit self, chunk: [u8], edit at: Size) {
+  proved require at < chunk.size, @mode is :attributes, @tag.starts_word(chunk[at])
+  claim old at < at <= chunk.size
+  claim @reading_of(chunk, at) == (old self).reading_of(chunk, old at)
+
+  start = at
+  spec before = @open_tag()
+  @tag.quoting.start_word()
+  read_word(chunk, edit at, edit @tag.attribute, edit @tag.quoting)
+  proof reads_attribute(@rules(), before, @cover(), chunk, start, at)
+  @classes.read(chunk[start..at])
+}
+
+// Reads a space, a slash, an = or an opening quote.
+inline fn Tokenizer.read_separator(edit self, chunk: [u8], edit at: Size) {
+  proved require at < chunk.size, @mode is :attributes
+  proved require not @tag.starts_word(chunk[at]), chunk[at] is not '<' | '>'
+  claim @reading_of(chunk, at) == (old self).reading_of(chunk, old at)
+
+  byte = chunk[at]
+  at += 1
+  @classes.read(chunk[at - 1..at])
+  @tag.end_word()
+  @tag.quoting.add(byte)
+
+  // A slash leaves this alone, since it neither starts a value nor ends one. So the `hidden` in
+  // <link to=/a/hidden> is part of an address, while the one in <box/hidden> hides.
+  if byte != '/' { @tag.is_after_equals = byte == '=' }
+  if byte is '"' | '\'' {
+    @tag.quote = byte
+    @mode = :quoted_value
   }
 }
 
-// A ' that opens no value is part of a bare value, or else of a name, where it suggests a slip.
-fn Tokenizer.read_apostrophe(edit self) {
-  proved require @mode is :attributes
-
-  @tag.attribute.push('\'')
-  @classes.read("'")
-  if @tag.part.leads_into_value {
-    @tag.part = :bare_value
-  } else {
-    @tag.part = :name
-    @tag.looks_misquoted = true
-  }
+inline fn PartialTag.end_word(edit self) {
+  if @attribute.size == 0 { return }
+  if @attribute.is_hidden_attribute() and not @is_after_equals { @is_hidden = true }
+  @attribute = Name()
 }
 
 fn Tokenizer.end_tag(edit self) -> Token? {
@@ -340,14 +346,11 @@ fn Tokenizer.end_tag(edit self) -> Token? {
     == markup.end_tag(@rules(), (old self).open_tag(), (old self).cover())
 
   roles = @classes.end_tag()
-
-  // The value may have swallowed the start of a script, a menu or a hidden block. There's no
-  // telling where that ends, so nothing more is safe to show.
-  if @tag.has_angle_in_value and @tag.looks_misquoted { return @give_up() }
+  if @tag.quoting.has_lost_quote() { return @give_up() }
 
   @mode = :text
   tag = @tag.name.tag()
-  is_empty = @tag.part is :slash or tag is :br
+  is_empty = @tag.quoting.part is :slash or tag is :br
 
   // This goes for a script in a menu too, since its code could spell the menu's closing tag.
   if tag is :script | :style and not @tag.is_closing {

@@ -3,7 +3,11 @@ part of tokenizer
 
 spec fn lowered(bytes: [u8]) -> List<u8> { bytes.map(byte => byte.lower_ascii()) }
 
-spec fn is_always_in_name(byte: u8) -> Bool { markup.is_in_name(byte) and byte != '\'' }
+spec fn has_apostrophe(chunk: [u8], at: Int, to: Int) -> Bool {
+  require 0 <= at, to <= chunk.size
+
+  any i in at..to { chunk[i] == '\'' }
+}
 
 // What's read from the end of this tag on.
 spec fn after_tag(rules: SiteRules, tag: OpenTag, cover: Cover, chunk: [u8], at: Int) -> Reading {
@@ -26,10 +30,14 @@ proof fn reads_text(rules: SiteRules, cover: Cover, chunk: [u8], at: Int, to: In
 }
 
 proof fn reads_name(rules: SiteRules, tag: OpenTag, cover: Cover, chunk: [u8], at: Int, to: Int) {
-  require 0 <= at <= to <= chunk.size, every i in at..to { is_always_in_name(chunk[i]) }
+  require 0 <= at <= to <= chunk.size, every i in at..to { markup.is_in_name(chunk[i]) }
   decreases to - at
 
-  spec named = OpenTag { ..tag, name: tag.name + lowered(chunk[at..to]) }
+  spec named = OpenTag {
+    ..tag,
+    name: tag.name + lowered(chunk[at..to]),
+    looks_misquoted: tag.looks_misquoted or has_apostrophe(chunk, at, to),
+  }
 
   claim read_from(rules, State { place: :name(tag), cover }, chunk, at)
     == read_from(rules, State { place: :name(named), cover }, chunk, to)
@@ -48,13 +56,17 @@ proof fn reads_attribute(
   at: Int,
   to: Int,
 ) {
-  require 0 <= at < to <= chunk.size, every i in at..to { is_always_in_name(chunk[i]) }
+  require 0 <= at < to <= chunk.size, every i in at..to { markup.is_in_name(chunk[i]) }
+  require not (chunk[at] == '\'' and tag.latest is :equals)
   decreases to - at
 
+  spec started = markup.tag_after(tag, chunk[at])
   spec named = OpenTag {
-    ..markup.tag_after(tag, chunk[at]),
+    ..started,
     after_name: tag.after_name + chunk[at..to],
     attribute: tag.attribute + lowered(chunk[at..to]),
+    looks_misquoted: started.looks_misquoted
+      or (started.latest is :other and has_apostrophe(chunk, at, to)),
   }
 
   claim read_from(rules, State { place: :attributes(tag), cover }, chunk, at)
