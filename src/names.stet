@@ -22,10 +22,12 @@ pub const max_name_size = 32
 // Holds a name's first bytes in lower case, with the first of them in the lowest bits.
 pub type Name {
   words: [u64; max_name_size / 8] = [0; max_name_size / 8],
+
+  // All names that are too long to keep count as one byte over, so a push needs no overflow check.
   pub readonly size: Size = 0,
   pub readonly spelling: ProofOnly<List<u8>> = proof_only([]),
 }
-  claim @size == @spelling.size
+  claim @size == min(@spelling.size, max_name_size + 1)
   claim every byte in @spelling { byte != 0 }
   claim every i in 0..max_name_size { byte_of(@words, i) == (@spelling.get(i) else 0) }
 
@@ -45,8 +47,13 @@ pub inline fn Name.push(edit self, byte: u8) {
   proved require byte != 0
   claim @spelling == old @spelling + [byte.lower_ascii()]
 
-  if @size < max_name_size { set_byte(edit @words, @size, byte.lower_ascii()) }
-  @size += 1
+  if @size < max_name_size {
+    set_byte(edit @words, @size, byte.lower_ascii())
+    @size += 1
+  } else {
+    @size = max_name_size + 1
+  }
+
   @spelling = proof_only(@spelling + [byte.lower_ascii()])
 }
 
