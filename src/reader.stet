@@ -94,6 +94,7 @@ pub fn Reader.add_text(edit self, piece: [u8]) {
   if @is_in_link or @open_date is not none { @linked_size += @text.size - size_before }
 }
 
+// Left to itself, the compiler makes this a call, which slows each tag.
 pub inline fn Reader.open(edit self, tag: Tag, roles: Roles) {
   claim @stays_settled(old self)
   claim @adds_no_text(old self)
