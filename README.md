@@ -1,9 +1,19 @@
 # teaser
 
-A Stet package that pulls a headline, a date and an opening paragraph from a page while it downloads, and says as soon as the rest can be skipped.
+This Stet package pulls a teaser from a news page while the page downloads. A teaser is a headline, a date and an opening paragraph. The package says as soon as the rest of the page can be skipped, so an aggregator that visits thousands of pages needn't download most of their menus and scripts. It reads an invented markup, which looks like HTML but isn't.
 
-## Using it
-Add it with `stet add PATH news/teaser`, where PATH is this folder. Make a scanner for each page, and feed it chunks as they arrive.
+## Getting started
+To see it work, run the demo from this folder. It prints the teaser of the page on its standard input, and where each field was found.
+
+```sh
+$ stet run demo/main.stet < demo/bridge.page
+Headline:  Harbor bridge reopens after two years (story)
+Date:      2027-01-08 (metadata)
+Paragraph: The harbor bridge opened at dawn on Friday, after two years of repairs & delays… (story)
+Scanned 943 bytes
+```
+
+To use it in a program of your own, run `stet add PATH news/teaser` in that program's folder, where PATH is this folder. Make a scanner for each page, and feed it chunks as they arrive. When `feed` returns `:can_stop`, which is called *the signal*, stop the download and ask for the teaser. Save this example as src/main.stet, and `stet run src/main.stet` prints what its comments say.
 
 ```stet
 import news/teaser { Limits, Scanner }
@@ -29,41 +39,32 @@ fn main() {
 }
 ```
 
+A scanner can also end a shortened text [at a word](#ending-at-a-word), and follow [rules for one site](#site-rules), which skip an element or pin a field by its class.
+
+## What's proved, and what's only tested
+The compiler proves these things for every page, however broken it is and wherever its chunks are cut:
+- Stopping at the signal gives the same teaser as reading the whole page.
+- The scanner takes no text from a script, a menu or a hidden block before the first closing tag of its name. Where one is inside another, that's only true of the outer one.
+- The headline and the paragraph stay within their byte limits, and are valid UTF-8. But for any ellipsis, each is the start of the block that was chosen.
+- When two candidates for a field are compared, one that the page declares beats any other kind.
+- Feeding a chunk always ends, and never allocates memory.
+
+These things are only tested, mostly by comparing the scanner with a plain model on random pages:
+- The scanner finds the right candidates. That covers decoding the text, reading dates, and giving each candidate its source and its marks.
+- A menu or a hidden block stays hidden after an inner one of the same name has closed.
+- A shortened text doesn't split an accent, a flag or a joined emoji.
+- The signal comes no later than it has to.
+
+All of that is about a page as it's spelled, so a slip such as `<box hiden>` can [show hidden text or lose the teaser](#broken-pages-that-arent-reported). [The proofs](#the-proofs-in-detail) and [the tests](#the-tests-in-detail) are set out in full below. To check them, run `stet prove` and `stet test --scripts`.
+
+## The calls
 | Call | What it does |
 |-|-|
-| `Scanner(limits, rules, ellipsis)` | Allocates the buffers, which are about as large as the limits. Those are in bytes, and are 120 and 300 by default. A huge one doesn't mean no limit, and runs out of memory. The [site rules](#site-rules) can be left out, and the [ellipsis](#ending-at-a-word) is off by default |
-| `feed(chunk)` | Scans any number of bytes, and returns `:needs_more` or `:can_stop`. It accepts any page, however broken |
-| `finish()` | Returns the `Teaser`. Each field is none or has a `source`, and a text has `is_shortened` |
-| `bytes_scanned` | How far it has read |
-| `is_given_up` | Whether the scan ended at a tag that has lost a quote, or at a hidden element whose name is too long. The signal is then `:can_stop` as usual, and the teaser comes from what was before that tag. It stays false if the signal came sooner, or if the page merely ends with something left open. Read it before `finish` |
-
-demo/main.stet prints the teaser of a page on its standard input, and says if the page was given up:
-
-    stet build demo/main.stet -o tmp/demo
-    tmp/demo < demo/bridge.page
-
-## Ending at a word
-A text that's over its limit is shortened, and by default may end inside a word. Make the scanner with `ellipsis: true` to end it at a word, and then in "…" (U+2026). That covers the headline and the paragraph, from any source.
-
-```stet
-import news/teaser { Limits, Scanner }
-
-fn main() {
-  var scanner = Scanner(Limits { paragraph: 22 }, ellipsis: true)
-  _ = scanner.feed("<headline>Bridge reopens</headline><para>The harbor bridge opened.</para>")
-
-  found = scanner.finish()
-  if found.headline is some(headline) { Console.print(headline.text) }  // Bridge reopens
-  if found.paragraph is some(paragraph) { Console.print(paragraph.text) }  // The harbor bridge…
-}
-```
-
-- The ellipsis takes 3 of the limit's bytes, and has no space before it. The text keeps as many whole words as fit in the rest.
-- Words are split at the spaces in the text as it's shown, which include `&nbsp;` and `<br>`. Punctuation stays with its word.
-- The part of a word that's left at the cut is dropped. It stays, up to its last whole character, if it starts the text or is itself over 40 bytes. So a language with few spaces keeps its teaser. It starts the text if only spaces and [invisible marks](#how-the-fields-are-chosen) come before it.
-- A shortened text that's left with nothing but marks and spaces is empty, and gets no ellipsis. With the ellipsis off, it keeps the marks that fit.
-- The same texts count as shortened with the setting on or off, and the others are left as they are. A page's own text may end in "…", so go by `is_shortened`.
-- The setting never changes which blocks are chosen, their sources, the date, or where the signal comes.
+| `Scanner(limits, rules, ellipsis)` | It allocates the buffers, which are about as large as the limits. Those are in bytes, and by default are 120 for the headline and 300 for the paragraph. A huge one doesn't mean no limit, and runs out of memory. The [site rules](#site-rules) can be left out, and the [ellipsis](#ending-at-a-word) is off by default |
+| `feed(chunk)` | It scans any number of bytes, and returns `:needs_more` or `:can_stop`. It accepts any page, however broken |
+| `finish()` | It returns the `Teaser`. Each field is none or has a `source`, and a text has `is_shortened` |
+| `bytes_scanned` | It says how far the scanner has read |
+| `is_given_up` | It says whether the page was *given up*, which means that the scan ended at a tag that has lost a quote, or at a hidden element whose name is too long. The signal is then `:can_stop` as usual, and the teaser comes from what was before that tag. It stays false if the signal came sooner, or if the page merely ends with something left open. Read it before `finish` |
 
 ## The markup
 Pages are UTF-8, in an invented markup. It isn't HTML.
@@ -97,7 +98,7 @@ Pages are UTF-8, in an invented markup. It isn't HTML.
 - A value in single quotes is treated in every way as one in double quotes. Inside either kind, the other quote is an ordinary character. A `'` that doesn't start an attribute's value opens nothing, as in `title=Ann's`, but one that's in no value makes its tag look broken.
 - A value without quotes ends at a space or at the end of its tag, even if it ends in `=` or `/`. Spaces may follow an attribute's own `=`.
 - `hidden` hides nothing where an `=` comes before it in its tag, with no space or value in quotes between them. So `<link to=/a/hidden/b>` and `<para class=hidden>` are shown, as `<para class="hidden">` is. Any other `hidden` outside quotes hides, as in `<box a= hidden>`, `<box a="b"hidden>` and `<box hidden=hidden>`.
-- A value in quotes may hold `<` and `>`. If one does and its tag also looks broken, a quote is taken to be missing, and the page is given up there, since the value may have swallowed the start of a script. NOTES.md has the rules for broken tags.
+- A value in quotes may hold `<` and `>`. If one does and its tag also looks broken, a quote is taken to be missing, and the page is given up there, since the value may have swallowed the start of a script. NOTES.md says when a tag looks broken.
 - A comment is `<! … !>`.
 - The escapes are `&amp;`, `&lt;`, `&gt;`, `&quot;`, `&apos;`, `&nbsp;`, `&#233;` and `&#xE9;`.
 
@@ -129,6 +130,29 @@ Guesses from the same source are ranked by marks out of 100, which are rounded u
 A date's text starts with a form such as `2027-01-08`, `8 January 2027` or `Jan 8, 2027`. Whatever its source, it's valid only if it's a real day in a year from 1900 to 2099, and any other is passed over. A placeholder or a time within those years is still taken for a date, so `1970-01-01` counts, and `8 Jan 1930 GMT` gives the year 1930.
 
 Nothing counts after the end of the first story that has a paragraph. So the signal comes there at the latest, and sooner if each field is declared, or has full marks in the story. With no site rules, a page with neither a story nor all three declarations has to be read to its end, or to a broken tag that ends it.
+
+## Ending at a word
+A text that's over its limit is shortened, and by default may end inside a word. Make the scanner with `ellipsis: true` to end it at a word, and then in "…" (U+2026). That covers the headline and the paragraph, from any source.
+
+```stet
+import news/teaser { Limits, Scanner }
+
+fn main() {
+  var scanner = Scanner(Limits { paragraph: 22 }, ellipsis: true)
+  _ = scanner.feed("<headline>Bridge reopens</headline><para>The harbor bridge opened.</para>")
+
+  found = scanner.finish()
+  if found.headline is some(headline) { Console.print(headline.text) }  // Bridge reopens
+  if found.paragraph is some(paragraph) { Console.print(paragraph.text) }  // The harbor bridge…
+}
+```
+
+- The ellipsis takes 3 of the limit's bytes, and has no space before it. The text keeps as many whole words as fit in the rest.
+- Words are split at the spaces in the text as it's shown, which include `&nbsp;` and `<br>`. Punctuation stays with its word.
+- The part of a word that's left at the cut is dropped. It stays, up to its last whole character, if it starts the text or is itself over 40 bytes. So a language with few spaces keeps its teaser. It starts the text if only spaces and [invisible marks](#how-the-fields-are-chosen) come before it.
+- A shortened text that's left with nothing but marks and spaces is empty, and gets no ellipsis. With the ellipsis off, it keeps the marks that fit.
+- The same texts count as shortened with the setting on or off, and the others are left as they are. A page's own text may end in "…", so go by `is_shortened`.
+- The setting never changes which blocks are chosen, their sources, the date, or where the signal comes.
 
 ## Site rules
 A site's pages share a layout, so a wrong guess is wrong on all of them. Site rules say what the site's classes mean. Make them once, and give them to any number of scanners.
@@ -168,7 +192,7 @@ Any of the four lists can be empty or left out. With all of them empty, a scan i
 
 **An element's classes** are the words, split at spaces, in the value of each of its `class` attributes, with or without quotes. The attribute's name ignores case, and spaces may stand around its `=`. A `class` inside another value isn't an attribute. A word has to match whole and in the same case, and escapes in it aren't decoded. A page may have any number of classes, of any length.
 
-**Skipping.** An element with a skip class is treated in every way as if it had `hidden`, whatever its other classes, and in the head too. So what this page says of hidden elements goes for skipped ones.
+**Skipping.** An element with a skip class is treated in every way as if it had `hidden`, whatever its other classes, and in the head too. So all that's said here of hidden elements goes for skipped ones.
 
 **Pinning.** The other three lists pin a field, and work only outside the head. Their source is `:site`. A field's first `:site` candidate beats later ones, whatever their lengths or links, and a field with none is chosen as usual.
 - A `box`, `para`, `summary`, `headline` or `title` with a headline class counts as a headline, and one with a paragraph class as a para. With both, it's a headline. On other tags these classes mean nothing.
@@ -210,10 +234,8 @@ These lose their teaser, or part of it:
 | A space between an `=` and a value that has `hidden` in it | `<link to= /a/hidden/b>the report</link>` | The element's text |
 | A `<` in text, before a letter | `<para>If a<b then stop</para>` | The text up to the next `<` or `>` |
 
-## What's proved
-All of this holds with any site rules, and with the ellipsis on or off unless it says which. Two gaps run through it:
-- The proofs take what a page shows, and where it's given up, from src/markup.stet, and a tag's classes from src/attributes.stet. Beyond the rules below, it's only tested that those two files say what this page does.
-- The step from what a page shows to its candidates is only tested. That step decodes the text, places its spaces, reads the dates, passes over a field's later blocks, and gives each block and date its source and marks, pinned or not. That it misses nothing, and adds nothing of its own, is only tested too.
+## The proofs in detail
+All of this holds with any site rules, and with the ellipsis on or off unless it says which. The proofs take what a page shows, and where it's given up, from src/markup.stet, and a tag's classes from src/attributes.stet. They don't cover the step from what a page shows to its candidates. The next section lists what they leave to the tests.
 
 **The signal**
 - Stopping at the signal loses nothing. No further text or tag would have changed the teaser, and nor does the end of the page. Feeding more changes nothing.
@@ -233,21 +255,21 @@ The rules on what hides are in proved.stet. They're about tags that stand outsid
 - A block holds nothing but spaces and the decoded text that it's given, and a field's text can only be a block's.
 
 **Site rules**
-- Rules that were accepted have just the classes that were given, each in its own list. Which rules are refused, and why, is only tested.
+- Rules that were accepted have just the classes that were given, each in its own list.
 - For each tag, the scanner finds exactly which of the four lists have one of its classes, wherever the chunks are cut, and however many or long the classes are.
-- A tag with a skip class has just the effect that it would have with `hidden`, which includes giving the page up. That's about one tag. Comparing whole pages is only tested.
+- A tag with a skip class has just the effect that it would have with `hidden`, which includes giving the page up. That's about one tag, and not a whole page.
 
 **The texts**
 - The headline and the paragraph are never over their byte limits, counting any ellipsis, and are always valid UTF-8.
 - But for its ellipsis, each is the start of the chosen block, and all of it if that fits. `is_shortened` says which.
-- With the ellipsis off, a shortened text ends just before the first character that doesn't fit, less any final space. The `unicode` library says where that character starts. That it never splits an accent, a flag or a joined emoji is only tested, with the ellipsis on or off.
-- With the ellipsis on, a shortened text is empty only if no whole word that a reader can see fits with the ellipsis. One that isn't empty has something besides spaces and invisible marks, and then "…" with no space before it. It then has every whole word that fits. If it has part of another, that part has only marks and spaces before it, or is over 40 bytes. That such a part does stay, and how much of it, is only tested.
+- With the ellipsis off, a shortened text ends just before the first character that doesn't fit, less any final space. The `unicode` library says where that character starts.
+- With the ellipsis on, a shortened text is empty only if no whole word that a reader can see fits with the ellipsis. One that isn't empty has something besides spaces and invisible marks, and then "…" with no space before it. It then has every whole word that fits. If it has part of another, that part has only marks and spaces before it, or is over 40 bytes.
 
 **The choice**
-- A new candidate replaces the one that a field holds exactly if it has a better source, or the same source and more marks. So the first of equals stays. That nothing else clears or replaces a field is only tested.
-- In that comparison, a declared value beats any pin or guess. The order of the other sources is only tested.
+- A new candidate replaces the one that a field holds exactly if it has a better source, or the same source and more marks. So the first of equals stays.
+- In that comparison, a declared value beats any pin or guess.
 - Each field is returned with the source of the candidate that was kept.
-- A date's year is from 1900 to 2099, whatever its source. That each of those years is accepted is only tested.
+- A date's year is from 1900 to 2099, whatever its source.
 - A chosen text has something besides spaces and invisible marks, though that may lie past its limit. The limits never affect whether a block counts as empty.
 
 **The vector code**
@@ -257,21 +279,34 @@ The rules on what hides are in proved.stet. They're about tags that stand outsid
 **Time and memory**
 - `feed` always ends and never allocates. No index or sum in the package goes out of range, short of a page of 64 PiB.
 
-## What's only tested
-Random pages, many of them broken, are fed in random chunks up to the signal, and compared with a plain model that reads the whole page (tests/model.tests). That and other tests check that:
-- src/markup.stet and src/attributes.stet agree with the markup and the classes as they're described above. In particular, a menu or a hidden block stays hidden after an inner one of the same name has closed.
+## The tests in detail
+Nothing in this section is proved. Random pages, many of them broken, are fed in random chunks up to the signal, and compared with a plain model that reads the whole page (tests/model.tests). Other tests write a page whose answer they know, and don't use the model. teaser.tests has the cases on how fields are chosen, tests/ has a file for each other subject, and a module's own tests are beside it in src/.
+
+**The markup and what it hides**
+- Beyond the rules that are proved above, src/markup.stet and src/attributes.stet agree with the markup and the classes as they're described here. In particular, a menu or a hidden block stays hidden after an inner one of the same name has closed.
 - A tag with a stray or missing quote, of either kind, doesn't reveal a script, a menu or a hidden block by swallowing its start. That test plants the secret text, and doesn't use the model. A slip that happens to spell other markup can still reveal one, as listed above.
-- Escapes, spaces and all three forms of a date are read rightly, and fields are chosen as described above, wherever the chunks are cut.
+- `<x/>` leaves nothing open, for each kind of element.
+- But for the slips above, well-formed attributes that mean nothing change no teaser. That test draws their values, and doesn't use the model.
+- A page is given up at just the broken tags that are described above, unless the signal came before them.
+
+**The candidates and the choice**
+- The step from what a page shows to its candidates misses nothing, and adds nothing of its own, wherever the chunks are cut. It decodes the text, places its spaces, reads all three forms of a date, passes over a field's later blocks, and gives each block and date its source and marks, pinned or not.
+- Fields are chosen as described above. In particular, the sources below `:metadata` rank in the order given, nothing but a better candidate clears or replaces a field, and the years from 1900 to 2099 are accepted.
 - On a well-formed page, a text counts as the field around it, and a declared field stays declared, whatever boxes, paras and menus it holds. Those tests build the page as a tree, and don't use the model.
 - Only the first text that stands directly in a field is chosen, whatever splits it from the rest. That test doesn't use the model.
 - A block of spaces and invisible marks changes a teaser no more than an empty one does, and the limits don't affect which block is chosen.
+
+**Site rules**
+- Rules are refused in just the cases that are listed above, and for the reasons given.
 - Skipping a class gives the same teaser, and gives up the same pages, as writing `hidden` on each element that has it. No pin changes a declared field, or brings out what's in a script, a menu, or a hidden or skipped element. Those tests don't use the model.
-- `<x/>` leaves nothing open, for each kind of element.
-- But for the slips above, well-formed attributes that mean nothing change no teaser. That test draws their values, and doesn't use the model.
-- The cut is also at a character's end in the whole text, or just before a space, so an accent, a flag or a joined emoji isn't split.
+
+**The texts**
+- With the ellipsis on or off, the cut is at a character's end in the whole text, or just before a space, so an accent, a flag or a joined emoji isn't split.
+- With the ellipsis on, the part of a word at the cut stays if it starts the text or is over 40 bytes, up to its last whole character.
 - Turning the ellipsis on changes nothing but the shortened texts. That test compares two scans of each page, signal included, and doesn't use the model.
+
+**The signal and the vector code**
 - The signal isn't late, with or without pins: after a block ends without it, some rest of the page would still change the teaser. On a broken page, it has come by the next `>` if nothing more could be read.
-- A page is given up at just the broken tags that are described above, unless the signal came before them.
 - The vector code does pass over ordinary input, and doesn't leave it all to the slow path.
 
 ## Speed
