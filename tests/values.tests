@@ -1,7 +1,7 @@
 // Where an attribute's value starts and ends.
 import random { Rng }
-import teaser { Limits, SiteRules }
-import ./helpers { brief_story, brief_teaser, nothing, only_paragraph, outcome_of, scan }
+import teaser { Limits, Scanner, SiteRules }
+import ./helpers { Outcome, brief_story, brief_teaser, nothing, only_paragraph, outcome_of, scan }
 import ./pages { download, pick, site_lists, visible_page, with_attributes }
 
 test "a value without quotes ends at a space, even if it ends in =" {
@@ -23,6 +23,29 @@ test "a value without quotes doesn't hide its element" {
   expect scan("<para>Read <link to=/a/hidden/b>the report</link> today.</para>")
     == only_paragraph("Read the report today.")
   expect scan("<para class=hidden>Shown</para>") == only_paragraph("Shown")
+  expect outcome_of("<box to=/a/b?c=d hidden>secret</box><box to=/a/hidden/b?c=d>Shown</box>")
+    == Outcome { found: only_paragraph("Shown"), signal_at: none }
+}
+
+const card = "<box class=card id=c12><link to=/news/2027/bridge><img src=/i/a.png width=300 />"
+  + "</link><box class=kicker>Transport</box></box>"
+
+test "a minified page with no story is read to its end" {
+  (page, text, size) = each(
+    ("<box a=b id=main to=/a/b?c=d>x</box>".repeat(1000), "x", 36_000),
+    (card.repeat(300), "Transport", 37_800),
+  )
+
+  expect outcome_of(page) == Outcome { found: only_paragraph(text), signal_at: none }
+
+  var scanner = Scanner()
+  for chunk in page.bytes.chunks(each(1, page.size)) { _ = scanner.feed(chunk) }
+  expect scanner.bytes_scanned == size
+}
+
+test "a minified page gives the signal at the end of its story" {
+  expect outcome_of(card.repeat(300) + brief_story + card)
+    == Outcome { found: brief_teaser, signal_at: 37_897 }
 }
 
 test "hidden still hides after a space or a quote, and before an =" {
@@ -82,6 +105,11 @@ test "a ' that opens nothing makes its tag look broken, unless it's in a value" 
   for start in ["em a=it's", "em a= b'", "em a=b='", "em a=/'", `em a="'"`] {
     expect scan("<{start} b='>'>{brief_story}") == brief_teaser
   }
+
+  expect outcome_of("<box id=Ann's to='a>b'>Shown</box>")
+    == Outcome { found: only_paragraph("Shown"), signal_at: none }
+  expect outcome_of("<box Ann's to='a>b'>secret</box>")
+    == Outcome { found: nothing, signal_at: 17, is_given_up: true }
 }
 
 test "a stray or lost ' that swallows no < or > is read as it's spelled" {
