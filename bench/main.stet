@@ -1,4 +1,5 @@
-// Times the scanner on thousands of made-up news pages, and on each of their ingredients alone.
+// Times the scanner on thousands of made-up news pages, on each of their ingredients alone, and on
+// minified section pages.
 import random { Rng }
 import teaser { Scanner }
 
@@ -56,6 +57,19 @@ fn prose(edit rng: Rng, size: Int, vocabulary: [Text] = english) -> Text {
   markup
 }
 
+// A minified section page, whose values have no quotes. It has no story, so it's read to its end.
+fn cards(edit rng: Rng, size: Int) -> Text {
+  var markup = ""
+  while markup.size < size {
+    slug = words(edit rng, 1 + rng.below(3)).replace(" ", "-")
+    markup.add("<box class=card id=c{rng.below(999)}><link to=/news/2027/{slug}>")
+    markup.add("<img src=/i/{rng.below(999)}.png width=300 /></link>")
+    markup.add("<box class=kicker>{words(edit rng, 1)}</box></box>")
+  }
+
+  markup
+}
+
 // About 100 KB. One page in three declares all of its fields.
 fn news_page(edit rng: Rng) -> Text {
   fields = "<headline>{words(edit rng, 8)}</headline><date>2027-01-08</date>"
@@ -95,4 +109,5 @@ fn main() {
   time_pages("menus", (edit rng) => menu(edit rng, 100_000))
   time_pages("English", (edit rng) => prose(edit rng, 100_000))
   time_pages("Russian", (edit rng) => prose(edit rng, 100_000, russian))
+  time_pages("cards", (edit rng) => cards(edit rng, 100_000))
 }
