@@ -1,4 +1,5 @@
 // Prints how many microseconds it takes to scan the page on standard input, many times over.
+// Its arguments are the classes to skip, so with none there are no site rules.
 import io
 import teaser { Scanner, SiteRules }
 
@@ -7,7 +8,7 @@ const chunk_size = 16 * 1024
 
 fn main() {
   page = io.read_stdin()
-  rules = SiteRules()
+  rules = SiteRules(skip: Env.args().map(class => "{class}"))
   start = Clock.monotonic()
   for _ in 0..scan_count {
     var scanner = Scanner(rules: rules)
