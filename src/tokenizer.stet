@@ -269,9 +269,22 @@ inline fn Tokenizer.read_attributes(edit self, chunk: [u8], edit at: Size) -> Bo
     reading == @reading_of(chunk, at)
   }
 
+  // Most tags end here, and this spares them the cost of starting the loop.
+  if at < chunk.size and chunk[at] == '>' {
+    @tag.end_word()
+    at += 1
+    return true
+  }
+
   while at < chunk.size {
     invariant at <= chunk.size and @mode is :attributes and @reading_of(chunk, at) == reading
     invariant identical(@rules(), (old self).rules())
+
+    // A word runs up to a separator or the tag's end, so one pass takes both.
+    if @tag.starts_word(chunk[at]) {
+      @read_attribute_word(chunk, edit at)
+      if at == chunk.size { break }
+    }
 
     byte = chunk[at]
     if byte is '<' | '>' {
@@ -283,12 +296,7 @@ inline fn Tokenizer.read_attributes(edit self, chunk: [u8], edit at: Size) -> Bo
       return true
     }
 
-    if @tag.starts_word(byte) {
-      @read_attribute_word(chunk, edit at)
-    } else {
-      @read_separator(chunk, edit at)
-      if @mode is :quoted_value { return false }
-    }
+    if @read_separator(chunk, edit at) { return false }
   }
 
   false
@@ -312,8 +320,8 @@ inline fn Tokenizer.read_attribute_word(edit self, chunk: [u8], edit at: Size) {
   @classes.read(chunk[start..at])
 }
 
-// Reads a space, a slash, an = or an opening quote.
-inline fn Tokenizer.read_separator(edit self, chunk: [u8], edit at: Size) {
+// Reads a space, a slash, an = or an opening quote, and returns true if it was a quote.
+inline fn Tokenizer.read_separator(edit self, chunk: [u8], edit at: Size) -> Bool {
   proved require at < chunk.size, @mode is :attributes
   proved require not @tag.starts_word(chunk[at]), chunk[at] is not '<' | '>'
   claim @reading_of(chunk, at) == (old self).reading_of(chunk, old at)
@@ -322,15 +330,37 @@ inline fn Tokenizer.read_separator(edit self, chunk: [u8], edit at: Size) {
   at += 1
   @classes.read(chunk[at - 1..at])
   @tag.end_word()
-  @tag.quoting.add(byte)
+
+  // Each kind of separator has its own call, so that the compiler keeps only its rows of the
+  // tables. With one call for all of them, every table tests the byte again.
+  match byte {
+    0..=' ' => @tag.add_separator(byte)
+    '=' => @tag.add_separator('=')
+    '/' => @tag.add_separator('/')
+    else => {
+      if byte == '"' { @open_value('"') } else { @open_value('\'') }
+      return true
+    }
+  }
+
+  false
+}
+
+inline fn Tokenizer.open_value(edit self, quote: u8) {
+  proved require @mode is :attributes, quote is '"' | '\''
+
+  @tag.add_separator(quote)
+  @tag.quote = quote
+  @mode = :quoted_value
+}
+
+// Takes a space, a slash, an = or an opening quote.
+inline fn PartialTag.add_separator(edit self, byte: u8) {
+  @quoting.add(byte)
 
   // A slash leaves this alone, since it neither starts a value nor ends one. So the `hidden` in
   // <link to=/a/hidden> is part of an address, while the one in <box/hidden> hides.
-  if byte != '/' { @tag.is_after_equals = byte == '=' }
-  if byte is '"' | '\'' {
-    @tag.quote = byte
-    @mode = :quoted_value
-  }
+  if byte != '/' { @is_after_equals = byte == '=' }
 }
 
 inline fn PartialTag.end_word(edit self) {
