@@ -23,7 +23,7 @@ time_ratio() {
 }
 
 # Each line below is repeated to make a page of about 36 KB. After the first two, each is dense with
-# one thing that a tag can hold, so that a gain on one can't hide a loss on another.
+# one thing that a tag or a text can hold, so that a gain on one can't hide a loss on another.
 status=0
 while read -r markup; do
   yes "$markup" | head -n $((36000 / ${#markup})) | tr -d '\n' > "$folder/page"
@@ -49,6 +49,9 @@ done << 'PAGES'
 <box id=Ann's it's o'clock>
 <box hidden>x</box>
 <a<b<c
+&amp;a
+&#x1F980; a
+&unknown é  b
 PAGES
 
 exit $status
