@@ -39,7 +39,11 @@ pub fn Decoder.new() -> Decoder { Decoder {} }
 pub inline fn Decoder.decode(edit self, bytes: [u8], emit: fn([u8])) {
   var at: Size = 0
   while at < bytes.size {
-    if @escape_size == 0 and @missing == 0 {
+    if @escape_size > 0 {
+      if not @continue_escape(bytes[at], emit) { @begin(bytes[at], emit) }
+    } else if @missing > 0 {
+      if not @continue_code_point(bytes[at], emit) { @begin(bytes[at], emit) }
+    } else {
       after_spaces = bytes.skip(at, whitespace)
       if after_spaces > at { emit(" ") }
       at = after_spaces
@@ -47,13 +51,10 @@ pub inline fn Decoder.decode(edit self, bytes: [u8], emit: fn([u8])) {
       if end > at { emit(bytes[at..end]) }
       if end == bytes.size { return }
       at = end
+      @begin(bytes[at], emit)
     }
 
-    byte = bytes[at]
     at += 1
-    if @escape_size > 0 and @continue_escape(byte, emit) { continue }
-    if @missing > 0 and @continue_code_point(byte, emit) { continue }
-    @begin(byte, emit)
   }
 }
 
