@@ -310,7 +310,9 @@ Nothing in this section is proved. Random pages, many of them broken, are fed in
 - The vector code does pass over ordinary input, and doesn't leave it all to the slow path.
 
 ## Speed
-bench/main.stet scans 5,000 made-up pages of 100 KB, from memory, in chunks of 16 KB. On one x86-64 core that takes about 10 ms, and the signal saves two thirds of the bytes. Scripts go by at about 50 GB/s, menus at 15 GB/s, and visible text at 1 GB/s. The slowest page that was tried, all stray `<`, goes at 40 MB/s. A menu that's full of `'` takes about a third longer. A tag in a menu goes no faster than a visible one if a value in single quotes holds a `"`, or ends in `=` or a space. Site rules add a pass over each tag's attributes, which a scanner with no rules doesn't make.
+bench/main.stet scans 5,000 made-up pages of 100 KB, from memory, in chunks of 16 KB. On one x86-64 core that takes about 10 ms, and the signal saves two thirds of the bytes. Scripts go by at about 50 GB/s, menus at 15 GB/s, visible text at 1 GB/s, and a minified list of cards, which is nearly all tags, at 0.35 GB/s. The slowest page that was tried, all stray `<`, goes at 40 MB/s. A menu that's full of `'` takes about a third longer. A tag in a menu goes no faster than a visible one if a value in single quotes holds a `"`, or ends in `=` or a space. Site rules add a pass over each tag's attributes, which a scanner with no rules doesn't make.
 
     stet build bench/main.stet -o tmp/bench
     tmp/bench
+
+A small edit can change what the compiler inlines, and so slow a page that it has nothing to do with. `slow/speed.sh [COMMIT]` times pages of each kind of tag, and of escapes, against an earlier commit, with and without site rules. It fails if one is over 2% slower. It takes about five minutes, and isn't among the tests, since its verdict depends on timing.
