@@ -1,7 +1,6 @@
 // Tells when a tag has lost a quote, so that a value has run on past the tag's end. Such a value
 // may have swallowed the start of a script, a menu or a hidden block. There's no telling where that
 // ends, so nothing more is safe to show.
-import hint
 import ./parts { Part, part_after }
 
 // Follows one tag, from the first letter of its name.
@@ -18,11 +17,7 @@ pub fn Quoting.has_lost_quote(self) -> Bool { @has_angle_in_value and @looks_mis
 
 // Takes a byte that's outside quotes, or that opens them.
 pub inline fn Quoting.add(edit self, byte: u8) {
-  if is_out_of_place(@part, byte) {
-    hint.cold_path()  // This keeps the test a branch, which is quicker at the start of a word.
-    @looks_misquoted = true
-  }
-
+  if is_out_of_place(@part, byte) { @looks_misquoted = true }
   @part = part_after(@part, byte)
 }
 
