@@ -315,4 +315,4 @@ bench/main.stet scans 5,000 made-up pages of 100 KB, from memory, in chunks of 1
     stet build bench/main.stet -o tmp/bench
     tmp/bench
 
-A small edit can change what the compiler inlines, and so slow a page that it has nothing to do with. `slow/speed.sh [COMMIT]` times pages of each kind of tag, and of escapes, against an earlier commit, with and without site rules. It fails if one is over 2% slower. It takes about five minutes, and isn't among the tests, since its verdict depends on timing.
+A small edit can change what the compiler inlines, and so slow a page that it has nothing to do with. `slow/speed.sh [COMMIT]` times pages of each kind of tag, and of escapes, against an earlier commit, with and without site rules. It fails if one is over 2% slower. It needs Linux, takes about five minutes, and isn't among the tests, since its verdict depends on timing.

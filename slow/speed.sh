@@ -14,6 +14,9 @@ cp slow/time_page.stet "$folder/base/slow"
 (cd "$folder/base" && stet build slow/time_page.stet -o ../old)
 stet build slow/time_page.stet -o "$folder/new"
 
+# Otherwise each build can keep landing on its own core, and one core may be far busier.
+taskset -cp 0 $$ > /dev/null
+
 # The builds take turns, so a change in the machine's load affects both. Prints the median of the
 # new one's time over the old one's. The arguments are the classes to skip.
 time_ratio() {
